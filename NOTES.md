@@ -1,0 +1,21 @@
+# Notes
+
+## Open questions about the spec
+- **Are there warnings at sea?** I took "respecting coastlines" to mean that the work is on land.
+  Values at sea are dropped, so rain offshore doesn't count as being beside a coastal valley, and
+  there are no marine districts.
+- **Should a district be unknown whenever its missing cells could change the answer?** The spec
+  only makes it unknown when too few valid cells remain, so a percentage is taken of the valid
+  cells. The draft adds a remark to a verdict that the missing cells could overturn.
+- **How few is too few?** The spec doesn't say. It's fewer than 75% of a district's cells, and the
+  formulas can set another share.
+
+## Rules that must always hold
+1. A missing cell is never treated as zero, or as "no".
+2. The order in which cells are scanned never matters: turn or mirror the forecast, and the answers
+   turn or mirror with it.
+3. Nothing is smoothed, spread or joined into a patch across the sea.
+4. A district qualifies by its exact count of valid cells, with no rounding.
+5. A district with too few valid cells is unknown. It's never cleared, and never warned.
+6. An hour's answers come from that hour's grids and the fixed ones, and never from another hour.
+7. The explanation of a cell shows the same value as the map does.
