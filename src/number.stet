@@ -1,0 +1,62 @@
+// The numbers in a grid. They're exact decimals and not floats, so that a sum is the same in any
+// order, and 0.1 + 0.2 >= 0.3 holds as a forecaster expects. A missing number is none.
+import decimal
+
+pub type Number = Decimal(9)
+
+pub const units_in_one = 1_000_000_000
+
+// A result that's beyond the range of a Number, which is about nine billion either way.
+pub data TooLarge {}
+
+// Reads a number such as -1.5 or 2e-3, and rounds it if it has more than nine decimal places.
+pub fn read(text: Str) -> Number? {
+  Number.read(text) else Number.from_float(try text.to_float(), :half_even)
+}
+
+pub fn text(value: Number) -> Text { value.text().without_trailing_zeros() }
+
+pub type Places = Int where 0 <= it <= 9
+
+pub fn rounded_text(value: Number, places: Places) -> Text {
+  count = i128(value.units).div_round(10.pow(9 - places), :half_even)
+    else panic("a power of ten isn't zero")
+  decimal.text(count, places)
+}
+
+pub table Operator | symbol: Str {
+  add              | "+"
+  subtract         | "-"
+  multiply         | "*"
+  divide           | "/"
+  least            | "min"
+  greatest         | "max"
+}
+
+pub fn calculate(operator: Operator, left: Number?, right: Number?) -> Number? {
+  // A missing operand gives a missing answer. So does dividing by zero, and nothing else.
+  spec is_undefined = left is none or right is none or (operator is :divide and right == 0)
+  claim if is_undefined { succeeds and result is none }
+  claim if succeeds and not is_undefined { result is not none }
+
+  a = try left
+  b = try right
+  if operator is :divide and b == 0 { return none }
+  answer = match operator {
+    :add => a.checked_add(b)
+    :subtract => a.checked_sub(b)
+    :multiply => a.mul(b, :half_even)
+    :divide => a.mul_div(units_in_one, b.units, :half_even)
+    :least => min(a, b)
+    :greatest => max(a, b)
+  }
+
+  if answer is none { fail TooLarge {} }
+  answer
+}
+
+// The mean of `count` numbers whose units add up to `total`, or none if there aren't any.
+pub fn mean(total: i128, count: Size) -> Number? {
+  units = try total.div_round(count, :half_even)
+  Number.units(Int.of(units) else panic("a mean is within the range of its numbers"))
+}
