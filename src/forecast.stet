@@ -1,0 +1,200 @@
+// Reads a forecast file: a header, the map, the fixed grids, and then each hour's grids.
+import ./number { Number }
+import ./terrain { District, Ground, Terrain }
+
+// A value for each land cell.
+pub type Grid = List<Number?>
+
+pub data Hour { number: Size, grids: Map<Text, Grid> }
+
+// The hours are in rising order, and there's at least one.
+pub data Forecast { terrain: Terrain, fixed: Map<Text, Grid>, hours: List<Hour> }
+
+pub data Mistake { line: Int, message: Text }
+
+pub const name_bytes = ascii_set_where(c => c.is_letter() or c.is_digit() or c == '_')
+
+type Line { number: Int, text: Str }
+
+fn Line.mistake(self, message: Str) -> Mistake { Mistake { line: @number, message } }
+
+type Keyword = cell | missing | district | map | grid | hour
+
+// A line that starts with a keyword, and the rows below it.
+type Section { keyword: Keyword, heading: Line, arguments: List<Str>, rows: List<Line> }
+
+fn split_sections(text: Str) -> List<Section> {
+  var sections = List<Section>()
+  for index, whole_line in text.trim_prefix("\u{feff}").lines() {
+    line = Line { number: index + 1, text: whole_line.cut('#').0 }
+    word = line.text.words().first() else continue
+    if Keyword.from_name(word) is some(keyword) {
+      arguments = copy line.text.words().list()[1..]
+      sections.push(Section { keyword, heading: line, arguments, rows: [] })
+    } else if edit sections.last() is some(section) and section.keyword is :map | :grid {
+      section.rows.push(line)
+    } else {
+      fail line.mistake("expected cell, missing, district, map, grid or hour, but found '{word}'")
+    }
+  }
+
+  sections
+}
+
+type Header {
+  cell_km: Number? = none,
+  districts: List<District> = [],
+  missing_words: List<Text> = ["?"],
+  missing_numbers: List<Number> = [],  // so that a marker of -9999 also covers -9999.0
+}
+
+fn Header.add(edit self, section: Section) {
+  line = section.heading
+  match section.keyword {
+    :cell => {
+      if @cell_km is not none { fail line.mistake("the cell size is given twice") }
+      if section.arguments is [size, "km"] and number.read(size) is some(km) and km > 0 {
+        @cell_km = km
+      } else {
+        fail line.mistake("expected a size above zero, as in 'cell 2.5 km'")
+      }
+    }
+    :missing => {
+      [marker] =
+        section.arguments else fail line.mistake("expected a marker, as in 'missing -9999'")
+      @missing_words.push(marker)
+      if number.read(marker) is some(value) { @missing_numbers.push(value) }
+    }
+    :district => {
+      [code, _, ..] = section.arguments
+        else fail line.mistake("expected a code and a name, as in 'district N North Vale'")
+      if code[0] is not ('A'..='Z' | '0'..='9') {
+        fail line.mistake("a district's code starts with a capital letter or a digit")
+      }
+
+      if @districts.any(district => district.code == code) {
+        fail line.mistake("district {code} is given twice")
+      }
+
+      @districts.push(District { code, name: section.arguments[1..].join(" ") })
+    }
+    :map | :grid | :hour => fail line.mistake("the map has to come before any grid or hour")
+  }
+}
+
+fn Line.words(self, width: Size) -> List<Str> {
+  words = @text.words().list()
+  if words.size != width {
+    fail @mistake("this row has {words.size.with_noun("cell", "cells")}, but the map has {width}")
+  }
+
+  words
+}
+
+fn Header.read_map(self, section: Section) -> Terrain {
+  heading = section.heading
+  cell_km = @cell_km else fail heading.mistake("a line such as 'cell 2.5 km' has to come first")
+  if not section.arguments.is_empty() or section.rows.is_empty() {
+    fail heading.mistake("expected 'map' alone, and then its rows")
+  }
+
+  var legend = Map<Text, Ground>()
+  legend["~"] = :sea
+  legend["."] = :land(none)
+  for index, district in @districts { legend[district.code] = :land(index) }
+
+  width = section.rows[0].text.words().count()
+  ground = section.rows.map(line => line.words(width).map(word => {
+    square: Ground =
+      legend.get(word) else fail line.mistake("'{word}' isn't '~', '.' or a district's code")
+    square
+  }))
+
+  land = Terrain.new(cell_km, ground, @districts)
+  if land.districts.first_where(district => district.cells.is_empty()) is some(district) {
+    fail heading.mistake("district {district.code} isn't on the map")
+  }
+
+  land
+}
+
+fn Header.read_value(self, word: Str, line: Line) -> Number? {
+  if @missing_words.any(marker => marker == word) { return none }
+  value = number.read(word)
+    else fail line.mistake("'{word}' isn't a number between -9e9 and 9e9, or '?' for a missing one")
+
+  if @missing_numbers.has(value) { none } else { value }
+}
+
+fn Header.read_grid(self, section: Section, land: Terrain) -> Grid {
+  var grid = Grid()
+  for row, line in section.rows {
+    if row == land.height() { fail line.mistake("the grid has more rows than the map") }
+    words = line.words(land.width)
+    for stretch in land.rows[row] {
+      for word in words[stretch.first..=stretch.last] { grid.push(@read_value(word, line)) }
+    }
+  }
+
+  if section.rows.size < land.height() {
+    fail section.heading.mistake("the grid has fewer rows than the map")
+  }
+
+  grid
+}
+
+fn Forecast.add_hour(edit self, section: Section) {
+  line = section.heading
+  if section.arguments is [word] and word.to_int() is some(n) and Size.of(n) is some(hour) {
+    if @hours.any(earlier => earlier.number == hour) {
+      fail line.mistake("hour {hour} is given twice")
+    }
+
+    @hours.push(Hour { number: hour, grids: Map() })
+  } else {
+    fail line.mistake("expected a whole number of hours, as in 'hour 6'")
+  }
+}
+
+fn Forecast.add_grid(edit self, section: Section, header: Header) {
+  line = section.heading
+  [name] = section.arguments else fail line.mistake("expected a name, as in 'grid rain'")
+  if name[0].is_digit() or not name.bytes.all(c => name_bytes.has(c)) {
+    fail line.mistake("a name has letters, digits and '_', and doesn't start with a digit")
+  }
+
+  if @fixed.has(name) or (@hours.last() is some(hour) and hour.grids.has(name)) {
+    fail line.mistake("grid {name} is given twice")
+  }
+
+  grid = header.read_grid(section, @terrain)
+  if edit @hours.last() is some(hour) { hour.grids[name] = grid } else { @fixed[name] = grid }
+}
+
+pub fn parse(text: Str) -> Forecast {
+  sections = split_sections(text)
+  last_line = sections.last()?.heading.number else 1
+  map_at = sections.find_where(section => section.keyword is :map)
+    else fail Mistake { line: last_line, message: "the forecast has no map" }
+
+  var header = Header {}
+  for section in sections[..map_at] { header.add(section) }
+
+  var forecast = Forecast { terrain: header.read_map(sections[map_at]), fixed: Map(), hours: [] }
+  for section in sections[map_at + 1..] {
+    match section.keyword {
+      :hour => forecast.add_hour(section)
+      :grid => forecast.add_grid(section, header)
+      :cell | :missing | :district | :map => {
+        fail section.heading.mistake("only grids and hours can come after the map")
+      }
+    }
+  }
+
+  if forecast.hours.is_empty() {
+    fail Mistake { line: last_line, message: "the forecast has no hours" }
+  }
+
+  forecast.hours.sort_by(hour => hour.number)
+  forecast
+}

@@ -1,0 +1,70 @@
+import ./terrain { Place }
+
+const head = "cell 2 km\nmissing -9999\ndistrict N North  Vale\nmap\nN ~ .\nN N ~\n"
+
+test "a forecast is read, without its values at sea" {
+  forecast = parse(
+    head + """
+      grid height  # fixed
+      1 ~ 2
+      3 4 99
+
+      hour 6
+      grid rain
+      ? 5 -9999.0
+      0 0.5 NaN
+      hour 0
+      """
+  )
+  land = forecast.terrain
+  expect land.cell_km == 2 and land.width == 3 and land.height() == 2
+  expect land.districts == [District { code: "N", name: "North Vale", cells: [0, 2, 3] }]
+  expect land.cell_at(Place { row: 0, column: 2 }) == 1
+  expect land.cell_at(Place { row: each(-1, 0, 2), column: each(-1, 1, 3) }) is none
+  expect forecast.fixed["height"] == [1, 2, 3, 4]
+  expect forecast.hours.map(hour => hour.number) == [0, 6]
+  expect forecast.hours[1].grids["rain"] == [none, none, 0, 0.5]
+}
+
+test "a byte-order mark and Windows line ends are accepted" {
+  expect parse("\u{feff}cell 1 km\r\nmap\r\n.\r\nhour 0\r\n").terrain.cell_count() == 1
+}
+
+fn refusal(text: Str) -> Text {
+  _ = parse(text) catch e { return "{e.line}: {e.message}" }
+  "accepted"
+}
+
+test "mistakes in the header and the map" {
+  expect refusal("") == "1: the forecast has no map"
+  expect refusal("size 3")
+    == "1: expected cell, missing, district, map, grid or hour, but found 'size'"
+  expect refusal("map\n.") == "1: a line such as 'cell 2.5 km' has to come first"
+  expect refusal("cell 0 km\nmap") == "1: expected a size above zero, as in 'cell 2.5 km'"
+  expect refusal("cell 1 km\n" + head) == "2: the cell size is given twice"
+  expect refusal("missing\n" + head) == "1: expected a marker, as in 'missing -9999'"
+  expect refusal("district N Other\n" + head) == "4: district N is given twice"
+  expect refusal("district S South\n" + head) == "5: district S isn't on the map"
+  expect refusal("district ~ Sea\n" + head)
+    == "1: a district's code starts with a capital letter or a digit"
+  expect refusal("hour 0\n" + head) == "1: the map has to come before any grid or hour"
+  expect refusal("cell 1 km\nmap") == "2: expected 'map' alone, and then its rows"
+  expect refusal(head + "N") == "7: this row has 1 cell, but the map has 3"
+  expect refusal(head + "N N X") == "7: 'X' isn't '~', '.' or a district's code"
+}
+
+test "mistakes in the grids and the hours" {
+  grid = "grid a\n1 1 1\n1 1 1\n"
+  expect refusal(head) == "4: the forecast has no hours"
+  expect refusal(head + "missing 0") == "7: only grids and hours can come after the map"
+  expect refusal(head + "hour -1") == "7: expected a whole number of hours, as in 'hour 6'"
+  expect refusal(head + "hour 1\nhour 01") == "8: hour 1 is given twice"
+  expect refusal(head + "grid 2m")
+    == "7: a name has letters, digits and '_', and doesn't start with a digit"
+  expect refusal(head + "grid a\n1 1 1") == "7: the grid has fewer rows than the map"
+  expect refusal(head + grid + "1 1 1") == "10: the grid has more rows than the map"
+  expect refusal(head + grid + "hour 0\n" + grid) == "11: grid a is given twice"
+  expect refusal(head + "hour 0\n" + grid + grid) == "11: grid a is given twice"
+  expect refusal(head + "grid a\n~ 1 1")
+    == "8: '~' isn't a number between -9e9 and 9e9, or '?' for a missing one"
+}
