@@ -10,6 +10,13 @@ pub data Hour { number: Size, grids: Map<Text, Grid> }
 // The hours are in rising order, and there's at least one.
 pub data Forecast { terrain: Terrain, fixed: Map<Text, Grid>, hours: List<Hour> }
 
+// The grids that are fixed, or are supplied for at least one hour.
+pub fn Forecast.grid_names(self) -> List<Text> {
+  var names = Set.of(@fixed.keys())
+  for hour in @hours { names.extend(hour.grids.keys()) }
+  names.keys()
+}
+
 pub data Mistake { line: Int, message: Text }
 
 pub const name_bytes = ascii_set_where(c => c.is_letter() or c.is_digit() or c == '_')

@@ -1,0 +1,40 @@
+// What a file of formulas is compiled to: a list of steps, each of which makes a new layer from the
+// layers of earlier steps.
+import ./number { Number, Operator }
+import ./truth { Comparison }
+
+pub table Kind | description: Str {
+  numbers      | "a number"
+  mask         | "a condition"
+}
+
+pub type Operation =
+  | constant(Number)
+  | grid(Text)
+  | named(Text)
+  | arithmetic(Operator)
+  | negate
+  | absolute
+  | choose
+  | compare(Comparison)
+  | is_missing
+  | opposite
+  | both
+  | either
+
+// A position in the list of steps.
+pub type StepId = Size
+
+// `start` and `end` say where in the source the step was written.
+pub data Step { operation: Operation, inputs: List<StepId>, kind: Kind, start: Size, end: Size }
+
+// `names` has the forecast's grids as well as the formulas.
+pub data Formulas { source: Text, steps: List<Step> = [], names: Map<Text, StepId> = Map() }
+
+// The step as it was written, on one line and without comments.
+pub fn Formulas.wording(self, id: StepId) -> Text {
+  step = @steps[id]
+  if step.operation is :grid(name) { return name }
+  lines = @source[step.start..step.end].lines()
+  lines.flat_map(line => line.cut('#').0.words().list()).join(" ")
+}

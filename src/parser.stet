@@ -1,0 +1,231 @@
+// Compiles formulas to steps, and checks their names and kinds on the way.
+import scan
+import ./forecast { Forecast, name_bytes }
+import ./formulas { Formulas, Kind, Operation, Step, StepId }
+import ./number { Number, Operator }
+import ./truth { Comparison }
+
+const keywords: List<Text> = ["and", "or", "not", "if", "then", "else"]
+const number_bytes = ascii_set("0123456789.")
+
+type Function = abs | min | max | missing
+
+type Parser { input: scan.Scanner, output: Formulas }
+
+// Fails with a scan.ParseError.
+pub fn parse(text: Str, supplied: Forecast) -> Formulas {
+  source = text.trim_prefix("\u{feff}")
+  var parser = Parser {
+    input: scan.new(source, scan.Comments { line: "#" }),
+    output: Formulas { source },
+  }
+
+  for name in supplied.grid_names() {
+    id = parser.add(0, :grid(name), [], :numbers)
+    parser.output.names[name] = id
+  }
+
+  while parser.input.skip_to_token() is not none {
+    parser.definition() catch TooDeep {} { fail parser.input.error("this is nested too deeply") }
+  }
+
+  parser.output
+}
+
+fn Parser.next_offset(edit self) -> Size {
+  _ = @input.skip_to_token()
+  @input.offset()
+}
+
+fn Parser.eat_keyword(edit self, keyword: Str) -> Bool { @input.eat_keyword(keyword, name_bytes) }
+
+fn Parser.expect_keyword(edit self, keyword: Str) {
+  if not @eat_keyword(keyword) { fail @input.error("expected '{keyword}'") }
+}
+
+fn Parser.name(edit self, expected: Str) -> Text {
+  start = @next_offset()
+  word = @input.eat_word(name_bytes)
+  if word.is_empty() or word[0].is_digit() or keywords.any(keyword => keyword == word) {
+    fail @input.error_at(start, "expected {expected}")
+  }
+
+  word
+}
+
+fn Parser.literal(edit self) -> Number {
+  start = @next_offset()
+  _ = @input.eat("-")
+  @input.skip_while(number_bytes)
+  number.read(@input.text_since(start))
+    else fail @input.error_at(start, "expected a number between -9e9 and 9e9")
+}
+
+// Adds a step that was written from `start` up to here.
+fn Parser.add(
+  edit self,
+  start: Size,
+  operation: Operation,
+  inputs: [StepId],
+  kind: Kind,
+) -> StepId {
+  @output.steps.push(Step { operation, inputs, kind, start, end: @input.offset() })
+  @output.steps.size - 1
+}
+
+// Returns the step, after checking that it's of this kind.
+fn Parser.checked(self, id: StepId, kind: Kind, start: Size) -> StepId {
+  found = @output.steps[id].kind
+  if found != kind {
+    fail @input.error_at(start, "expected {kind.description}, but this is {found.description}")
+  }
+
+  id
+}
+
+fn Parser.definition(edit self) {
+  start = @next_offset()
+  name = @name("a formula, as in 'cold = temperature < 0'")
+  if @output.names.has(name) {
+    fail @input.error_at(start, "'{name}' already has a meaning")
+  }
+
+  @input.expect_token("=")
+  value = @expression(:disjunction)
+  id = @add(start, :named(name), [value], @output.steps[value].kind)
+  @output.names[name] = id
+}
+
+// How tightly an operator binds, from the loosest.
+type Level = disjunction | conjunction | comparison | sum | product | operand
+
+data Infix { operation: Operation, takes: Kind, gives: Kind }
+
+fn logical(operation: Operation) -> Infix { Infix { operation, takes: :mask, gives: :mask } }
+
+fn Parser.eat_arithmetic(edit self, operators: [Operator]) -> Infix? {
+  for operator in operators {
+    if @input.eat_token(operator.symbol) {
+      return Infix { operation: :arithmetic(operator), takes: :numbers, gives: :numbers }
+    }
+  }
+
+  none
+}
+
+fn Parser.eat_infix(edit self, level: Level) -> Infix? {
+  match level {
+    :disjunction => if @eat_keyword("or") { logical(:either) } else { none }
+    :conjunction => if @eat_keyword("and") { logical(:both) } else { none }
+    :comparison => {
+      // "<=" and ">=" are listed before "<" and ">", so they're tried first.
+      for comparison in Comparison.all {
+        if @input.eat_token(comparison.symbol) {
+          return Infix { operation: :compare(comparison), takes: :numbers, gives: :mask }
+        }
+      }
+
+      none
+    }
+    :sum => @eat_arithmetic([:add, :subtract])
+    :product => @eat_arithmetic([:multiply, :divide])
+    :operand => none
+  }
+}
+
+// Reads an expression whose operators bind at least as tightly as `level`.
+fn Parser.expression(edit self, level: Level) -> StepId {
+  max_depth 2000
+
+  if level is :operand { return @operand() }
+  start = @next_offset()
+  tighter = Level.all[Int(level) + 1]
+  var left = @expression(tighter)
+  while @eat_infix(level) is some(infix) {
+    inputs = [@checked(left, infix.takes, start), @expression_of(infix.takes, tighter)]
+    left = @add(start, infix.operation, inputs, infix.gives)
+  }
+
+  left
+}
+
+fn Parser.expression_of(edit self, kind: Kind, level: Level = :disjunction) -> StepId {
+  start = @next_offset()
+  id = @expression(level)
+  @checked(id, kind, start)
+}
+
+fn Parser.operand(edit self) -> StepId {
+  start = @next_offset()
+  if @output.source[start..].trim_prefix("-").get(0) is some(c) and number_bytes.has(c) {
+    value = @literal()
+    return @add(start, :constant(value), [], :numbers)
+  }
+
+  if @input.eat_token("-") {
+    value = @expression_of(:numbers, :operand)
+    return @add(start, :negate, [value], :numbers)
+  }
+
+  if @eat_keyword("not") {
+    condition = @expression_of(:mask, :comparison)
+    return @add(start, :opposite, [condition], :mask)
+  }
+
+  if @eat_keyword("if") { return @choice(start) }
+  if @input.eat_token("(") {
+    inner = @expression(:disjunction)
+    @input.expect_token(")")
+    return inner
+  }
+
+  name = @name("a number, a name or '('")
+  if @input.eat_token("(") { @call(start, name) } else { @look_up(start, name) }
+}
+
+fn Parser.look_up(self, start: Size, name: Str) -> StepId {
+  @output.names.get(name)
+    else fail @input.error_at(start, "'{name}' is neither a grid nor an earlier formula")
+}
+
+fn Parser.choice(edit self, start: Size) -> StepId {
+  condition = @expression_of(:mask)
+  @expect_keyword("then")
+  first = @expression_of(:numbers)
+  @expect_keyword("else")
+  second = @expression_of(:numbers)
+  @add(start, :choose, [condition, first, second], :numbers)
+}
+
+fn Parser.next_argument(edit self, kind: Kind) -> StepId {
+  @input.expect_token(",")
+  @expression_of(kind)
+}
+
+data Call { operation: Operation, inputs: List<StepId>, gives: Kind }
+
+fn Parser.arguments(edit self, function: Function) -> Call {
+  match function {
+    :abs => Call { operation: :absolute, inputs: [@expression_of(:numbers)], gives: :numbers }
+    :min => @pair(:least)
+    :max => @pair(:greatest)
+    :missing => Call { operation: :is_missing, inputs: [@expression(:disjunction)], gives: :mask }
+  }
+}
+
+fn Parser.pair(edit self, operator: Operator) -> Call {
+  first = @expression_of(:numbers)
+  second = @next_argument(:numbers)
+  Call { operation: :arithmetic(operator), inputs: [first, second], gives: :numbers }
+}
+
+fn Parser.call(edit self, start: Size, name: Str) -> StepId {
+  function = Function.from_name(name) else {
+    known = Function.all.map(function => function.name).join(", ")
+    fail @input.error_at(start, "'{name}' isn't one of the functions: {known}")
+  }
+
+  call = @arguments(function)
+  @input.expect_token(")")
+  @add(start, call.operation, call.inputs, call.gives)
+}

@@ -1,0 +1,56 @@
+fn compile(text: Str) -> Formulas {
+  parse(text, forecast.parse("cell 2 km\nmap\n.\ngrid a\n1\nhour 0\nhour 1\ngrid b\n2"))
+}
+
+// Shows how a step's operands were grouped.
+fn grouping(compiled: Formulas, id: StepId) -> Text {
+  step = compiled.steps[id]
+  if step.inputs.is_empty() { return compiled.wording(id) }
+  "[{step.inputs.map(input => grouping(compiled, input)).join(" ")}]"
+}
+
+fn grouped(expression: Str) -> Text {
+  compiled = compile("x = {expression}")
+  grouping(compiled, compiled.steps[compiled.names["x"]].inputs[0])
+}
+
+test "operators bind as they do in arithmetic and logic" {
+  expect grouped("a - b - 1") == "[[a b] 1]"
+  expect grouped("a + b * -2") == "[a [b -2]]"
+  expect grouped("(a + b) / 2") == "[[a b] 2]"
+  expect grouped("-a * b") == "[[a] b]"
+  expect grouped("a-1") == "[a 1]"
+  expect grouped("a < 1 or not b >= 2 and a != b") == "[[a 1] [[[b 2]] [a b]]]"
+  expect grouped("if a > 0 then min(a, b) else b + 1") == "[[a 0] [a b] [b 1]]"
+}
+
+test "a formula can run over several lines, with comments" {
+  compiled = compile("x = a  # first\n  + b  # second\nnotable = x > 1")
+  expect compiled.wording(compiled.names["x"]) == "x = a + b"
+  expect compiled.steps[compiled.names["notable"]].kind is :mask
+}
+
+fn refusal(text: Str) -> Text {
+  _ = compile(text) catch e {
+    return match e {
+      scan.ParseError(error) => "{error.line}:{error.column}: {error.message}"
+      forecast.Mistake(_) => panic("the forecast is valid")
+    }
+  }
+
+  "accepted"
+}
+
+test "mistakes are reported where they are" {
+  expect refusal("x = 1\ny = c") == "2:5: 'c' is neither a grid nor an earlier formula"
+  expect refusal("x = x") == "1:5: 'x' is neither a grid nor an earlier formula"
+  expect refusal("a = 1") == "1:1: 'a' already has a meaning"
+  expect refusal("and = 1") == "1:1: expected a formula, as in 'cold = temperature < 0'"
+  expect refusal("x = a +") == "1:8: expected a number, a name or '('"
+  expect refusal("x = 1.2.3") == "1:5: expected a number between -9e9 and 9e9"
+  expect refusal("x = a > 1 and b") == "1:15: expected a condition, but this is a number"
+  expect refusal("x = 0 < a < 1") == "1:5: expected a number, but this is a condition"
+  expect refusal("x = if a > 1 then 2") == "1:20: expected 'else'"
+  expect refusal("x = root(a)").starts_with("1:5: 'root' isn't one of the functions: abs, min")
+  expect refusal("x = " + each("(", "-", "not ").repeat(5000)).ends_with("nested too deeply")
+}
