@@ -17,6 +17,11 @@ pub fn Forecast.grid_names(self) -> List<Text> {
   names.keys()
 }
 
+// Returns none if the grid wasn't supplied for this hour.
+pub fn Forecast.grid(self, name: Str, hour: Hour) -> read Grid? {
+  hour.grids.get(name) else @fixed.get(name)
+}
+
 pub data Mistake { line: Int, message: Text }
 
 pub const name_bytes = ascii_set_where(c => c.is_letter() or c.is_digit() or c == '_')

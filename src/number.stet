@@ -55,6 +55,10 @@ pub fn calculate(operator: Operator, left: Number?, right: Number?) -> Number? {
   answer
 }
 
+pub fn negate(value: Number?) -> Number? { calculate(:subtract, 0, value) }
+
+pub fn absolute(value: Number?) -> Number? { calculate(:greatest, value, negate(value)) }
+
 // The mean of `count` numbers whose units add up to `total`, or none if there aren't any.
 pub fn mean(total: i128, count: Size) -> Number? {
   units = try total.div_round(count, :half_even)

@@ -1,0 +1,121 @@
+// Works out the formulas for one hour. Each step makes a new layer, and no layer is ever changed,
+// so a cell can't see a result from a cell that was scanned before it.
+import ./forecast { Forecast, Grid, Hour }
+import ./formulas { Formulas, StepId }
+import ./number
+import ./terrain { Place }
+import ./truth { Truth }
+
+pub type Layer = numbers(Grid) | mask(List<Truth>)
+
+// A step's layer is none if nothing that was asked for depends on it.
+pub type Layers { by_step: List<Frozen<Layer>?> }
+
+pub fn Layers.get(self, id: StepId) -> read Layer {
+  some(layer) = @by_step[id] else panic("a step is evaluated before it's read")
+  layer.value
+}
+
+pub fn Layers.numbers(self, id: StepId) -> [number.Number?] {
+  :numbers(values) = @get(id) else panic("the parser checks kinds")
+  values
+}
+
+pub fn Layers.mask(self, id: StepId) -> [Truth] {
+  :mask(values) = @get(id) else panic("the parser checks kinds")
+  values
+}
+
+pub fn Layer.is_missing(self, cell: Size) -> Bool {
+  match self {
+    :numbers(values) => values[cell] is none
+    :mask(values) => values[cell] is :unknown
+  }
+}
+
+pub data Overflow { wording: Text, hour: Size, place: Place }
+
+// Says for each step whether it's wanted, or is behind one that is.
+pub fn needed_steps(compiled: Formulas, wanted: [StepId]) -> List<Bool> {
+  var is_needed = List.filled(compiled.steps.size, false)
+  for id in wanted { is_needed[id] = true }
+  for id, step in reverse compiled.steps {
+    if is_needed[id] {
+      for input in step.inputs { is_needed[input] = true }
+    }
+  }
+
+  is_needed
+}
+
+pub fn evaluate(compiled: Formulas, supplied: Forecast, hour: Hour, wanted: [StepId]) -> Layers {
+  var layers = Layers { by_step: [] }
+  for id, is_needed in needed_steps(compiled, wanted) {
+    step = compiled.steps[id]
+    if not is_needed {
+      layers.by_step.push(none)
+    } else if step.operation is :named(_) {
+      layers.by_step.push(layers.by_step[step.inputs[0]])
+    } else {
+      layer = layers.work_out(compiled, id, supplied, hour) catch TooLargeAt { cell } {
+        place = supplied.terrain.places[cell]
+        fail Overflow { wording: compiled.wording(id), hour: hour.number, place }
+      }
+
+      layers.by_step.push(Frozen.of(layer))
+    }
+  }
+
+  layers
+}
+
+data TooLargeAt { cell: Size }
+
+fn calculated(count: Size, at: fn(Size) -> number.Number? fails number.TooLarge) -> Layer {
+  :numbers(List.filled_by(count, cell => at(cell) catch _ { fail TooLargeAt { cell } }))
+}
+
+fn Layers.work_out(self, compiled: Formulas, id: StepId, supplied: Forecast, hour: Hour) -> Layer {
+  inputs = compiled.steps[id].inputs
+  count = supplied.terrain.cell_count()
+  match compiled.steps[id].operation {
+    :constant(value) => :numbers(List.filled_by(count, _ => some(value)))
+    :grid(name) => :numbers(supplied.grid(name, hour) else Grid.filled(count, none))
+    :named(_) => @get(inputs[0])
+    :arithmetic(operator) => {
+      (left, right) = (@numbers(inputs[0]), @numbers(inputs[1]))
+      calculated(count, cell => number.calculate(operator, left[cell], right[cell]))
+    }
+    :negate => {
+      values = @numbers(inputs[0])
+      calculated(count, cell => number.negate(values[cell]))
+    }
+    :absolute => {
+      values = @numbers(inputs[0])
+      calculated(count, cell => number.absolute(values[cell]))
+    }
+    :choose => {
+      (condition, first, second) = (@mask(inputs[0]), @numbers(inputs[1]), @numbers(inputs[2]))
+      :numbers(
+        List.filled_by(count, cell => truth.choose(condition[cell], first[cell], second[cell]))
+      )
+    }
+    :compare(comparison) => {
+      (left, right) = (@numbers(inputs[0]), @numbers(inputs[1]))
+      :mask(List.filled_by(count, cell => truth.compare(comparison, left[cell], right[cell])))
+    }
+    :is_missing => {
+      layer = @get(inputs[0])
+      :mask(List.filled_by(count, cell => truth.of(layer.is_missing(cell))))
+    }
+    :opposite => :mask(@mask(inputs[0]).map(truth.opposite))
+    :both => {
+      (left, right) = (@mask(inputs[0]), @mask(inputs[1]))
+      :mask(List.filled_by(count, cell => truth.both(left[cell], right[cell])))
+    }
+    :either => {
+      (left, right) = (@mask(inputs[0]), @mask(inputs[1]))
+      :mask(List.filled_by(count, cell => truth.either(left[cell], right[cell])))
+    }
+  }
+}

@@ -1,0 +1,62 @@
+import ./parser
+
+const strip = """
+  cell 1 km
+  map
+  . . ~ . .
+  grid height
+  10 20 ~ 30 ?
+  hour 0
+  grid t
+  -1 0 5 ? 2
+  hour 3
+  grid t
+  4 4 4 4 4
+  grid rain
+  1 2 3 4 5
+  """
+
+// Evaluates the formula named x, and lists its land cells.
+fn values(source: Str, text: Str = strip, hour_index: Size = 0) -> Text {
+  supplied = forecast.parse(text)
+  compiled = parser.parse(source, supplied)
+  id = compiled.names["x"]
+  match evaluate(compiled, supplied, supplied.hours[hour_index], [id]).get(id) {
+    :numbers(grid) => grid.map(value => value.map(number.text) else "?").join(" ")
+    :mask(mask) => mask.map(value => value.symbol).join("")
+  }
+}
+
+test "cell operations keep missing cells missing" {
+  expect values("x = t * 2 + height") == "8 20 ? ?"
+  expect values("x = t * 0") == "0 0 ? 0"
+  expect values("x = 1 / t") == "-1 ? ? 0.5"
+  expect values("x = -t") == "1 0 ? -2"
+  expect values("x = abs(t)") == "1 0 ? 2"
+  expect values("x = max(t, 0) - min(t, 0)") == "1 0 ? 2"
+  expect values("x = if missing(t) then height else t") == "-1 0 30 2"
+}
+
+test "conditions" {
+  expect values("x = t < 0") == "#.?."
+  expect values("x = not t < 0") == ".#?#"
+  expect values("cold = t <= 0\nx = cold and height > 15") == ".#?."
+  expect values("x = t < 0 or height > 25") == "#.#?"
+  expect values("x = missing(t < 0)") == "..#."
+}
+
+test "an hour has its own grids and the fixed ones, and any other is missing" {
+  expect values("x = t + height", hour_index: 1) == "14 24 34 ?"
+  expect values("x = rain", hour_index: 1) == "1 2 4 5"
+  expect values("x = rain") == "? ? ? ?"
+}
+
+test "a result that's too large is refused, but only if it's needed" {
+  expect values("x = 1 + height * 500000000") fails Overflow {
+    wording: "height * 500000000",
+    hour: 0,
+    place: Place { row: 0, column: 1 },
+  }
+
+  expect values("unused = height * 500000000\nx = t") == "-1 0 ? 2"
+}
