@@ -43,6 +43,10 @@ fn Parser.expect_keyword(edit self, keyword: Str) {
   if not @eat_keyword(keyword) { fail @input.error("expected '{keyword}'") }
 }
 
+fn Parser.expect_symbol(edit self, symbol: Str) {
+  if not @input.eat_token(symbol) { fail @input.error("expected '{symbol}'") }
+}
+
 fn Parser.name(edit self, expected: Str) -> Text {
   start = @next_offset()
   word = @input.eat_word(name_bytes)
@@ -90,7 +94,7 @@ fn Parser.definition(edit self) {
     fail @input.error_at(start, "'{name}' already has a meaning")
   }
 
-  @input.expect_token("=")
+  @expect_symbol("=")
   value = @expression(:disjunction)
   id = @add(start, :named(name), [value], @output.steps[value].kind)
   @output.names[name] = id
@@ -175,7 +179,7 @@ fn Parser.operand(edit self) -> StepId {
   if @eat_keyword("if") { return @choice(start) }
   if @input.eat_token("(") {
     inner = @expression(:disjunction)
-    @input.expect_token(")")
+    @expect_symbol(")")
     return inner
   }
 
@@ -198,7 +202,7 @@ fn Parser.choice(edit self, start: Size) -> StepId {
 }
 
 fn Parser.next_argument(edit self, kind: Kind) -> StepId {
-  @input.expect_token(",")
+  @expect_symbol(",")
   @expression_of(kind)
 }
 
@@ -226,6 +230,6 @@ fn Parser.call(edit self, start: Size, name: Str) -> StepId {
   }
 
   call = @arguments(function)
-  @input.expect_token(")")
+  @expect_symbol(")")
   @add(start, call.operation, call.inputs, call.gives)
 }
