@@ -2,6 +2,7 @@
 // so a cell can't see a result from a cell that was scanned before it.
 import ./forecast { Forecast, Grid, Hour }
 import ./formulas { Formulas, StepId }
+import ./nearby
 import ./number
 import ./terrain { Place }
 import ./truth { Truth }
@@ -77,7 +78,8 @@ fn calculated(count: Size, at: fn(Size) -> number.Number? fails number.TooLarge)
 
 fn Layers.work_out(self, compiled: Formulas, id: StepId, supplied: Forecast, hour: Hour) -> Layer {
   inputs = compiled.steps[id].inputs
-  count = supplied.terrain.cell_count()
+  land = supplied.terrain
+  count = land.cell_count()
   match compiled.steps[id].operation {
     :constant(value) => :numbers(List.filled_by(count, _ => some(value)))
     :grid(name) => :numbers(supplied.grid(name, hour) else Grid.filled(count, none))
@@ -117,5 +119,9 @@ fn Layers.work_out(self, compiled: Formulas, id: StepId, supplied: Forecast, hou
       (left, right) = (@mask(inputs[0]), @mask(inputs[1]))
       :mask(List.filled_by(count, cell => truth.either(left[cell], right[cell])))
     }
+    :nearby(statistic, reach) => {
+      :numbers(nearby.summarize(land, @numbers(inputs[0]), statistic, reach))
+    }
+    :spread(reach) => :mask(nearby.spread(land, @mask(inputs[0]), reach))
   }
 }

@@ -60,3 +60,19 @@ test "a result that's too large is refused, but only if it's needed" {
 
   expect values("unused = height * 500000000\nx = t") == "-1 0 ? 2"
 }
+
+const shore = "cell 2.5 km\nmap\n. . . . . ~ . .\nhour 0\ngrid r\n9 0 3 ? 5 100 0 1"
+
+test "smoothing reads the unchanged input, and leaves out missing cells and the far shore" {
+  expect values("x = smooth(r, 1 cell)", shore) == "4.5 4 1.5 ? 5 0.5 0.5"
+  expect values("x = smooth(r, 9000000000 km)", shore) == "4.25 4.25 4.25 ? 4.25 0.5 0.5"
+  expect values("x = lowest(r, 2.5 km)", shore) == "0 0 0 ? 5 0 0"
+  expect values("x = highest(-r, 2 cells)", shore) == "0 0 0 ? -3 0 0"
+}
+
+test "a mask spreads exactly its distance, and doubt spreads with it" {
+  expect values("x = spread(r > 8, 4.999999999 km)", shore) == "##???.."
+  expect values("x = spread(r > 8, 5km)", shore) == "###??.."
+  expect values("x = spread(r == 5, 1 cell)", shore) == "..?##.."
+  expect values("x = spread(r > 8, 0 km)", shore) == "#..?..."
+}

@@ -1,6 +1,7 @@
 // What a file of formulas is compiled to: a list of steps, each of which makes a new layer from the
 // layers of earlier steps.
-import ./number { Number, Operator }
+import ./neighborhood { Reach }
+import ./number { Number, Operator, Statistic }
 import ./truth { Comparison }
 
 pub table Kind | description: Str {
@@ -21,6 +22,8 @@ pub type Operation =
   | opposite
   | both
   | either
+  | nearby(Statistic, Reach)
+  | spread(Reach)
 
 // A position in the list of steps.
 pub type StepId = Size

@@ -3,11 +3,21 @@
 //
 // The lines aren't traced one by one. A beam of them is swept away from the cell a row at a time,
 // and the coast narrows or splits it. So the work grows with the radius and not with its square.
+import ./number { Number }
 import ./terrain { Terrain }
 
 // The square of a distance in cells. Squared distances between centers are whole numbers, so this
 // decides exactly which cells are in range.
 pub data Reach { squared: Size }
+
+// `cell_length` is the side of a cell, in the same unit as the distance.
+pub fn Reach.new(distance: Number, cell_length: Number, land: Terrain) -> Reach {
+  require distance >= 0, cell_length > 0
+
+  squared = i128(distance.units) * distance.units / (i128(cell_length.units) * cell_length.units)
+  whole_map = land.width * land.width + land.height() * land.height()  // More would add nothing.
+  Reach { squared: Int(min(squared, whole_map)) }
+}
 
 pub fn Reach.in_cells(self) -> Size { @squared.isqrt() }
 

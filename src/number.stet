@@ -64,3 +64,14 @@ pub fn mean(total: i128, count: Size) -> Number? {
   units = try total.div_round(count, :half_even)
   Number.units(Int.of(units) else panic("a mean is within the range of its numbers"))
 }
+
+pub type Statistic = mean | lowest | highest
+
+// The lower or the higher of two values, leaving out one that's missing.
+pub fn Statistic.extreme(self, first: Number?, second: Number?) -> Number? {
+  require self is not :mean
+
+  a = first else return second
+  b = second else return first
+  if self is :lowest { min(a, b) } else { max(a, b) }
+}

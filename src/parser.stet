@@ -2,21 +2,24 @@
 import scan
 import ./forecast { Forecast, name_bytes }
 import ./formulas { Formulas, Kind, Operation, Step, StepId }
-import ./number { Number, Operator }
+import ./neighborhood { Reach }
+import ./number { Number, Operator, Statistic }
+import ./terrain { Terrain }
 import ./truth { Comparison }
 
-const keywords: List<Text> = ["and", "or", "not", "if", "then", "else"]
+const keywords: List<Text> = ["and", "or", "not", "if", "then", "else", "km"]
 const number_bytes = ascii_set("0123456789.")
 
-type Function = abs | min | max | missing
+type Function = abs | min | max | missing | smooth | lowest | highest | spread
 
-type Parser { input: scan.Scanner, output: Formulas }
+type Parser { input: scan.Scanner, land: read Terrain, output: Formulas }
 
 // Fails with a scan.ParseError.
 pub fn parse(text: Str, supplied: Forecast) -> Formulas {
   source = text.trim_prefix("\u{feff}")
   var parser = Parser {
     input: scan.new(source, scan.Comments { line: "#" }),
+    land: supplied.terrain,
     output: Formulas { source },
   }
 
@@ -214,7 +217,36 @@ fn Parser.arguments(edit self, function: Function) -> Call {
     :min => @pair(:least)
     :max => @pair(:greatest)
     :missing => Call { operation: :is_missing, inputs: [@expression(:disjunction)], gives: :mask }
+    :smooth => @nearby(:mean)
+    :lowest => @nearby(:lowest)
+    :highest => @nearby(:highest)
+    :spread => {
+      mask = @expression_of(:mask)
+      Call { operation: :spread(@next_distance()), inputs: [mask], gives: :mask }
+    }
   }
+}
+
+fn Parser.nearby(edit self, statistic: Statistic) -> Call {
+  values = @expression_of(:numbers)
+  Call { operation: :nearby(statistic, @next_distance()), inputs: [values], gives: :numbers }
+}
+
+fn Parser.amount(edit self) -> Number {
+  start = @next_offset()
+  amount = @literal()
+  if amount < 0 { fail @input.error_at(start, "this can't be negative") }
+  amount
+}
+
+fn Parser.eat_cells(edit self) -> Bool { @eat_keyword("cells") or @eat_keyword("cell") }
+
+fn Parser.next_distance(edit self) -> Reach {
+  @expect_symbol(",")
+  distance = @amount()
+  if @eat_keyword("km") { return Reach.new(distance, @land.cell_km, @land) }
+  if @eat_cells() { return Reach.new(distance, 1, @land) }
+  fail @input.error("expected 'km' or 'cells'")
 }
 
 fn Parser.pair(edit self, operator: Operator) -> Call {

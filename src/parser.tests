@@ -51,6 +51,9 @@ test "mistakes are reported where they are" {
   expect refusal("x = a > 1 and b") == "1:15: expected a condition, but this is a number"
   expect refusal("x = 0 < a < 1") == "1:5: expected a number, but this is a condition"
   expect refusal("x = if a > 1 then 2") == "1:20: expected 'else'"
+  expect refusal("x = smooth(a, 3)") == "1:16: expected 'km' or 'cells'"
+  expect refusal("x = smooth(a, -3 km)") == "1:15: this can't be negative"
+  expect refusal("x = spread(a, 3 km)") == "1:12: expected a condition, but this is a number"
   expect refusal("x = root(a)").starts_with("1:5: 'root' isn't one of the functions: abs, min")
   expect refusal("x = " + each("(", "-", "not ").repeat(5000)).ends_with("nested too deeply")
 }

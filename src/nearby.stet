@@ -1,0 +1,127 @@
+// Operations over each cell's neighborhood. Each one first indexes its input, so that a whole run
+// of neighbors can be summed up in a few steps.
+import ./forecast { Grid }
+import ./neighborhood { Finder, Reach, Run }
+import ./number { Number, Statistic }
+import ./terrain { Terrain }
+import ./truth { Truth }
+
+const cells_in_a_batch = 4096
+
+// Gives each cell what `summarize` makes of its neighborhood, using all cores. `blank` is only a
+// placeholder, and every cell's is replaced.
+fn map_neighborhoods<T: Plain>(
+  land: Terrain,
+  reach: Reach,
+  blank: T,
+  summarize: pure fn(Size, [Run]) -> T,
+) -> List<T> {
+  var output = List.filled(land.cell_count(), blank)
+  output.parallel_chunks(cells_in_a_batch, (first, edit batch) => {
+    var finder = Finder.new(reach)
+    for index in 0..batch.size {
+      batch[index] = summarize(first + index, finder.runs_around(land, first + index))
+    }
+  })
+
+  output
+}
+
+// For each position, the first cell from there on that has this value, or else the mask's size.
+fn next_cells(mask: [Truth], value: Truth) -> List<Size> {
+  var next = List<Size>.filled(mask.size, mask.size), found: Size = mask.size
+  for cell in reverse 0..mask.size {
+    if mask[cell] == value { found = cell }
+    next[cell] = found
+  }
+
+  next
+}
+
+fn spread_over(runs: [Run], next_yes: [Size], next_unknown: [Size]) -> Truth {
+  if runs.any(run => next_yes[run.start] < run.end) { return :yes }
+  if runs.any(run => next_unknown[run.start] < run.end) { :unknown } else { :no }
+}
+
+// Yes where any neighbor is yes, and no only where every neighbor is no.
+pub fn spread(land: Terrain, mask: [Truth], reach: Reach) -> List<Truth> {
+  (next_yes, next_unknown) = (next_cells(mask, :yes), next_cells(mask, :unknown))
+  map_neighborhoods(
+    land,
+    reach,
+    Truth.unknown,
+    (_, runs) => spread_over(runs, next_yes, next_unknown),
+  )
+}
+
+// The sum and the count of the valid values that come before a cell.
+data RunningTotal { units: i128, count: Int }
+
+fn running_totals(values: [Number?]) -> List<RunningTotal> {
+  var total = RunningTotal { units: 0, count: 0 }
+  var totals: List<RunningTotal> = [total]
+  for value in values {
+    if value is some(valid) {
+      total = RunningTotal { units: total.units + valid.units, count: total.count + 1 }
+    }
+
+    totals.push(total)
+  }
+
+  totals
+}
+
+fn mean_over(runs: [Run], totals: [RunningTotal]) -> Number? {
+  var units: i128 = 0, count = 0
+  for run in runs {
+    units += totals[run.end].units - totals[run.start].units
+    count += totals[run.end].count - totals[run.start].count
+  }
+
+  number.mean(units, count)
+}
+
+// Item `cell` of list `level` is the extreme of the 2^level values from that cell on.
+fn extremes_by_level(values: [Number?], statistic: Statistic, longest_run: Size) -> List<Grid> {
+  var levels: List<Grid> = [values], span = 1
+  while 2 * span <= min(longest_run, values.size) {
+    below = levels[levels.size - 1]
+    level =
+      List.filled_by(below.size - span, cell => statistic.extreme(below[cell], below[cell + span]))
+    levels.push(level)
+    span *= 2
+  }
+
+  levels
+}
+
+fn extreme_over(runs: [Run], levels: [Grid], statistic: Statistic) -> Number? {
+  var best: Number? = none
+  for run in runs {
+    // Two spans of this level, one from each end, cover the run.
+    level = 63 - u64(run.end - run.start).leading_zeros()
+    best = statistic.extreme(best, levels[level][run.start])
+    best = statistic.extreme(best, levels[level][run.end - (1 << level)])
+  }
+
+  best
+}
+
+// The statistic of each cell's valid neighbors. A missing cell stays missing.
+pub fn summarize(land: Terrain, values: [Number?], statistic: Statistic, reach: Reach) -> Grid {
+  blank: Number? = none
+  match statistic {
+    :mean => {
+      totals = running_totals(values)
+      map_neighborhoods(land, reach, blank, (cell, runs) => {
+        if values[cell] is none { none } else { mean_over(runs, totals) }
+      })
+    }
+    :lowest | :highest => {
+      levels = extremes_by_level(values, statistic, min(2 * reach.in_cells() + 1, land.width))
+      map_neighborhoods(land, reach, blank, (cell, runs) => {
+        if values[cell] is none { none } else { extreme_over(runs, levels, statistic) }
+      })
+    }
+  }
+}
