@@ -4,10 +4,11 @@ import ./forecast { Forecast, Grid, Hour }
 import ./formulas { Formulas, StepId }
 import ./nearby
 import ./number
+import ./patches { Patches }
 import ./terrain { Place }
 import ./truth { Truth }
 
-pub type Layer = numbers(Grid) | mask(List<Truth>)
+pub type Layer = numbers(Grid) | mask(List<Truth>) | patches(Patches)
 
 // A step's layer is none if nothing that was asked for depends on it.
 pub type Layers { by_step: List<Frozen<Layer>?> }
@@ -27,10 +28,16 @@ pub fn Layers.mask(self, id: StepId) -> [Truth] {
   values
 }
 
+pub fn Layers.patches(self, id: StepId) -> read Patches {
+  :patches(found) = @get(id) else panic("the parser checks kinds")
+  found
+}
+
 pub fn Layer.is_missing(self, cell: Size) -> Bool {
   match self {
     :numbers(values) => values[cell] is none
     :mask(values) => values[cell] is :unknown
+    :patches(found) => found.mask[cell] is :unknown
   }
 }
 
@@ -123,5 +130,14 @@ fn Layers.work_out(self, compiled: Formulas, id: StepId, supplied: Forecast, hou
       :numbers(nearby.summarize(land, @numbers(inputs[0]), statistic, reach))
     }
     :spread(reach) => :mask(nearby.spread(land, @mask(inputs[0]), reach))
+    :patches => :patches(Patches.new(land, @mask(inputs[0])))
+    :area => {
+      sizes = @patches(inputs[0]).sizes()
+      calculated(count, cell => sizes[cell].area(land))
+    }
+    :large(cells) => :mask(@patches(inputs[0]).sizes().map(size => size.is_at_least(cells)))
+    :containing => {
+      :mask(@patches(inputs[0]).count_marked(@mask(inputs[1])).map(found => found.is_at_least(1)))
+    }
   }
 }

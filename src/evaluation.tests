@@ -1,3 +1,4 @@
+import ./maps
 import ./parser
 
 const strip = """
@@ -24,6 +25,8 @@ fn values(source: Str, text: Str = strip, hour_index: Size = 0) -> Text {
   match evaluate(compiled, supplied, supplied.hours[hour_index], [id]).get(id) {
     :numbers(grid) => grid.map(value => value.map(number.text) else "?").join(" ")
     :mask(mask) => mask.map(value => value.symbol).join("")
+    :patches(found) =>
+      List.filled_by(found.mask.size, cell => maps.symbol(:patches(found), cell, 0)).join("")
   }
 }
 
@@ -75,4 +78,32 @@ test "a mask spreads exactly its distance, and doubt spreads with it" {
   expect values("x = spread(r > 8, 5km)", shore) == "###??.."
   expect values("x = spread(r == 5, 1 cell)", shore) == "..?##.."
   expect values("x = spread(r > 8, 0 km)", shore) == "#..?..."
+}
+
+// A forecast with one grid named r, which has land wherever it doesn't have '~'.
+fn forecast_of(rows: Str) -> Text {
+  coast =
+    rows.lines().map(row => row.words().map(word => if word == "~" { "~" } else { "." }).join(" "))
+  "cell 1.5 km\nmap\n{coast.join("\n")}\nhour 0\ngrid r\n{rows}"
+}
+
+test "patches join at edges and corners, but not across the sea" {
+  expect values("x = patches(r > 0)", forecast_of("1 0 1 0 1\n1 1 1 0 ?")) == "1.1.2111.?"
+  expect values("x = patches(r > 0)", forecast_of("1 0 1\n~ 1 ~")) == "1.11"
+  expect values("x = patches(r > 0)", forecast_of("1 ~ 1\n~ 1 ~")) == "123"
+}
+
+test "a gap in the data doesn't make a patch small" {
+  rain = forecast_of("1 1 ? 1 0 1 1 0 ?")
+  expect values("x = area(patches(r > 0))", rain) == "? ? ? ? 0 4.5 4.5 0 ?"
+  expect values("x = large(patches(r > 0), 4.5 km2)", rain) == "##??.##.."
+  expect values("x = large(patches(r > 0), 4.500000001 km2)", rain) == "????....."
+  expect values("x = large(patches(r > 0), 5 cells)", rain) == "........."
+  expect values("x = large(patches(r > 0), 0 cells)", rain) == "##?#.##.?"
+}
+
+test "a patch is picked by what it contains" {
+  rain = forecast_of("1 9 ? 1 0 1 1 0 1 ?")
+  expect values("x = containing(patches(r > 0), r > 5)", rain) == "##??....??"
+  expect values("x = containing(patches(r > 0), r == 0)", rain) == "????....??"
 }

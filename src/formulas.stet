@@ -7,6 +7,7 @@ import ./truth { Comparison }
 pub table Kind | description: Str {
   numbers      | "a number"
   mask         | "a condition"
+  patches      | "a set of patches"
 }
 
 pub type Operation =
@@ -24,6 +25,10 @@ pub type Operation =
   | either
   | nearby(Statistic, Reach)
   | spread(Reach)
+  | patches
+  | area
+  | large(cells: i128)
+  | containing
 
 // A position in the list of steps.
 pub type StepId = Size

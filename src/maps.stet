@@ -43,6 +43,7 @@ pub fn symbol(layer: Layer, cell: Size, places: Places) -> Text {
   match layer {
     :numbers(values) => values[cell].map(value => number.rounded_text(value, places)) else "?"
     :mask(values) => values[cell].symbol
+    :patches(found) => found.label(cell).map(label => "{label}") else found.mask[cell].symbol
   }
 }
 
@@ -50,6 +51,7 @@ pub fn legend(layer: Layer) -> Str {
   match layer {
     :numbers(_) => "? missing  ~ sea"
     :mask(_) => "# yes  . no  ? unknown  ~ sea"
+    :patches(_) => "1, 2, ... a patch  . none  ? unknown  ~ sea"
   }
 }
 

@@ -4,13 +4,26 @@ import ./forecast { Forecast, name_bytes }
 import ./formulas { Formulas, Kind, Operation, Step, StepId }
 import ./neighborhood { Reach }
 import ./number { Number, Operator, Statistic }
+import ./patches
 import ./terrain { Terrain }
 import ./truth { Comparison }
 
-const keywords: List<Text> = ["and", "or", "not", "if", "then", "else", "km"]
+const keywords: List<Text> = ["and", "or", "not", "if", "then", "else", "km", "km2"]
 const number_bytes = ascii_set("0123456789.")
 
-type Function = abs | min | max | missing | smooth | lowest | highest | spread
+type Function =
+  | abs
+  | min
+  | max
+  | missing
+  | smooth
+  | lowest
+  | highest
+  | spread
+  | patches
+  | area
+  | large
+  | containing
 
 type Parser { input: scan.Scanner, land: read Terrain, output: Formulas }
 
@@ -224,6 +237,16 @@ fn Parser.arguments(edit self, function: Function) -> Call {
       mask = @expression_of(:mask)
       Call { operation: :spread(@next_distance()), inputs: [mask], gives: :mask }
     }
+    :patches => Call { operation: :patches, inputs: [@expression_of(:mask)], gives: :patches }
+    :area => Call { operation: :area, inputs: [@expression_of(:patches)], gives: :numbers }
+    :large => {
+      found = @expression_of(:patches)
+      Call { operation: :large(@next_area()), inputs: [found], gives: :mask }
+    }
+    :containing => {
+      found = @expression_of(:patches)
+      Call { operation: :containing, inputs: [found, @next_argument(:mask)], gives: :mask }
+    }
   }
 }
 
@@ -247,6 +270,15 @@ fn Parser.next_distance(edit self) -> Reach {
   if @eat_keyword("km") { return Reach.new(distance, @land.cell_km, @land) }
   if @eat_cells() { return Reach.new(distance, 1, @land) }
   fail @input.error("expected 'km' or 'cells'")
+}
+
+// Returns the area as a number of cells.
+fn Parser.next_area(edit self) -> i128 {
+  @expect_symbol(",")
+  area = @amount()
+  if @eat_keyword("km2") { return patches.cells_to_cover(area, @land.cell_km) }
+  if @eat_cells() { return patches.cells_to_cover(area, 1) }
+  fail @input.error("expected 'km2' or 'cells'")
 }
 
 fn Parser.pair(edit self, operator: Operator) -> Call {

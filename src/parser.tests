@@ -54,6 +54,8 @@ test "mistakes are reported where they are" {
   expect refusal("x = smooth(a, 3)") == "1:16: expected 'km' or 'cells'"
   expect refusal("x = smooth(a, -3 km)") == "1:15: this can't be negative"
   expect refusal("x = spread(a, 3 km)") == "1:12: expected a condition, but this is a number"
+  expect refusal("x = large(patches(a > 0), 3 km)") == "1:29: expected 'km2' or 'cells'"
+  expect refusal("x = patches(a > 0) > 1") == "1:5: expected a number, but this is a set of patches"
   expect refusal("x = root(a)").starts_with("1:5: 'root' isn't one of the functions: abs, min")
   expect refusal("x = " + each("(", "-", "not ").repeat(5000)).ends_with("nested too deeply")
 }
