@@ -1,14 +1,15 @@
 // Compiles formulas to steps, and checks their names and kinds on the way.
 import scan
+import ./districts { Coverage, Percent }
 import ./forecast { Forecast, name_bytes }
-import ./formulas { Formulas, Kind, Operation, Step, StepId }
+import ./formulas { Formulas, Kind, Operation, Step, StepId, Warning }
 import ./neighborhood { Reach }
 import ./number { Number, Operator, Statistic }
 import ./patches
 import ./terrain { Terrain }
 import ./truth { Comparison }
 
-const keywords: List<Text> = ["and", "or", "not", "if", "then", "else", "km", "km2"]
+const keywords: List<Text> = ["warn", "need", "and", "or", "not", "if", "then", "else", "km", "km2"]
 const number_bytes = ascii_set("0123456789.")
 
 type Function =
@@ -25,7 +26,7 @@ type Function =
   | large
   | containing
 
-type Parser { input: scan.Scanner, land: read Terrain, output: Formulas }
+type Parser { input: scan.Scanner, land: read Terrain, output: Formulas, has_need: Bool = false }
 
 // Fails with a scan.ParseError.
 pub fn parse(text: Str, supplied: Forecast) -> Formulas {
@@ -42,7 +43,7 @@ pub fn parse(text: Str, supplied: Forecast) -> Formulas {
   }
 
   while parser.input.skip_to_token() is not none {
-    parser.definition() catch TooDeep {} { fail parser.input.error("this is nested too deeply") }
+    parser.statement() catch TooDeep {} { fail parser.input.error("this is nested too deeply") }
   }
 
   parser.output
@@ -101,6 +102,61 @@ fn Parser.checked(self, id: StepId, kind: Kind, start: Size) -> StepId {
   }
 
   id
+}
+
+fn Parser.statement(edit self) {
+  start = @next_offset()
+  if @eat_keyword("warn") {
+    @warning()
+  } else if @eat_keyword("need") {
+    if @has_need { fail @input.error_at(start, "'need' is given twice") }
+    @has_need = true
+    @output.need_valid = @percent()
+    @expect_keyword("valid")
+  } else {
+    @definition()
+  }
+}
+
+fn Parser.percent(edit self) -> Percent {
+  start = @next_offset()
+  percent = Percent.of(@literal()) else fail @input.error_at(start, "expected 0% to 100%")
+  @expect_symbol("%")
+  percent
+}
+
+// Reads the rest of a line such as `warn "Frost" where cold covers 30%`.
+fn Parser.warning(edit self) {
+  title_start = @next_offset()
+  @expect_symbol("\"")
+  title = Text(@input.eat_chars_while(c => c != '"' and not c.is_unsafe_to_print()))
+  if title.is_blank() or not @input.eat("\"") {
+    fail @input.error_at(title_start, "expected a title in quotes, on one line")
+  }
+
+  @expect_keyword("where")
+  start = @next_offset()
+  name = @name("the name of a condition")
+  mask = @checked(@look_up(start, name), :mask, start)
+  @expect_keyword("covers")
+  coverage = @coverage()
+  @output.warnings.push(Warning { title, name, mask, coverage })
+}
+
+fn Parser.coverage(edit self) -> Coverage {
+  start = @next_offset()
+  amount = @literal()
+  if @input.eat_token("%") {
+    if Percent.of(amount) is some(percent) and percent > 0 { return :percent(percent) }
+  } else if @eat_cells() {
+    count = amount.to_int(:down)
+    if count >= 1 and Number(count) == amount { return :cells(count) }
+  }
+
+  fail @input.error_at(
+    start,
+    "expected a share above 0% and up to 100%, or a count as in '3 cells'",
+  )
 }
 
 fn Parser.definition(edit self) {

@@ -59,3 +59,29 @@ test "mistakes are reported where they are" {
   expect refusal("x = root(a)").starts_with("1:5: 'root' isn't one of the functions: abs, min")
   expect refusal("x = " + each("(", "-", "not ").repeat(5000)).ends_with("nested too deeply")
 }
+
+test "warnings, and the share of valid cells that they need" {
+  compiled = compile("""
+    x = a > 0
+    warn "Ice #1" where x covers 12.5%
+    warn "Ice #2" where x covers 3 cells
+    need 60% valid
+    """)
+  mask = compiled.names["x"]
+  expect compiled.warnings == [
+    Warning { title: "Ice #1", name: "x", mask, coverage: :percent(12.5) },
+    Warning { title: "Ice #2", name: "x", mask, coverage: :cells(3) },
+  ]
+  expect compiled.need_valid == 60 and compile("").need_valid == 75
+}
+
+test "mistakes in warnings" {
+  expect refusal("warn \"Ice\nx = 1") == "1:6: expected a title in quotes, on one line"
+  expect refusal(`warn "Ice" where a covers 5%`)
+    == "1:18: expected a condition, but this is a number"
+  amount = each("0%", "101%", "0 cells", "1.5 cells", "5", "200% cells")
+  expect refusal("x = a > 0\nwarn \"Ice\" where x covers {amount}")
+    == "2:27: expected a share above 0% and up to 100%, or a count as in '3 cells'"
+  expect refusal("need 101% valid") == "1:6: expected 0% to 100%"
+  expect refusal("need 1% valid\nneed 2% valid") == "2:1: 'need' is given twice"
+}

@@ -1,0 +1,99 @@
+// Decides whether a district qualifies for a warning.
+import ./number { Number, units_in_one }
+import ./truth { Truth }
+
+pub type Percent = Number where 0 <= it <= 100
+
+// How much of a district a condition has to cover.
+pub type Coverage = percent(Percent) | cells(Size)
+
+pub table Verdict | word: Str {
+  qualifies       | "qualifies"
+  clear           | "clear"
+  unknown         | "unknown"
+}
+
+// Whether `part` is at least this percentage of `whole`, in exact arithmetic.
+spec fn is_share(part: Int, whole: Int, percent: Percent) -> Bool {
+  part * 100 * units_in_one >= percent.units * whole
+}
+
+spec fn covers(yes: Int, among: Int, coverage: Coverage) -> Bool {
+  yes >= 1 and match coverage {
+    :percent(percent) => is_share(yes, among, percent)
+    :cells(count) => yes >= count
+  }
+}
+
+// The fewest cells that make up this percentage of `whole`. It's never less than one.
+pub fn cells_in_share(percent: Percent, whole: Size) -> Size {
+  claim every part: Size {
+    (part >= result) == (part >= 1 and is_share(part, whole, percent))
+  }
+
+  hundred = 100 * units_in_one
+  max(Int((i128(percent.units) * whole + hundred - 1) / hundred), 1)
+}
+
+pub fn Coverage.cells_needed(self, among: Size) -> Size {
+  claim every yes: Size { (yes >= result) == covers(yes, among, self) }
+
+  match self {
+    :percent(percent) => cells_in_share(percent, among)
+    :cells(count) => max(count, 1)
+  }
+}
+
+pub data Tally { yes: Size, valid: Size, total: Size } where yes <= valid <= total
+
+pub fn Tally.new(mask: [Truth], cells: [Size]) -> Tally {
+  claim result.yes == cells.count(cell => mask[cell] is :yes)
+  claim result.valid == cells.count(cell => mask[cell] is not :unknown)
+  claim result.total == cells.size
+
+  Tally {
+    yes: cells.count(cell => mask[cell] is :yes),
+    valid: cells.count(cell => mask[cell] is not :unknown),
+    total: cells.size,
+  }
+}
+
+pub fn Tally.missing(self) -> Size { @total - @valid }
+
+pub fn Tally.has_enough(self, need_valid: Percent) -> Bool {
+  @valid >= cells_in_share(need_valid, @total)
+}
+
+pub fn Tally.verdict(self, coverage: Coverage, need_valid: Percent) -> Verdict {
+  spec enough = @valid >= 1 and is_share(@valid, @total, need_valid)
+  spec is_open = coverage is :cells(_) and covers(@yes + @total - @valid, @total, coverage)
+  claim (result is :qualifies) == (enough and covers(@yes, @valid, coverage))
+  claim (result is :clear) == (enough and not covers(@yes, @valid, coverage) and not is_open)
+
+  // Nobody is warned without a cause, or told that it's clear when every valid cell says otherwise.
+  claim if @yes == 0 { result is not :qualifies }
+  claim if @yes == @valid and coverage is :percent(_) { result is not :clear }
+
+  if not @has_enough(need_valid) { return :unknown }
+  needed = coverage.cells_needed(@valid)
+  if @yes >= needed { return :qualifies }
+
+  // To clear a district that only its missing cells keep below a count would take them for no.
+  if coverage is :cells(_) and @yes + @missing() >= needed { :unknown } else { :clear }
+}
+
+// Whether some values in the missing cells would give the district the opposite verdict.
+pub fn Tally.could_overturn(self, verdict: Verdict, coverage: Coverage) -> Bool {
+  claim if not result and verdict is not :unknown {
+    every really_yes in @yes..=@yes + @total - @valid {
+      covers(really_yes, @total, coverage) == (verdict is :qualifies)
+    }
+  }
+
+  needed = coverage.cells_needed(@total)
+  match verdict {
+    :qualifies => @yes < needed
+    :clear => @yes + @missing() >= needed
+    :unknown => false
+  }
+}
