@@ -80,8 +80,8 @@ fn Header.add(edit self, section: Section) {
     :district => {
       [code, _, ..] = section.arguments
         else fail line.mistake("expected a code and a name, as in 'district N North Vale'")
-      if code[0] is not ('A'..='Z' | '0'..='9') {
-        fail line.mistake("a district's code starts with a capital letter or a digit")
+      if code[0] is not ('A'..='Z' | '0'..='9') or not code.bytes.all(c => c is '!'..='~') {
+        fail line.mistake("a code is plain ASCII, and starts with a capital letter or a digit")
       }
 
       if @districts.any(district => district.code == code) {

@@ -45,8 +45,8 @@ test "mistakes in the header and the map" {
   expect refusal("missing\n" + head) == "1: expected a marker, as in 'missing -9999'"
   expect refusal("district N Other\n" + head) == "4: district N is given twice"
   expect refusal("district S South\n" + head) == "5: district S isn't on the map"
-  expect refusal("district ~ Sea\n" + head)
-    == "1: a district's code starts with a capital letter or a digit"
+  expect refusal("district {each("~", "N\u{1b}")} Odd\n" + head)
+    == "1: a code is plain ASCII, and starts with a capital letter or a digit"
   expect refusal("hour 0\n" + head) == "1: the map has to come before any grid or hour"
   expect refusal("cell 1 km\nmap") == "2: expected 'map' alone, and then its rows"
   expect refusal(head + "N") == "7: this row has 1 cell, but the map has 3"

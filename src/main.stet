@@ -3,6 +3,7 @@ import cli
 import io
 import scan
 import system
+import ./draft
 import ./evaluation
 import ./forecast { Forecast, Hour }
 import ./formulas { Formulas, StepId }
@@ -12,9 +13,16 @@ import ./parser
 
 // Turns forecast grids into draft warning areas, by formulas.
 type Command =
+  | draft(formulas: cli.File, forecast: cli.File, DraftOptions)            // draft the warnings
   | map(formulas: cli.File, forecast: cli.File, names: Names, MapOptions)  // draw grids or formulas
+  | districts(forecast: cli.File)                                          // draw the districts
 
 type Names = List<Text> where it.size > 0
+
+data DraftOptions {
+  hour: List<Size>,  // only this forecast hour (can be repeated)
+  summary: Bool,     // only the table of districts and hours
+}
 
 data MapOptions {
   hour: List<Size>,    // only this forecast hour (can be repeated)
@@ -22,6 +30,7 @@ data MapOptions {
 }
 
 Command is cli.Cli
+DraftOptions is cli.Cli { hour as "--hour HOUR" }
 MapOptions is cli.Cli { hour as "--hour HOUR" }
 
 table Problem | exit_code: u8 {
@@ -36,14 +45,17 @@ fn read_text(file: cli.File) -> Text {
   io.read_text(file.path()) catch e { fail Stop { problem: :bad_request, message: e.unquoted() } }
 }
 
+fn read_forecast(file: cli.File) -> Forecast {
+  forecast.parse(read_text(file)) catch forecast.Mistake(e) {
+    fail Stop { problem: :bad_input, message: "{file.text()}:{e.line}: {e.message}" }
+  }
+}
+
 data Inputs { compiled: Formulas, supplied: Forecast }
 
 fn read_inputs(formulas_file: cli.File, forecast_file: cli.File) -> Inputs {
   source = read_text(formulas_file)
-  supplied = forecast.parse(read_text(forecast_file)) catch forecast.Mistake(e) {
-    fail Stop { problem: :bad_input, message: "{forecast_file.text()}:{e.line}: {e.message}" }
-  }
-
+  supplied = read_forecast(forecast_file)
   compiled = parser.parse(source, supplied) catch scan.ParseError(e) {
     message = "{formulas_file.text()}:{e.line}:{e.column}: {e.message}"
     fail Stop { problem: :bad_input, message }
@@ -75,6 +87,15 @@ fn Inputs.chosen_hours(self, asked: [Size]) -> List<read Hour> {
   chosen
 }
 
+fn Inputs.write_draft(self, options: DraftOptions) -> Text {
+  if @compiled.warnings.is_empty() {
+    message = `the formulas have no line such as: warn "Frost" where cold covers 30%`
+    fail Stop { problem: :bad_input, message }
+  }
+
+  draft.write(@compiled, @supplied, @chosen_hours(options.hour), options.summary)
+}
+
 fn Inputs.draw_maps(self, names: [Text], options: MapOptions) -> Text {
   ids = names.map(name => @step_named(name))
   var drawn = List<Text>()
@@ -91,6 +112,10 @@ fn Inputs.draw_maps(self, names: [Text], options: MapOptions) -> Text {
 
 fn answer(command: Command) -> Text {
   match command {
+    :draft(formulas_file, forecast_file, options) => {
+      read_inputs(formulas_file, forecast_file).write_draft(options)
+    }
+    :districts(forecast_file) => maps.of_districts(read_forecast(forecast_file).terrain)
     :map(formulas_file, forecast_file, names, options) => {
       read_inputs(formulas_file, forecast_file).draw_maps(names, options)
     }

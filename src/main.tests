@@ -1,5 +1,5 @@
 // These tests run the real main on a simulated machine.
-import server/scenarios { CommandResult, run_command, start_command }
+import server/scenarios { CommandResult, run_command, start_command, write_file }
 
 const bay = """
   cell 2 km
@@ -62,11 +62,104 @@ test "map draws each hour" with scenarios {
   })
 }
 
+test "draft gives each hour's map and verdicts, and a summary" with scenarios {
+  with_formulas(`cold = t < 0  warn "Frost" where cold covers 50%`, () => {
+    expect_output(
+      "draft f bay",
+      """
+        Hour 0: Frost, where cold covers 50%
+          1 2 3 4
+        1 o : ~ ?
+        2 + # ~ .
+        # met, warned  + rest of a warned district  o met, not warned
+        : rest of an unknown district  ? missing  . not met  ~ sea
+
+        N  North  unknown    only 2 of 3 cells valid, needs 3
+        S  South  qualifies  1 of 2 valid cells, needs 1
+
+        Hour 6: Frost, where cold covers 50%
+          1 2 3 4
+        1 . . ~ .
+        2 . . ~ o
+        # met, warned  + rest of a warned district  o met, not warned
+        : rest of an unknown district  ? missing  . not met  ~ sea
+
+        N  North  clear  0 of 3 valid cells, needs 2
+        S  South  clear  0 of 2 valid cells, needs 1
+
+        Summary: Frost, where cold covers 50%
+           Hour      0  6
+        N  North     ?  -
+        S  South  WARN  -
+        """,
+    )
+  })
+}
+
+test "draft says when missing cells could tip a verdict" with scenarios {
+  source = """
+    need 60% valid
+    cold = t < 0
+    warn "Half" where cold covers 50%
+    warn "Most" where cold covers 60%
+    warn "Two" where cold covers 2 cells
+    warn "One" where cold covers 1 cell
+    """
+  with_formulas(source, () => {
+    printed = run_command("draft f bay --hour 0").stdout
+    expect printed.lines().filter(line => line.starts_with("N") and line.contains("valid")) == [
+      "N  North  qualifies  1 of 2 valid cells, needs 1; 1 missing, which could tip it",
+      "N  North  clear  1 of 2 valid cells, needs 2; 1 missing, which could tip it",
+      "N  North  unknown  1 of 2 valid cells, needs 2; 1 missing, which could tip it",
+      "N  North  qualifies  1 of 2 valid cells, needs 1; 1 missing",
+    ]
+  })
+}
+
+test "an hour that lacks a grid is unknown, and the draft says why" with scenarios {
+  with_formulas(`cold = t < 0  warn "Frost" where cold covers 1 cell`, () => {
+    write_file("late", "{bay}\nhour 9")
+    expect_output(
+      "draft f late --summary --hour 9 --hour 0",
+      """
+        Hour 9 has no grid t, so it's missing in every cell.
+
+        Summary: Frost, where cold covers 1 cell
+           Hour      0  9
+        N  North     ?  ?
+        S  South  WARN  ?
+        """,
+    )
+  })
+}
+
+test "districts draws the districts" with scenarios {
+  with_formulas("", () => {
+    expect_output(
+      "districts bay",
+      """
+          1 2 3 4
+        1 N N ~ N
+        2 S S ~ .
+        . no district  ~ sea
+
+        N  North  3 cells
+        S  South  2 cells
+        """,
+    )
+  })
+}
+
 test "each kind of mistake has its message and exit code, and prints nothing else" with scenarios {
   with_formulas("big = 1 / (t - 1.000000001) * 100", () => {
     expect_refusal("map f nowhere t", 2, "nowhere: no such file or folder")
     expect_refusal("map f bay wet", 2, "'wet' isn't one of the names: t, big")
     expect_refusal("map f bay t --hour 3", 2, "hour 3 isn't one of the hours: 0, 6")
+    expect_refusal(
+      "draft f bay",
+      1,
+      `the formulas have no line such as: warn "Frost" where cold covers 30%`,
+    )
     expect_refusal("map bay bay t", 1, "bay:1:6: expected '='")
     expect_refusal(
       "map f f t",

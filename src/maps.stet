@@ -1,4 +1,5 @@
 // Draws layers as text maps.
+import unicode
 import ./evaluation { Layer }
 import ./number { Places }
 import ./terrain { Place, Terrain }
@@ -57,4 +58,15 @@ pub fn legend(layer: Layer) -> Str {
 
 pub fn of_layer(land: Terrain, layer: Layer, places: Places) -> Text {
   draw(land, cell => symbol(layer, cell, places)) + "{legend(layer)}\n"
+}
+
+pub fn of_districts(land: Terrain) -> Text {
+  var codes = List<Text>.filled(land.cell_count(), "."), key = List<List<Text>>()
+  for district in land.districts {
+    for cell in district.cells { codes[cell] = district.code }
+    key.push([district.code, district.name, district.cells.size.with_noun("cell", "cells")])
+  }
+
+  map = draw(land, cell => codes[cell])
+  "{map}. no district  ~ sea\n\n{unicode.format_table(key, [:left, :left, :right])}"
 }

@@ -1,0 +1,150 @@
+// The draft warnings: a map and the districts' verdicts for each hour, and a summary of them all.
+import unicode
+import ./districts { Tally, Verdict }
+import ./evaluation
+import ./forecast { Forecast, Hour }
+import ./formulas { Formulas, Warning }
+import ./maps
+import ./number
+import ./terrain { District, Terrain }
+import ./truth { Truth }
+
+// A district's verdict, and the counts behind it.
+pub data Finding { tally: Tally, verdict: Verdict, reason: Text }
+
+pub fn judge(compiled: Formulas, warning: Warning, mask: [Truth], district: District) -> Finding {
+  claim result.tally == Tally.new(mask, district.cells)
+  claim result.verdict == result.tally.verdict(warning.coverage, compiled.need_valid)
+
+  tally = Tally.new(mask, district.cells)
+  verdict = tally.verdict(warning.coverage, compiled.need_valid)
+  if not tally.has_enough(compiled.need_valid) {
+    return Finding { tally, verdict, reason: too_few(tally.valid, tally.total, compiled) }
+  }
+
+  needed = warning.coverage.cells_needed(tally.valid)
+  var reason = "{tally.yes} of {tally.valid} valid cells, needs {needed}"
+  if tally.missing() > 0 { reason.add("; {tally.missing()} missing") }
+  if verdict is :unknown or tally.could_overturn(verdict, warning.coverage) {
+    reason.add(", which could tip it")
+  }
+
+  Finding { tally, verdict, reason }
+}
+
+pub fn too_few(valid: Size, total: Size, compiled: Formulas) -> Text {
+  "only {valid} of {total} cells valid, needs {districts.cells_in_share(compiled.need_valid, total)}"
+}
+
+pub fn heading(warning: Warning) -> Text {
+  coverage = match warning.coverage {
+    :percent(percent) => "{number.text(percent)}%"
+    :cells(count) => count.with_noun("cell", "cells")
+  }
+
+  "{warning.title}, where {warning.name} covers {coverage}"
+}
+
+// A cell that's in no district is drawn as if its district were clear.
+table symbol(verdict: Verdict, value: Truth) -> Str {
+  _          | :unknown => "?"
+  :qualifies | :yes     => "#"
+  :qualifies | :no      => "+"
+  _          | :yes     => "o"
+  :unknown   | :no      => ":"
+  :clear     | :no      => "."
+}
+
+const legend = """
+  # met, warned  + rest of a warned district  o met, not warned
+  : rest of an unknown district  ? missing  . not met  ~ sea
+  """
+
+fn warning_map(land: Terrain, mask: [Truth], findings: [Finding]) -> Text {
+  var verdicts = List.filled(mask.size, Verdict.clear)
+  for index, district in land.districts {
+    for cell in district.cells { verdicts[cell] = findings[index].verdict }
+  }
+
+  maps.draw(land, cell => symbol(verdicts[cell], mask[cell])) + "{legend}\n"
+}
+
+fn findings_table(land: Terrain, findings: [Finding]) -> Text {
+  var rows = List<List<Text>>()
+  for index, district in land.districts {
+    rows.push([district.code, district.name, findings[index].verdict.word, findings[index].reason])
+  }
+
+  unicode.format_table(rows, [])
+}
+
+table summary_mark(verdict: Verdict) -> Str {
+  :qualifies => "WARN"
+  :clear     => "-"
+  :unknown   => "?"
+}
+
+// A table with a row for each district, to which each hour adds a column.
+type Summary { rows: List<List<Text>> }
+
+fn Summary.new(land: Terrain) -> Summary {
+  var rows: List<List<Text>> = [["", "Hour"]]
+  for district in land.districts { rows.push([district.code, district.name]) }
+  Summary { rows }
+}
+
+fn Summary.add_hour(edit self, hour: Size, findings: [Finding]) {
+  @rows[0].push("{hour}")
+  for index, finding in findings { @rows[index + 1].push(summary_mark(finding.verdict)) }
+}
+
+fn Summary.text(self) -> Text {
+  alignments = List.filled_by(@rows[0].size, column => {
+    if column < 2 { unicode.Align.left } else { unicode.Align.right }
+  })
+
+  unicode.format_table(@rows, alignments)
+}
+
+// Names the grids that the warnings use and this hour doesn't have.
+fn absence_notes(compiled: Formulas, supplied: Forecast, hour: Hour) -> List<Text> {
+  var notes = List<Text>()
+  for id, is_needed in evaluation.needed_steps(compiled, compiled.warnings.map(w => w.mask)) {
+    if is_needed
+        and compiled.steps[id].operation is :grid(name)
+        and supplied.grid(name, hour) is none {
+      notes.push("Hour {hour.number} has no grid {name}, so it's missing in every cell.\n")
+    }
+  }
+
+  notes
+}
+
+pub fn write(
+  compiled: Formulas,
+  supplied: Forecast,
+  hours: [read Hour],
+  is_summary_only: Bool,
+) -> Text {
+  land = supplied.terrain
+  masks = compiled.warnings.map(warning => warning.mask)
+  var paragraphs = List<Text>(), summaries = compiled.warnings.map(_ => Summary.new(land))
+  for hour in hours {
+    paragraphs.append(absence_notes(compiled, supplied, hour))
+    layers = evaluation.evaluate(compiled, supplied, hour, masks)
+    for index, warning in compiled.warnings {
+      mask = layers.mask(warning.mask)
+      findings = land.districts.map(district => judge(compiled, warning, mask, district))
+      summaries[index].add_hour(hour.number, findings)
+      if is_summary_only { continue }
+      paragraphs.push("Hour {hour.number}: {heading(warning)}\n{warning_map(land, mask, findings)}")
+      if not findings.is_empty() { paragraphs.push(findings_table(land, findings)) }
+    }
+  }
+
+  for index, warning in compiled.warnings {
+    paragraphs.push("Summary: {heading(warning)}\n{summaries[index].text()}")
+  }
+
+  paragraphs.join("\n")
+}
