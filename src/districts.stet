@@ -1,5 +1,7 @@
-// Decides whether a district qualifies for a warning.
-import ./number { Number, units_in_one }
+// Decides whether a district qualifies for a warning, and sums up a grid by district.
+import ./forecast { Grid }
+import ./number { Number, Statistic, units_in_one }
+import ./terrain { Terrain }
 import ./truth { Truth }
 
 pub type Percent = Number where 0 <= it <= 100
@@ -96,4 +98,43 @@ pub fn Tally.could_overturn(self, verdict: Verdict, coverage: Coverage) -> Bool 
     :clear => @yes + @missing() >= needed
     :unknown => false
   }
+}
+
+fn statistic_of(
+  values: [Number?],
+  cells: [Size],
+  statistic: Statistic,
+  need_valid: Percent,
+) -> Number? {
+  valid = cells.filter_map(cell => values[cell])
+  if valid.size < cells_in_share(need_valid, cells.size) { return none }
+  match statistic {
+    :mean => number.mean(valid.sum(value => i128(value.units)), valid.size)
+    :lowest => valid.min()
+    :highest => valid.max()
+  }
+}
+
+// Gives each cell the statistic of its district's valid values. It's missing if there are too few
+// of those, or if the cell is in no district.
+pub fn summarize(
+  land: Terrain,
+  values: [Number?],
+  statistic: Statistic,
+  need_valid: Percent,
+) -> Grid {
+  var output = Grid.filled(values.size, none)
+  for district in land.districts {
+    summary = statistic_of(values, district.cells, statistic, need_valid)
+    for cell in district.cells { output[cell] = summary }
+  }
+
+  output
+}
+
+// The mean of these over a district is the percentage of its valid cells that are yes.
+pub table as_percent(value: Truth) -> Number? {
+  :yes     => 100
+  :no      => 0
+  :unknown => none
 }

@@ -1,5 +1,6 @@
 // Works out the formulas for one hour. Each step makes a new layer, and no layer is ever changed,
 // so a cell can't see a result from a cell that was scanned before it.
+import ./districts
 import ./forecast { Forecast, Grid, Hour }
 import ./formulas { Formulas, StepId }
 import ./nearby
@@ -138,6 +139,13 @@ fn Layers.work_out(self, compiled: Formulas, id: StepId, supplied: Forecast, hou
     :large(cells) => :mask(@patches(inputs[0]).sizes().map(size => size.is_at_least(cells)))
     :containing => {
       :mask(@patches(inputs[0]).count_marked(@mask(inputs[1])).map(found => found.is_at_least(1)))
+    }
+    :by_district(statistic) => {
+      :numbers(districts.summarize(land, @numbers(inputs[0]), statistic, compiled.need_valid))
+    }
+    :district_percent => {
+      percents = @mask(inputs[0]).map(districts.as_percent)
+      :numbers(districts.summarize(land, percents, :mean, compiled.need_valid))
     }
   }
 }

@@ -107,3 +107,21 @@ test "a patch is picked by what it contains" {
   expect values("x = containing(patches(r > 0), r > 5)", rain) == "##??....??"
   expect values("x = containing(patches(r > 0), r == 0)", rain) == "????....??"
 }
+
+test "a district is summed up from its valid cells, if it has enough" {
+  two = """
+    cell 1 km
+    district A Ash
+    district B Birch
+    map
+    A A A A B B .
+    hour 0
+    grid r
+    1 2 6 ? 7 ? 9
+    """
+  expect values("x = district_mean(r)", two) == "3 3 3 3 ? ? ?"
+  expect values("x = district_lowest(r)", two) == "1 1 1 1 ? ? ?"
+  expect values("x = district_highest(r)  need 50% valid", two) == "6 6 6 6 7 7 ?"
+  expect values("x = district_percent(r > 1)", two).starts_with("66.666666667 ")
+  expect values("x = district_mean(r)  need 76% valid", two) == "? ? ? ? ? ? ?"
+}

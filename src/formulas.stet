@@ -30,6 +30,8 @@ pub type Operation =
   | area
   | large(cells: i128)
   | containing
+  | by_district(Statistic)
+  | district_percent
 
 // A position in the list of steps.
 pub type StepId = Size

@@ -25,6 +25,10 @@ type Function =
   | area
   | large
   | containing
+  | district_mean
+  | district_lowest
+  | district_highest
+  | district_percent
 
 type Parser { input: scan.Scanner, land: read Terrain, output: Formulas, has_need: Bool = false }
 
@@ -282,7 +286,7 @@ data Call { operation: Operation, inputs: List<StepId>, gives: Kind }
 
 fn Parser.arguments(edit self, function: Function) -> Call {
   match function {
-    :abs => Call { operation: :absolute, inputs: [@expression_of(:numbers)], gives: :numbers }
+    :abs => @unary(:absolute, :numbers, :numbers)
     :min => @pair(:least)
     :max => @pair(:greatest)
     :missing => Call { operation: :is_missing, inputs: [@expression(:disjunction)], gives: :mask }
@@ -293,8 +297,8 @@ fn Parser.arguments(edit self, function: Function) -> Call {
       mask = @expression_of(:mask)
       Call { operation: :spread(@next_distance()), inputs: [mask], gives: :mask }
     }
-    :patches => Call { operation: :patches, inputs: [@expression_of(:mask)], gives: :patches }
-    :area => Call { operation: :area, inputs: [@expression_of(:patches)], gives: :numbers }
+    :patches => @unary(:patches, :mask, :patches)
+    :area => @unary(:area, :patches, :numbers)
     :large => {
       found = @expression_of(:patches)
       Call { operation: :large(@next_area()), inputs: [found], gives: :mask }
@@ -303,7 +307,15 @@ fn Parser.arguments(edit self, function: Function) -> Call {
       found = @expression_of(:patches)
       Call { operation: :containing, inputs: [found, @next_argument(:mask)], gives: :mask }
     }
+    :district_mean => @unary(:by_district(:mean), :numbers, :numbers)
+    :district_lowest => @unary(:by_district(:lowest), :numbers, :numbers)
+    :district_highest => @unary(:by_district(:highest), :numbers, :numbers)
+    :district_percent => @unary(:district_percent, :mask, :numbers)
   }
+}
+
+fn Parser.unary(edit self, operation: Operation, takes: Kind, gives: Kind) -> Call {
+  Call { operation, inputs: [@expression_of(takes)], gives }
 }
 
 fn Parser.nearby(edit self, statistic: Statistic) -> Call {
