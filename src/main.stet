@@ -5,32 +5,48 @@ import scan
 import system
 import ./draft
 import ./evaluation
+import ./explain
 import ./forecast { Forecast, Hour }
 import ./formulas { Formulas, StepId }
 import ./maps
 import ./number { Places }
 import ./parser
+import ./terrain { Place }
 
 // Turns forecast grids into draft warning areas, by formulas.
 type Command =
   | draft(formulas: cli.File, forecast: cli.File, DraftOptions)            // draft the warnings
   | map(formulas: cli.File, forecast: cli.File, names: Names, MapOptions)  // draw grids or formulas
-  | districts(forecast: cli.File)                                          // draw the districts
+  // show the calculation behind a cell
+  | explain(formulas: cli.File, forecast: cli.File, name: Text, ExplainOptions)
+  | districts(forecast: cli.File)  // draw the districts
 
+type Position = Int where it >= 1
 type Names = List<Text> where it.size > 0
 
 data DraftOptions {
-  hour: List<Size>,  // only this forecast hour (can be repeated)
+  hour: List<Size>,  // only this forecast hour
   summary: Bool,     // only the table of districts and hours
 }
 
 data MapOptions {
-  hour: List<Size>,    // only this forecast hour (can be repeated)
+  hour: List<Size>,    // only this forecast hour
   places: Places = 1,  // the decimal places to show
+}
+
+data ExplainOptions {
+  row: Position,     // the cell's row, from 1 at the top
+  column: Position,  // its column, from 1 at the left
+  hour: List<Size>,  // only this forecast hour
 }
 
 Command is cli.Cli
 DraftOptions is cli.Cli { hour as "--hour HOUR" }
+
+ExplainOptions is cli.Cli {
+  row as "-r --row", column as "-c --column", hour as "--hour HOUR"
+}
+
 MapOptions is cli.Cli { hour as "--hour HOUR" }
 
 table Problem | exit_code: u8 {
@@ -110,10 +126,26 @@ fn Inputs.draw_maps(self, names: [Text], options: MapOptions) -> Text {
   drawn.join("\n")
 }
 
+fn Inputs.explain_cell(self, name: Str, options: ExplainOptions) -> Text {
+  id = @step_named(name)
+  land = @supplied.terrain
+  if options.row > land.height() or options.column > land.width {
+    message = "the map has rows 1 to {land.height()} and columns 1 to {land.width}"
+    fail Stop { problem: :bad_request, message }
+  }
+
+  place = Place { row: options.row - 1, column: options.column - 1 }
+  hours = @chosen_hours(options.hour)
+  hours.map(hour => explain.write(@compiled, @supplied, hour, id, place)).join("\n")
+}
+
 fn answer(command: Command) -> Text {
   match command {
     :draft(formulas_file, forecast_file, options) => {
       read_inputs(formulas_file, forecast_file).write_draft(options)
+    }
+    :explain(formulas_file, forecast_file, name, options) => {
+      read_inputs(formulas_file, forecast_file).explain_cell(name, options)
     }
     :districts(forecast_file) => maps.of_districts(read_forecast(forecast_file).terrain)
     :map(formulas_file, forecast_file, names, options) => {

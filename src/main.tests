@@ -133,6 +133,26 @@ test "an hour that lacks a grid is unknown, and the draft says why" with scenari
   })
 }
 
+test "explain shows a cell's calculation, and its district's verdict" with scenarios {
+  with_formulas(`cold = t < 0  warn "Frost" where cold covers 50%`, () => {
+    expect_output(
+      "explain f bay cold --row 2 --column 2 --hour 0",
+      """
+        Hour 0, row 2, column 2, in district S
+        cold = t < 0  ->  yes
+          t  ->  -2
+        Frost, where cold covers 50%: S qualifies (1 of 2 valid cells, needs 1)
+        """,
+    )
+    expect_output(
+      "explain f bay t -r 1 -c 3 --hour 6",
+      "Hour 6, row 1, column 3 is at sea, and has no values.",
+    )
+    expect run_command("explain f bay t -r 0 -c 1").exit_code == 2
+    expect_refusal("explain f bay t -r 3 -c 1", 2, "the map has rows 1 to 2 and columns 1 to 4")
+  })
+}
+
 test "districts draws the districts" with scenarios {
   with_formulas("", () => {
     expect_output(

@@ -16,6 +16,11 @@ pub fn read(text: Str) -> Number? {
 
 pub fn text(value: Number) -> Text { value.text().without_trailing_zeros() }
 
+// The sum may be too large for a Number.
+pub fn total_text(values: [Number]) -> Text {
+  decimal.text(values.sum(value => i128(value.units)), 9).without_trailing_zeros()
+}
+
 pub type Places = Int where 0 <= it <= 9
 
 pub fn rounded_text(value: Number, places: Places) -> Text {

@@ -1,0 +1,259 @@
+// Shows the calculation behind one cell, as a tree. Every value in it is read from the layers that
+// the maps are drawn from.
+import ./districts
+import ./draft
+import ./evaluation { Layer, Layers }
+import ./forecast { Forecast, Hour }
+import ./formulas { Formulas, StepId }
+import ./maps
+import ./neighborhood { Reach }
+import ./number { Number, Statistic }
+import ./patches { Bounds, Patches }
+import ./terrain { District, Place, Terrain }
+import ./truth { Truth }
+
+// A neighborhood that reaches further than this is described but not drawn.
+const largest_drawn_reach = 7
+
+// How a step got its value. `source` is the cell at which its inputs are worth following.
+data Account { notes: List<Text>, source: Size }
+
+type Explainer { compiled: read Formulas, land: read Terrain, layers: read Layers }
+
+fn value_text(layer: Layer, cell: Size) -> Text {
+  match layer {
+    :numbers(values) => values[cell].map(number.text) else "missing"
+    :mask(values) => values[cell].name
+    :patches(found) => {
+      if found.label(cell) is some(label) { return "patch {label}" }
+      if found.mask[cell] is :unknown { "unknown" } else { "no patch" }
+    }
+  }
+}
+
+fn cells_text(count: Size) -> Text { count.with_noun("cell", "cells") }
+
+fn bounds_text(bounds: Bounds) -> Text {
+  if bounds.fewest == bounds.most { return cells_text(bounds.most) }
+  "{bounds.fewest} to {cells_text(bounds.most)}, depending on missing data"
+}
+
+fn Explainer.district_of(self, cell: Size) -> read District? {
+  @land.districts.first_where(district => district.cells.has(cell))
+}
+
+fn Explainer.nearest(self, cells: [Size], center: Size) -> Size? {
+  from = @land.places[center]
+  cells.min_by(cell => {
+    to = @land.places[cell]
+    (to.row - from.row).pow(2) + (to.column - from.column).pow(2)
+  })
+}
+
+// Draws the input around a cell. Land that isn't in its neighborhood is left blank.
+fn Explainer.window(self, layer: Layer, center: Size, cells: [Size], reach: Reach) -> List<Text> {
+  radius = reach.in_cells()
+  if radius > largest_drawn_reach { return [] }
+  Place { row, column } = @land.places[center]
+  corner = Place { row: max(row - radius, 0), column: max(column - radius, 0) }
+  height = min(row + radius + 1, @land.height()) - corner.row
+  width = min(column + radius + 1, @land.width) - corner.column
+  rows = List.filled_by(height, down => List.filled_by(width, across => {
+    cell = @land.cell_at(Place { row: corner.row + down, column: corner.column + across })
+      else return Text("~")
+    if not cells.has(cell) { return Text("") }
+    if layer is :numbers(values) {
+      values[cell].map(number.text) else "?"
+    } else {
+      maps.symbol(layer, cell, 0)
+    }
+  }))
+
+  // The symbols are made wide enough for every column to be numbered.
+  padded =
+    rows.map(symbols => symbols.map(symbol => symbol.pad_start("{corner.column + width}".size)))
+  maps.lay_out(corner, padded).lines().map(line => Text(line.trim_end()))
+}
+
+// Accounts for `result`, which is a statistic of `values` over `cells`.
+fn Explainer.statistic_account(
+  self,
+  statistic: Statistic,
+  values: [Number?],
+  cells: [Size],
+  center: Size,
+  result: Number,
+) -> Account {
+  valid = cells.filter_map(cell => values[cell])
+  var note = "the {statistic.name} of {valid.size.with_noun("valid cell", "valid cells")}"
+  if statistic is :mean { note.add(", whose sum is {number.total_text(valid)}") }
+  if valid.size < cells.size { note.add(", leaving out {cells.size - valid.size} missing") }
+  if statistic is :mean { return Account { notes: [note], source: center } }
+  source = @nearest(cells.filter(cell => values[cell] == result), center)
+    else panic("an extreme is one of the values")
+  Account { notes: [note], source }
+}
+
+fn Explainer.nearby_account(
+  self,
+  id: StepId,
+  cell: Size,
+  statistic: Statistic,
+  reach: Reach,
+) -> Account {
+  result = @layers.numbers(id)[cell]
+    else return Account { notes: ["the cell itself is missing"], source: cell }
+  input = @compiled.steps[id].inputs[0]
+  cells = neighborhood.cells_around(@land, reach, cell)
+  var account = @statistic_account(statistic, @layers.numbers(input), cells, cell, result)
+  account.notes.append(@window(@layers.get(input), cell, cells, reach))
+  account
+}
+
+fn Explainer.spread_account(self, id: StepId, cell: Size, reach: Reach) -> Account {
+  input = @compiled.steps[id].inputs[0]
+  mask = @layers.mask(input)
+  cells = neighborhood.cells_around(@land, reach, cell)
+  counts = [Truth.yes, :no, :unknown].map(value => {
+    "{cells.count(other => mask[other] == value)} {value.name}"
+  })
+
+  result = @layers.mask(id)[cell]
+  source = @nearest(cells.filter(other => mask[other] == result), cell)
+    else panic("a spread value comes from a neighbor")
+  var notes: List<Text> = ["{cells_text(cells.size)} in reach over land: {counts.join(", ")}"]
+  notes.append(@window(@layers.get(input), cell, cells, reach))
+  Account { notes, source }
+}
+
+fn Explainer.district_account(
+  self,
+  id: StepId,
+  cell: Size,
+  values: [Number?],
+  statistic: Statistic,
+) -> Account {
+  district = @district_of(cell) else return Account { notes: ["in no district"], source: cell }
+  if @layers.numbers(id)[cell] is some(result) {
+    var account = @statistic_account(statistic, values, district.cells, cell, result)
+    account.notes[0] = "district {district.code}: {account.notes[0]}"
+    return account
+  }
+
+  valid = district.cells.count(other => values[other] is not none)
+  note = "district {district.code}: {draft.too_few(valid, district.cells.size, @compiled)}"
+  Account { notes: [note], source: cell }
+}
+
+fn patch_notes(found: Patches, cell: Size, lead: Str, bounds: Bounds) -> List<Text> {
+  if found.mask[cell] is :no { [] } else { ["{lead} {bounds_text(bounds)}"] }
+}
+
+fn Explainer.account(self, id: StepId, cell: Size) -> Account {
+  inputs = @compiled.steps[id].inputs
+  notes: List<Text> = match @compiled.steps[id].operation {
+    :nearby(statistic, reach) => return @nearby_account(id, cell, statistic, reach)
+    :spread(reach) => return @spread_account(id, cell, reach)
+    :by_district(statistic) =>
+      return @district_account(id, cell, @layers.numbers(inputs[0]), statistic)
+    :district_percent => return @percent_account(id, cell)
+    :patches => {
+      found = @layers.patches(id)
+      patch_notes(found, cell, "the patch has", found.sizes()[cell])
+    }
+    :containing => {
+      found = @layers.patches(inputs[0])
+      marked = found.count_marked(@layers.mask(inputs[1]))[cell]
+      patch_notes(found, cell, "in the patch, {@compiled.wording(inputs[1])} holds in", marked)
+    }
+    :large(cells) => ["a patch needs {cells} or more cells"]
+    :area => ["in km2, with cells of {number.text(@land.cell_km)} km a side"]
+    :arithmetic(:divide) if @layers.numbers(inputs[1])[cell] == 0 => ["a division by zero"]
+    :constant(_) | :grid(_) | :named(_) | :arithmetic(_) | :negate | :absolute | :choose => []
+    :compare(_) | :is_missing | :opposite | :both | :either => []
+  }
+
+  Account { notes, source: cell }
+}
+
+fn Explainer.percent_account(self, id: StepId, cell: Size) -> Account {
+  district = @district_of(cell) else return Account { notes: ["in no district"], source: cell }
+  tally = districts.Tally.new(@layers.mask(@compiled.steps[id].inputs[0]), district.cells)
+  counts = if tally.has_enough(@compiled.need_valid) {
+    "{tally.yes} of {tally.valid} valid cells"
+  } else {
+    draft.too_few(tally.valid, tally.total, @compiled)
+  }
+
+  Account { notes: ["district {district.code}: {counts}"], source: cell }
+}
+
+data Branch { id: StepId, cell: Size, depth: Size, is_elsewhere: Bool }
+
+// A long formula makes a deep tree, so this keeps a stack of its own.
+fn Explainer.tree(self, root: StepId, cell: Size) -> Text {
+  var text = "", shown = Set<(StepId, Size)>()
+  var pending: List<Branch> = [Branch { id: root, cell, depth: 0, is_elsewhere: false }]
+  while pending.pop() is some(branch) {
+    indent = "  ".repeat(branch.depth)
+    text.add(indent)
+    if branch.is_elsewhere { text.add("at {@land.places[branch.cell]}: ") }
+    text.add(
+      "{@compiled.wording(branch.id)}  ->  {value_text(@layers.get(branch.id), branch.cell)}"
+    )
+
+    // A formula's name shares a line with its outermost step.
+    step = @compiled.steps[branch.id]
+    id = if step.operation is :named(_) and not @has_name(step.inputs[0]) {
+      step.inputs[0]
+    } else {
+      branch.id
+    }
+
+    inputs = @compiled.steps[id].inputs
+    if not inputs.is_empty() and shown.has((id, branch.cell)) {
+      text.add("  (as above)\n")
+      continue
+    }
+
+    shown.add((id, branch.cell))
+    text.add("\n")
+    account = @account(id, branch.cell)
+    for note in account.notes { text.add("{indent}  | {note}\n") }
+    for input in reverse inputs {
+      if @compiled.steps[input].operation is :constant(_) { continue }
+      is_elsewhere = account.source != branch.cell
+      pending.push(Branch {
+        id: input,
+        cell: account.source,
+        depth: branch.depth + 1,
+        is_elsewhere,
+      })
+    }
+  }
+
+  text
+}
+
+fn Explainer.has_name(self, id: StepId) -> Bool {
+  @compiled.steps[id].operation is :named(_) | :grid(_)
+}
+
+pub fn write(compiled: Formulas, supplied: Forecast, hour: Hour, id: StepId, place: Place) -> Text {
+  heading = "Hour {hour.number}, {place}"
+  cell = supplied.terrain.cell_at(place) else return "{heading} is at sea, and has no values.\n"
+  layers = evaluation.evaluate(compiled, supplied, hour, [id])
+  explainer = Explainer { compiled, land: supplied.terrain, layers }
+  tree = explainer.tree(id, cell)
+  district = explainer.district_of(cell) else return "{heading}, in no district\n{tree}"
+
+  var text = "{heading}, in district {district.code}\n{tree}"
+  for warning in compiled.warnings.filter(warning => warning.mask == id) {
+    finding = draft.judge(compiled, warning, layers.mask(id), district)
+    text.add(
+      "{draft.heading(warning)}: {district.code} {finding.verdict.word} ({finding.reason})\n"
+    )
+  }
+
+  text
+}

@@ -1,0 +1,73 @@
+import ./parser
+
+const inlet = """
+  cell 2 km
+  district A Ash
+  map
+  A A A ~ .
+  A A A ~ .
+  hour 0
+  grid r
+  1 2 ? ~ 50
+  0 4 9 ~ 50
+  """
+
+// Explains the formula named x, and leaves out the heading.
+fn explained(source: Str, row: Int, column: Int) -> Text {
+  supplied = forecast.parse(inlet)
+  compiled = parser.parse(source, supplied)
+  place = Place { row: row - 1, column: column - 1 }
+  write(compiled, supplied, supplied.hours[0], compiled.names["x"], place).lines()[1..].join("\n")
+}
+
+test "a mean shows the neighbors that went into it" {
+  expect explained("x = smooth(r, 4 km)", 2, 3) == """
+    x = smooth(r, 4 km)  ->  3.75
+      | the mean of 4 valid cells, whose sum is 15, leaving out 1 missing
+      |   1 2 3 4 5
+      | 1   2 ? ~
+      | 2 0 4 9 ~
+      r  ->  9
+    """
+}
+
+test "a spread is followed to the nearest cell that caused it" {
+  expect explained("wet = large(patches(r > 3), 8 km2)\nx = spread(wet, 3 km)", 1, 1) == """
+    x = spread(wet, 3 km)  ->  yes
+      | 4 cells in reach over land: 1 yes, 3 no, 0 unknown
+      |   1 2
+      | 1 . .
+      | 2 . #
+      at row 2, column 2: wet = large(patches(r > 3), 8 km2)  ->  yes
+        | a patch needs 2 or more cells
+        patches(r > 3)  ->  patch 2
+          | the patch has 2 to 3 cells, depending on missing data
+          r > 3  ->  yes
+            r  ->  4
+    """
+}
+
+test "district summaries give their counts" {
+  expect explained("x = district_highest(r)", 1, 1) == """
+    x = district_highest(r)  ->  9
+      | district A: the highest of 5 valid cells, leaving out 1 missing
+      at row 2, column 3: r  ->  9
+    """
+  expect explained("x = district_percent(r > 3)", 1, 1).contains("| district A: 2 of 5 valid cells")
+  expect explained("x = {each("district_mean(r)", "district_percent(r > 3)")} need 90% valid", 1, 1)
+    .contains("| district A: only 5 of 6 cells valid, needs 6")
+  expect explained("x = district_mean(r)", 1, 5).contains("| in no district")
+}
+
+test "a missing value says why, and a formula that's used twice is shown once" {
+  expect explained("y = 1 / r\nx = y + y", 2, 1) == """
+    x = y + y  ->  missing
+      y = 1 / r  ->  missing
+        | a division by zero
+        r  ->  0
+      y = 1 / r  ->  missing  (as above)
+    """
+  expect explained("x = lowest(r, 2 km)", 1, 3).contains("| the cell itself is missing")
+  expect explained("x = containing(patches(r > 0), r > 20)", 1, 1)
+    .contains("| in the patch, r > 20 holds in 0 to 1 cell, depending on missing data")
+}
