@@ -1,0 +1,230 @@
+// Tries the rules in NOTES.md on generated forecasts, from the text of the files onward.
+import random
+import ./evaluation { Layers }
+import ./explain
+import ./forecast { Forecast }
+import ./formulas { Formulas }
+import ./maps
+import ./parser
+import ./plain_geometry
+import ./terrain { Place }
+
+type Side = Int where 1 <= it <= 8
+type Rarity = Int where 0 <= it <= 40  // as a percentage
+type Radius = Int where 0 <= it <= 9   // in kilometers, with cells of 2 km
+type Area = Int where 1 <= it <= 9     // in cells
+
+data Scene {
+  height: Side,
+  width: Side,
+  sea: Rarity,
+  missing: Rarity,
+  radius: Radius,
+  area: Area,
+  seed: u64,
+}
+
+data Square { is_sea: Bool, is_in_district: Bool, value: Int? }
+
+type Squares = List<List<Square>>
+
+fn Scene.squares(self) -> Squares {
+  var rng = random.new(@seed)
+  var squares = List.filled_by(@height, _ => List.filled_by(@width, _ => Square {
+    is_sea: rng.below(100) < @sea,
+    is_in_district: rng.below(3) > 0,
+    value: if rng.below(100) < @missing { none } else { rng.below(13) - 6 },
+  }))
+
+  // A district has to have a cell.
+  squares[0][0].is_sea = false
+  squares[0][0].is_in_district = true
+  squares
+}
+
+fn Scene.source(self) -> Text {
+  """
+    wet = r > 0
+    blobs = patches(wet)
+    near = spread(wet, {@radius} km)
+    big = large(blobs, {@area} cells)
+    heavy = containing(blobs, r > 4)
+    size = area(blobs)
+    mixed = spread(big and not heavy, {@radius} km) or not near
+    mean = smooth(r, {@radius} km)
+    low = lowest(r, {@radius} km)
+    high = highest(r, {@radius} km)
+    twice = smooth(mean / 7, 3 km) - district_mean(mean) + district_percent(big)
+    peak = district_highest(r) - district_lowest(if wet then r else -abs(r))
+    """
+}
+
+const masks: List<Text> = ["wet", "near", "big", "heavy", "mixed"]
+const numbers: List<Text> = ["size", "mean", "low", "high", "twice", "peak"]
+
+fn rows_text(squares: Squares, word: fn(Square) -> Text) -> Text {
+  squares.map(row => row.map(square => word(square)).join(" ")).join("\n")
+}
+
+type Outcome { supplied: Forecast, compiled: Formulas, layers: Layers }
+
+fn Scene.run(self, squares: Squares) -> Outcome {
+  map = rows_text(squares, s => if s.is_sea { "~" } else if s.is_in_district { "A" } else { "." })
+  grid = rows_text(squares, square => square.value.map(value => "{value}") else "?")
+  supplied = forecast.parse("cell 2 km\ndistrict A Ash\nmap\n{map}\nhour 0\ngrid r\n{grid}")
+  compiled = parser.parse(@source(), supplied)
+  layers = evaluation.evaluate(compiled, supplied, supplied.hours[0], compiled.names.values())
+  Outcome { supplied, compiled, layers }
+}
+
+// What a map with every decimal place shows.
+fn Outcome.at(self, name: Str, place: (Int, Int)) -> Text {
+  cell = @supplied.terrain.cell_at(Place { row: place.0, column: place.1 }) else return "~"
+  maps.symbol(@layers.get(@compiled.names[name]), cell, 9)
+}
+
+fn places_where(squares: Squares, is_wanted: fn(Square) -> Bool) -> List<(Int, Int)> {
+  var places = List<(Int, Int)>()
+  for row, line in squares {
+    for column, square in line {
+      if is_wanted(square) { places.push((row, column)) }
+    }
+  }
+
+  places
+}
+
+// A whole number or a fraction as a map shows it. No mean of 64 cells lies halfway at nine places.
+fn shown(total: Int, count: Int = 1) -> Text { (F64(total) / F64(count)).to_fixed(9) }
+
+test "neighborhood operations match a plain version" (scene: Scene) {
+  squares = scene.squares()
+  outcome = scene.run(squares)
+  (sea, land) = (places_where(squares, s => s.is_sea), places_where(squares, s => not s.is_sea))
+  for place in land {
+    values = land
+      .filter(other => plain_geometry.are_neighbors(place, other, scene.radius.pow(2) / 4, sea))
+      .map(other => squares[other.0][other.1].value)
+    valid = values.filter_map(value => value)
+    near = if valid.any(value => value > 0) {
+      "#"
+    } else if valid.size < values.size {
+      "?"
+    } else {
+      "."
+    }
+
+    expect outcome.at("near", place) == near
+
+    statistics = ["mean", "low", "high"].map(name => outcome.at(name, place))
+    if squares[place.0][place.1].value is none {
+      expect statistics == ["?", "?", "?"]
+    } else {
+      rising = valid.sorted()
+      expect statistics
+        == [shown(valid.sum(), valid.size), shown(rising[0]), shown(rising[valid.size - 1])]
+    }
+  }
+}
+
+// Grows a patch from one of its cells, until no more can be added.
+fn plain_patch(start: (Int, Int), wet: [(Int, Int)], sea: [(Int, Int)]) -> List<(Int, Int)> {
+  var patch = wet.filter(place => place == start), done = 0
+  while done < patch.size {
+    from = patch[done]
+    for to in wet {
+      is_touching = (from.0 - to.0).abs() <= 1 and (from.1 - to.1).abs() <= 1
+      is_parted = sea.has((from.0, to.1)) and sea.has((to.0, from.1))
+      if is_touching and not is_parted { patch.push_unique(to) }
+    }
+
+    done += 1
+  }
+
+  patch
+}
+
+test "patches match a plain version when nothing is missing" (drawn: Scene) {
+  scene = Scene { ..drawn, missing: 0 }
+  squares = scene.squares()
+  outcome = scene.run(squares)
+  sea = places_where(squares, s => s.is_sea)
+  wet = places_where(squares, s => not s.is_sea and s.value is some(value) and value > 0)
+  for place in places_where(squares, s => not s.is_sea) {
+    patch = plain_patch(place, wet, sea)
+    is_heavy = patch.any(other => squares[other.0][other.1].value is some(value) and value > 4)
+    expect outcome.at("size", place) == shown(4 * patch.size)
+    expect outcome.at("big", place) == if patch.size >= scene.area { "#" } else { "." }
+    expect outcome.at("heavy", place) == if is_heavy { "#" } else { "." }
+    expect wet.all(
+      other => patch.has(other) == (outcome.at("blobs", other) == outcome.at("blobs", place))
+    )
+  }
+}
+
+test "filling in the missing cells never changes a mask or an area that was known" (scene: Scene) {
+  squares = scene.squares()
+  var rng = random.new(~scene.seed), filled = copy squares
+  filler = each(some(-1), some(6), none)
+  for edit row in filled {
+    for edit square in row {
+      square.value = square.value else filler else rng.below(13) - 6
+    }
+  }
+
+  (before, after) = (scene.run(squares), scene.run(filled))
+  for place in places_where(squares, _ => true) {
+    for name in masks + ["size"] {
+      expect before.at(name, place) == "?" or before.at(name, place) == after.at(name, place)
+    }
+  }
+}
+
+type Turn = transpose | mirror | flip
+
+fn Turn.move(self, place: (Int, Int), scene: Scene) -> (Int, Int) {
+  match self {
+    :transpose => (place.1, place.0)
+    :mirror => (place.0, scene.width - 1 - place.1)
+    :flip => (scene.height - 1 - place.0, place.1)
+  }
+}
+
+test "turning the forecast turns the answers" (scene: Scene, turn: Turn) {
+  squares = scene.squares()
+  (height, width) = if turn is :transpose {
+    (scene.width, scene.height)
+  } else {
+    (scene.height, scene.width)
+  }
+
+  turned = List.filled_by(height, row => List.filled_by(width, column => {
+    from = turn.move((row, column), scene)
+    squares[from.0][from.1]
+  }))
+
+  (before, after) = (scene.run(squares), scene.run(turned))
+  for place in places_where(squares, _ => true) {
+    for name in masks + numbers {
+      expect before.at(name, place) == after.at(name, turn.move(place, scene))
+    }
+  }
+}
+
+test "an explanation has the map's value" (scene: Scene, chosen: u8) {
+  outcome = scene.run(scene.squares())
+  land = outcome.supplied.terrain
+  place = land.places[Int(chosen) % land.cell_count()]
+  for name in masks + numbers {
+    id = outcome.compiled.names[name]
+    text = explain.write(outcome.compiled, outcome.supplied, outcome.supplied.hours[0], id, place)
+    expected = match outcome.at(name, (place.row, place.column)) {
+      "#" => "yes"
+      "." => "no"
+      "?" => if masks.has(name) { "unknown" } else { "missing" }
+      digits => digits.without_trailing_zeros()
+    }
+
+    expect text.lines()[1].ends_with("  ->  {expected}")
+  }
+}
