@@ -27,10 +27,25 @@ fn map_neighborhoods<T: Plain>(
   output
 }
 
-// For each position, the first cell from there on that has this value, or else the mask's size.
+// Whether `next` is the first cell from `start` on that has this value, or else the mask's size.
+spec fn is_next(next: Int, start: Int, mask: [Truth], value: Truth) -> Bool {
+  start <= next <= mask.size
+    and (next == mask.size or mask[next] == value)
+    and every cell in start..next { mask[cell] != value }
+}
+
+spec fn is_index_of(next: [Size], mask: [Truth], value: Truth) -> Bool {
+  next.size == mask.size and every cell in 0..mask.size { is_next(next[cell], cell, mask, value) }
+}
+
 fn next_cells(mask: [Truth], value: Truth) -> List<Size> {
+  claim is_index_of(result, mask, value)
+
   var next = List<Size>.filled(mask.size, mask.size), found: Size = mask.size
   for cell in reverse 0..mask.size {
+    invariant next.size == mask.size and is_next(found, cell, mask, value)
+    invariant every done in cell..mask.size { is_next(next[done], done, mask, value) }
+
     if mask[cell] == value { found = cell }
     next[cell] = found
   }
@@ -38,20 +53,34 @@ fn next_cells(mask: [Truth], value: Truth) -> List<Size> {
   next
 }
 
-fn spread_over(runs: [Run], next_yes: [Size], next_unknown: [Size]) -> Truth {
-  if runs.any(run => next_yes[run.start] < run.end) { return :yes }
-  if runs.any(run => next_unknown[run.start] < run.end) { :unknown } else { :no }
+// A mask, with where its next yes and its next unknown are from each cell.
+type IndexedMask { mask: List<Truth>, next_yes: List<Size>, next_unknown: List<Size> }
+  claim is_index_of(@next_yes, @mask, :yes), is_index_of(@next_unknown, @mask, :unknown)
+
+fn IndexedMask.new(mask: [Truth]) -> IndexedMask {
+  claim result.mask == mask
+
+  IndexedMask { mask, next_yes: next_cells(mask, :yes), next_unknown: next_cells(mask, :unknown) }
+}
+
+fn IndexedMask.spread_over(self, runs: [Run]) -> Truth {
+  require runs.all(run => run.end <= @mask.size)
+  claim (result is :yes) == any run in runs {
+    any cell in run.start..run.end { @mask[cell] is :yes }
+  }
+
+  claim (result is :no) == every run in runs {
+    every cell in run.start..run.end { @mask[cell] is :no }
+  }
+
+  if runs.any(run => @next_yes[run.start] < run.end) { return :yes }
+  if runs.any(run => @next_unknown[run.start] < run.end) { :unknown } else { :no }
 }
 
 // Yes where any neighbor is yes, and no only where every neighbor is no.
 pub fn spread(land: Terrain, mask: [Truth], reach: Reach) -> List<Truth> {
-  (next_yes, next_unknown) = (next_cells(mask, :yes), next_cells(mask, :unknown))
-  map_neighborhoods(
-    land,
-    reach,
-    Truth.unknown,
-    (_, runs) => spread_over(runs, next_yes, next_unknown),
-  )
+  indexed = IndexedMask.new(mask)
+  map_neighborhoods(land, reach, Truth.unknown, (_, runs) => indexed.spread_over(runs))
 }
 
 // The sum and the count of the valid values that come before a cell.
