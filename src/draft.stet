@@ -39,7 +39,7 @@ pub fn too_few(valid: Size, total: Size, compiled: Formulas) -> Text {
 pub fn heading(warning: Warning) -> Text {
   coverage = match warning.coverage {
     :percent(percent) => "{number.text(percent)}%"
-    :cells(count) => count.with_noun("cell", "cells")
+    :cells(count) => number.cells_text(count)
   }
 
   "{warning.title}, where {warning.name} covers {coverage}"

@@ -7,7 +7,7 @@ import ./forecast { Forecast, Hour }
 import ./formulas { Formulas, StepId }
 import ./maps
 import ./neighborhood { Reach }
-import ./number { Number, Statistic }
+import ./number { Number, Statistic, cells_text }
 import ./patches { Bounds, Patches }
 import ./terrain { District, Place, Terrain }
 import ./truth { Truth }
@@ -30,8 +30,6 @@ fn value_text(layer: Layer, cell: Size) -> Text {
     }
   }
 }
-
-fn cells_text(count: Size) -> Text { count.with_noun("cell", "cells") }
 
 fn bounds_text(bounds: Bounds) -> Text {
   if bounds.fewest == bounds.most { return cells_text(bounds.most) }
@@ -85,7 +83,8 @@ fn Explainer.statistic_account(
   result: Number,
 ) -> Account {
   valid = cells.filter_map(cell => values[cell])
-  var note = "the {statistic.name} of {valid.size.with_noun("valid cell", "valid cells")}"
+  var note =
+    "the {statistic.name} of {valid.size} valid {if valid.size == 1 { "cell" } else { "cells" }}"
   if statistic is :mean { note.add(", whose sum is {number.total_text(valid)}") }
   if valid.size < cells.size { note.add(", leaving out {cells.size - valid.size} missing") }
   if statistic is :mean { return Account { notes: [note], source: center } }

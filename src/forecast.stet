@@ -97,7 +97,7 @@ fn Header.add(edit self, section: Section) {
 fn Line.words(self, width: Size) -> List<Str> {
   words = @text.words().list()
   if words.size != width {
-    fail @mistake("this row has {words.size.with_noun("cell", "cells")}, but the map has {width}")
+    fail @mistake("this row has {number.cells_text(words.size)}, but the map has {width}")
   }
 
   words

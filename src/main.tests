@@ -201,3 +201,56 @@ test "a reader that goes away ends the tool with 141" with scenarios {
     expect process.wait_for_exit(1m) == 141
   })
 }
+
+const example_formulas: [u8] = embed "../examples/ice.formulas"
+const example_forecast: [u8] = embed "../examples/fjord.forecast"
+
+test "the example gives the summary that README.md shows" with scenarios {
+  with_formulas("", () => {
+    write_file("ice", example_formulas)
+    write_file("fjord", example_forecast)
+    expect_output(
+      "draft ice fjord --summary",
+      """
+        Summary: Freezing rain, where ice covers 15%
+           Hour         0     3     6
+        N  North Shore  -     -     -
+        S  South Shore  -     -     -
+        I  Outer Isle   -     -     -
+        V  Long Valley  -  WARN  WARN
+        H  High Fell    -     -     ?
+        E  East Moor    -     -     -
+        """,
+    )
+  })
+}
+
+// Changes one byte, or cuts the input off there.
+fn damaged(input: [u8], position: u16, new_byte: u8?) -> List<u8> {
+  var bytes = copy input
+  index = Int(position) % bytes.size
+  if new_byte is some(byte) { bytes[index] = byte } else { bytes.truncate(index) }
+  bytes
+}
+
+test "a damaged file gives a draft or one message" (position: u16, new_byte: u8?, is_forecast: Bool)
+    with scenarios {
+  with_formulas("", () => {
+    write_file("ice", example_formulas)
+    write_file("fjord", example_forecast)
+    if is_forecast {
+      write_file("fjord", damaged(example_forecast, position, new_byte))
+    } else {
+      write_file("ice", damaged(example_formulas, position, new_byte))
+    }
+
+    outcome = run_command("draft ice fjord --summary")
+    if outcome.exit_code == 0 {
+      expect outcome.stdout.contains("Summary: ") and outcome.stderr.is_empty()
+    } else {
+      is_text = new_byte is not some(128..=255)
+      expect outcome.exit_code == if is_text { 1 } else { 2 }
+      expect outcome.stdout.is_empty() and outcome.stderr.lines().size == 1
+    }
+  })
+}

@@ -64,7 +64,7 @@ pub fn of_districts(land: Terrain) -> Text {
   var codes = List<Text>.filled(land.cell_count(), "."), key = List<List<Text>>()
   for district in land.districts {
     for cell in district.cells { codes[cell] = district.code }
-    key.push([district.code, district.name, district.cells.size.with_noun("cell", "cells")])
+    key.push([district.code, district.name, number.cells_text(district.cells.size)])
   }
 
   map = draw(land, cell => codes[cell])

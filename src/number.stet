@@ -21,6 +21,11 @@ pub fn total_text(values: [Number]) -> Text {
   decimal.text(values.sum(value => i128(value.units)), 9).without_trailing_zeros()
 }
 
+// Unlike `with_noun`, this adds no commas, so it matches the bare counts that it's printed beside.
+pub fn cells_text(count: Size) -> Text {
+  if count == 1 { "1 cell" } else { "{count} cells" }
+}
+
 pub type Places = Int where 0 <= it <= 9
 
 pub fn rounded_text(value: Number, places: Places) -> Text {
