@@ -17,7 +17,7 @@ pub table Verdict | word: Str {
 
 // Whether `part` is at least this percentage of `whole`, in exact arithmetic.
 spec fn is_share(part: Int, whole: Int, percent: Percent) -> Bool {
-  part * 100 * units_in_one >= percent.units * whole
+  part * Number(100).units >= percent.units * whole
 }
 
 spec fn covers(yes: Int, among: Int, coverage: Coverage) -> Bool {
