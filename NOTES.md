@@ -19,3 +19,19 @@
 5. A district with too few valid cells is unknown. It's never cleared, and never warned.
 6. An hour's answers come from that hour's grids and the fixed ones, and never from another hour.
 7. The explanation of a cell shows the same value as the map does.
+
+## Other rules that a user would notice
+- Nothing is printed until every hour has been worked out, so a failure never leaves half a draft.
+- Only the formulas that a command needs are worked out. Both sides of an `if` are, so a result
+  that's too large on the side that isn't chosen still stops the run.
+- Hours are whole numbers from 0. They can be in any order in the file, and are printed in rising
+  order.
+- A district that's declared but isn't on the map is a mistake, and so is a draft with no `warn`.
+- A name can't be given twice, or to both a grid and a formula. The words `warn`, `need`, `and`,
+  `or`, `not`, `if`, `then`, `else`, `km` and `km2` can't be names in formulas.
+- Patches are numbered in reading order, afresh for each hour. Formulas can't calculate with those
+  numbers, so that their order can't affect an answer.
+- `explain` draws a neighborhood that reaches up to 7 cells, and only gives the counts of a larger
+  one. Of several cells that could be the cause, it follows the nearest, and then the first in
+  reading order.
+- A formula that's nested more than about 300 parentheses deep is refused.
