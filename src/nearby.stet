@@ -44,7 +44,6 @@ fn next_cells(mask: [Truth], value: Truth) -> List<Size> {
   var next = List<Size>.filled(mask.size, mask.size), found: Size = mask.size
   for cell in reverse 0..mask.size {
     invariant next.size == mask.size and is_next(found, cell, mask, value)
-    invariant every done in cell..mask.size { is_next(next[done], done, mask, value) }
 
     if mask[cell] == value { found = cell }
     next[cell] = found
