@@ -1,5 +1,7 @@
 // These tests run the real main on a simulated machine.
 import server/scenarios { CommandResult, run_command, start_command, write_file }
+import ./plain_output
+import ./samples { Recipe, Sample }
 
 const bay = """
   cell 2 km
@@ -253,4 +255,25 @@ test "a damaged file gives a draft or one message" (position: u16, new_byte: u8?
       expect outcome.stdout.is_empty() and outcome.stderr.lines().size == 1
     }
   })
+}
+
+fn with_sample(sample: Sample, scene: fn()) {
+  scenarios.run(
+    main,
+    autostart: false,
+    files: [("f", sample.source), ("g", sample.forecast)],
+    scene,
+  )
+}
+
+fn expect_lines(arguments: Str, expected: [Text]) {
+  outcome = run_command(arguments)
+  expect outcome.exit_code == 0 and outcome.stderr.is_empty()
+  expect plain_output.squeezed(outcome.stdout).join("\n") == expected.join("\n")
+}
+
+test "every formula's map matches the plain model, in every hour" (recipe: Recipe) with scenarios {
+  sample = recipe.sample()
+  names = sample.formulas.map(formula => formula.name).join(" ")
+  with_sample(sample, () => expect_lines("map f g {names} --places 9", plain_output.maps(sample)))
 }

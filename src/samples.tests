@@ -1,0 +1,183 @@
+// Makes up a forecast and formulas for it: the text of both files, and what the plain model says
+// that every formula comes to in every hour.
+import random { Rng }
+import ./plain_model { Cell, Kind, Operation, Values, World, one }
+
+type Side = Int where 1 <= it <= 6
+
+// The odds are all drawn from the seed, since generated numbers lean toward the ends of a range.
+pub data Recipe { height: Side, width: Side, seed: u64 }
+
+// `values` has an item for each hour.
+pub data Formula { name: Text, kind: Kind, text: Text, values: List<Values> }
+
+pub data Sample {
+  height: Side,
+  width: Side,
+  world: World,
+  district_count: Size,
+  hours: List<Int>,  // in rising order
+  forecast: Text = "",
+  source: Text = "",
+  formulas: List<Formula> = [],  // The grids come first.
+}
+
+const grid_names: List<Text> = ["fixed", "usual", "patchy"]
+
+fn pick<T: Copy>(edit rng: Rng, choices: [T]) -> T { choices[rng.below(choices.size)] }
+
+pub fn decimal_text(count: Int, places: Int) -> Text {
+  scale = 10.pow(places)
+  "{if count < 0 { "-" } else { "" }}{count.abs() / scale}.{(count.abs() % scale).zero_pad(places)}"
+}
+
+// The rows of the map, with a word for each land cell.
+pub fn Sample.rows(self, word: fn(Size) -> Text) -> List<Text> {
+  var rows = List.filled(@height, List<Text>.filled(@width, "~"))
+  for cell, Cell { place, .. } in @world.land { rows[place.0][place.1] = word(cell) }
+  rows.map(row => row.join(" "))
+}
+
+fn Sample.with_map(edit rng: Rng, height: Side, width: Side) -> Sample {
+  var world = World {
+    cell_meters: pick(edit rng, [1000, 1500, 2500]),
+    land: [],
+    sea: [],
+    need_valid: 75,
+  }
+
+  var used = List<Int>()  // A district has to have a cell, so they're numbered as they turn up.
+  (sea_percent, choices) = (pick(edit rng, [0, 10, 30]), 2 + rng.below(3))
+  for row in 0..height {
+    for column in 0..width {
+      if rng.below(100) < sea_percent {
+        world.sea.push((row, column))
+        continue
+      }
+
+      choice = rng.below(choices)
+      if choice > 0 { used.push_unique(choice) }
+      world.land.push(Cell { place: (row, column), district: used.find(choice) })
+    }
+  }
+
+  var hours: List<Int> = [0, 3, 6, 12, 120]
+  rng.shuffle(edit hours)
+  var sample = Sample {
+    height,
+    width,
+    world,
+    district_count: used.size,
+    hours: hours[..1 + rng.below(3)].sorted(),
+  }
+
+  sample.forecast.add("cell {decimal_text(world.cell_meters, 3)} km\nmissing -99\n")
+  for district in 0..used.size {
+    sample.forecast.add("district D{district} Shire {district}\n")
+  }
+
+  map = sample.rows(cell => world.land[cell].district.map(district => "D{district}") else ".")
+  sample.forecast.add("map\n{map.join("\n")}\n")
+  sample
+}
+
+fn Sample.add_grid(edit self, edit rng: Rng, name: Str) -> Values {
+  missing_percent = pick(edit rng, [0, 5, 15, 40])
+  values: Values = @world.land.map(_ => {
+    if rng.below(100) < missing_percent { none } else { (rng.below(13) - 6) * one / 2 }
+  })
+
+  marker = pick(edit rng, ["?", "-99", "-99.0"])
+  rows = @rows(cell => values[cell].map(value => decimal_text(value, 9)) else marker)
+  @forecast.add("grid {name}\n{rows.join("\n").replace("~", pick(edit rng, ["~", "3"]))}\n")
+  values
+}
+
+// The hours are written in any order, and only one of them is sure to have the third grid.
+fn Sample.add_grids(edit self, edit rng: Rng) {
+  fixed = @add_grid(edit rng, grid_names[0])
+  absent: Values = @world.land.map(_ => none)
+  for name in grid_names {
+    values = @hours.map(_ => if name == grid_names[0] { fixed } else { absent })
+    @formulas.push(Formula { name, kind: :number, text: name, values })
+  }
+
+  var order = List.filled_by(@hours.size, index => index)
+  rng.shuffle(edit order)
+  for index in order {
+    @forecast.add("hour {@hours[index]}\n")
+    @formulas[1].values[index] = @add_grid(edit rng, grid_names[1])
+    if index == 0 or rng.below(3) > 0 {
+      @formulas[2].values[index] = @add_grid(edit rng, grid_names[2])
+    }
+  }
+}
+
+// A distance or an area, as it's written and in meters or square meters.
+fn Sample.amount(self, edit rng: Rng, is_area: Bool) -> (Text, Int) {
+  (halves, power) = (rng.below(if is_area { 17 } else { 9 }), if is_area { 2 } else { 1 })
+  (unit, length) = if rng.below(2) == 0 {
+    ("cells", @world.cell_meters)
+  } else if is_area {
+    ("km2", 1000)
+  } else {
+    ("km", 1000)
+  }
+
+  ("{decimal_text(5 * halves, 1)} {unit}", halves * length.pow(power) / 2)
+}
+
+// Its operands are earlier formulas, which it either names or spells out again.
+fn Sample.add_formula(edit self, edit rng: Rng, operation: Operation) {
+  var text = "", operands = List<Formula>(), amount = 0
+  for letter in operation.form.bytes {
+    if letter is 'D' | 'A' {
+      drawn = @amount(edit rng, letter == 'A')
+      text.add(drawn.0)
+      amount = drawn.1
+    } else if letter is 'N' | 'G' | 'C' | 'P' {
+      kind: Kind = if letter == 'C' {
+        :condition
+      } else if letter == 'P' {
+        :patches
+      } else {
+        :number
+      }
+
+      is_grid = letter == 'G' or (letter == 'N' and rng.below(2) == 0)
+      earlier = if is_grid { @formulas[..grid_names.size] } else { @formulas[..] }
+      operand = pick(edit rng, earlier.filter(formula => formula.kind == kind))
+      text.add(if rng.below(3) == 0 { "({operand.text})" } else { operand.name })
+      operands.push(operand)
+    } else {
+      text.push_char(Char(letter))
+    }
+  }
+
+  values = List.filled_by(@hours.size, hour => {
+    inputs = operands.map(operand => operand.values[hour])
+    List.filled_by(@world.land.size, cell => @world.value_at(cell, operation, inputs, amount))
+  })
+
+  name = "f{@formulas.size}"
+  @source.add("{name} = {text}\n")
+  @formulas.push(Formula { name, kind: operation.gives, text, values })
+}
+
+// Each sample uses every operation.
+pub fn Recipe.sample(self) -> Sample {
+  var rng = random.new(@seed)
+  var sample = Sample.with_map(edit rng, @height, @width)
+  sample.add_grids(edit rng)
+  need = pick(edit rng, [none, some(0), some(50), some(60), some(90), some(100)])
+  sample.world.need_valid = need else 75
+
+  var operations = copy Operation.all[..]
+  rng.shuffle(edit operations)
+  for operation in [Operation.above, :patches] + operations {
+    sample.add_formula(edit rng, operation)
+  }
+
+  if need is some(percent) { sample.source.add("need {percent}% valid\n") }
+  sample
+}
