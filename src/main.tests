@@ -277,3 +277,53 @@ test "every formula's map matches the plain model, in every hour" (recipe: Recip
   names = sample.formulas.map(formula => formula.name).join(" ")
   with_sample(sample, () => expect_lines("map f g {names} --places 9", plain_output.maps(sample)))
 }
+
+test "a draft matches the plain model, for all hours or for each alone" (recipe: Recipe)
+    with scenarios {
+  sample = recipe.sample()
+  all_hours = List<Size>.filled_by(sample.hours.size, index => index)
+  with_sample(sample, () => {
+    expect_lines("draft f g", plain_output.draft(sample, all_hours, false))
+    for index, hour in sample.hours {
+      expect_lines("draft f g --summary --hour {hour}", plain_output.draft(sample, [index], true))
+    }
+  })
+}
+
+test "explain gives the plain model's value and verdicts" (recipe: Recipe, chosen: u8)
+    with scenarios {
+  sample = recipe.sample()
+  if sample.world.land.is_empty() { return }
+  cell = Int(chosen) % sample.world.land.size
+  (row, column) = sample.world.land[cell].place
+  with_sample(sample, () => {
+    for warning in sample.warnings {
+      outcome = run_command("explain f g {warning.condition.name} -r {row + 1} -c {column + 1}")
+      outline = outcome.stdout.lines().filter(line => not line.starts_with(" ")).join("\n")
+      expect plain_output.squeezed(outline) == plain_output.explanation(sample, warning, cell)
+    }
+  })
+}
+
+test "each warning goes by its own condition" with scenarios {
+  source = """
+    cold = t < 0  warn "Frost" where cold covers 1 cell
+    mild = t > 0  warn "Thaw" where mild covers 1 cell
+    """
+  with_formulas(source, () => {
+    expect_output(
+      "draft f bay --summary",
+      """
+        Summary: Frost, where cold covers 1 cell
+           Hour      0  6
+        N  North     ?  -
+        S  South  WARN  -
+
+        Summary: Thaw, where mild covers 1 cell
+           Hour   0     6
+        N  North  ?  WARN
+        S  South  -  WARN
+        """,
+    )
+  })
+}

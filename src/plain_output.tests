@@ -1,6 +1,6 @@
 // What the commands should print for a sample, with one space between words and no blank lines.
 import ./plain_model { Kind, Values }
-import ./samples { Sample, decimal_text }
+import ./samples { Sample, Warning, decimal_text }
 
 pub fn squeezed(printed: Str) -> List<Text> {
   printed.lines().map(line => line.words().list().join(" ")).filter(line => not line.is_empty())
@@ -41,6 +41,118 @@ pub fn maps(sample: Sample) -> List<Text> {
       definition = if formula.text == formula.name { "" } else { " = {formula.text}" }
       lines.push("Hour {hour}: {formula.name}{definition}")
       lines.append(layer_lines(sample, formula.kind, formula.values[index]))
+    }
+  }
+
+  lines
+}
+
+type Verdict = qualifies | clear | unknown
+
+data Finding { verdict: Verdict, reason: Text }
+
+// Counts up to the first number of cells that's enough.
+fn fewest(is_enough: fn(Int) -> Bool) -> Int {
+  var count = 1
+  while not is_enough(count) { count += 1 }
+  count
+}
+
+fn is_covered(warning: Warning, yes: Int, among: Int) -> Bool {
+  if warning.is_percent { 100 * yes >= warning.amount * among } else { yes >= warning.amount }
+}
+
+fn finding(sample: Sample, warning: Warning, hour_index: Size, district: Size) -> Finding {
+  values = sample.world.in_district(district, warning.condition.values[hour_index])
+  (yes, missing) = (values.count(value => value == 1), values.count(value => value is none))
+  (valid, total) = (values.size - missing, values.size)
+  if not sample.world.is_enough(valid, total) {
+    needed = fewest(count => sample.world.is_enough(count, total))
+    return Finding {
+      verdict: :unknown,
+      reason: "only {valid} of {total} cells valid, needs {needed}",
+    }
+  }
+
+  is_met = is_covered(warning, yes, valid)
+  could_tip =
+    List.filled_by(missing + 1, more => is_covered(warning, yes + more, total)).has(not is_met)
+  var reason =
+    "{yes} of {valid} valid cells, needs {fewest(count => is_covered(warning, count, valid))}"
+  if missing > 0 { reason.add("; {missing} missing") }
+  if could_tip { reason.add(", which could tip it") }
+  if is_met { return Finding { verdict: :qualifies, reason } }
+  Finding { verdict: if could_tip and not warning.is_percent { :unknown } else { :clear }, reason }
+}
+
+fn hour_lines(sample: Sample, warning: Warning, hour_index: Size) -> List<Text> {
+  findings = List.filled_by(
+    sample.district_count,
+    district => finding(sample, warning, hour_index, district),
+  )
+  var lines: List<Text> = ["Hour {sample.hours[hour_index]}: {warning.title}, {warning.wording()}"]
+  lines.append(drawing(sample, cell => {
+    value = warning.condition.values[hour_index][cell] else return Text("?")
+    match sample.world.land[cell].district.map(district => findings[district].verdict) else :clear {
+      :qualifies => if value == 1 { "#" } else { "+" }
+      :clear => if value == 1 { "o" } else { "." }
+      :unknown => if value == 1 { "o" } else { ":" }
+    }
+  }))
+
+  lines.push("# met, warned + rest of a warned district o met, not warned")
+  lines.push(": rest of an unknown district ? missing . not met ~ sea")
+  for district, Finding { verdict, reason } in findings {
+    lines.push("D{district} Shire {district} {verdict.name} {reason}")
+  }
+
+  lines
+}
+
+// For `draft`, with the hours at these positions in the sample's list.
+pub fn draft(sample: Sample, hour_indexes: [Size], is_summary_only: Bool) -> List<Text> {
+  var lines = List<Text>()
+  for index in hour_indexes {
+    if sample.short_hours.has(sample.hours[index])
+        and sample.warnings.any(warning => warning.condition.grids.has("patchy")) {
+      lines.push("Hour {sample.hours[index]} has no grid patchy, so it's missing in every cell.")
+    }
+
+    if is_summary_only { continue }
+    for warning in sample.warnings { lines.append(hour_lines(sample, warning, index)) }
+  }
+
+  for warning in sample.warnings {
+    lines.push("Summary: {warning.title}, {warning.wording()}")
+    lines.push("Hour {hour_indexes.map(index => "{sample.hours[index]}").join(" ")}")
+    for district in 0..sample.district_count {
+      marks = hour_indexes.map(index => match finding(sample, warning, index, district).verdict {
+        :qualifies => "WARN"
+        :clear => "-"
+        :unknown => "?"
+      })
+
+      lines.push("D{district} Shire {district} {marks.join(" ")}")
+    }
+  }
+
+  lines
+}
+
+// For `explain` of a warning's condition, without the indented steps below its first line.
+pub fn explanation(sample: Sample, warning: Warning, cell: Size) -> List<Text> {
+  var lines = List<Text>()
+  (formula, (row, column)) = (warning.condition, sample.world.land[cell].place)
+  for index, hour in sample.hours {
+    home = sample.world.land[cell].district
+    home_text = home.map(district => "district D{district}") else "no district"
+    lines.push("Hour {hour}, row {row + 1}, column {column + 1}, in {home_text}")
+    value = formula.values[index][cell].map(value => ["no", "yes"][value]) else "unknown"
+    lines.push("{formula.name} = {formula.text} -> {value}")
+    district = home else continue
+    for other in sample.warnings.filter(other => other.condition.name == formula.name) {
+      Finding { verdict, reason } = finding(sample, other, index, district)
+      lines.push("{other.title}, {other.wording()}: D{district} {verdict.name} ({reason})")
     }
   }
 

@@ -8,18 +8,28 @@ type Side = Int where 1 <= it <= 6
 // The odds are all drawn from the seed, since generated numbers lean toward the ends of a range.
 pub data Recipe { height: Side, width: Side, seed: u64 }
 
-// `values` has an item for each hour.
-pub data Formula { name: Text, kind: Kind, text: Text, values: List<Values> }
+// `values` has an item for each hour, and `grids` names the grids that are behind the formula.
+pub data Formula { name: Text, kind: Kind, text: Text, values: List<Values>, grids: List<Text> }
+
+// `amount` is a percentage or a count of cells.
+pub data Warning { title: Text, condition: Formula, amount: Int, is_percent: Bool }
+
+pub fn Warning.wording(self) -> Text {
+  unit = if @is_percent { "%" } else if @amount == 1 { " cell" } else { " cells" }
+  "where {@condition.name} covers {@amount}{unit}"
+}
 
 pub data Sample {
   height: Side,
   width: Side,
   world: World,
   district_count: Size,
-  hours: List<Int>,  // in rising order
+  hours: List<Int>,             // in rising order
+  short_hours: List<Int> = [],  // those that lack the grid named patchy
   forecast: Text = "",
   source: Text = "",
   formulas: List<Formula> = [],  // The grids come first.
+  warnings: List<Warning> = [],
 }
 
 const grid_names: List<Text> = ["fixed", "usual", "patchy"]
@@ -99,7 +109,7 @@ fn Sample.add_grids(edit self, edit rng: Rng) {
   absent: Values = @world.land.map(_ => none)
   for name in grid_names {
     values = @hours.map(_ => if name == grid_names[0] { fixed } else { absent })
-    @formulas.push(Formula { name, kind: :number, text: name, values })
+    @formulas.push(Formula { name, kind: :number, text: name, values, grids: [name] })
   }
 
   var order = List.filled_by(@hours.size, index => index)
@@ -109,6 +119,8 @@ fn Sample.add_grids(edit self, edit rng: Rng) {
     @formulas[1].values[index] = @add_grid(edit rng, grid_names[1])
     if index == 0 or rng.below(3) > 0 {
       @formulas[2].values[index] = @add_grid(edit rng, grid_names[2])
+    } else {
+      @short_hours.push(@hours[index])
     }
   }
 }
@@ -161,7 +173,17 @@ fn Sample.add_formula(edit self, edit rng: Rng, operation: Operation) {
 
   name = "f{@formulas.size}"
   @source.add("{name} = {text}\n")
-  @formulas.push(Formula { name, kind: operation.gives, text, values })
+  grids = operands.flat_map(operand => operand.grids)
+  @formulas.push(Formula { name, kind: operation.gives, text, values, grids })
+}
+
+fn Sample.add_warning(edit self, edit rng: Rng) {
+  condition = pick(edit rng, @formulas.filter(formula => formula.kind is :condition))
+  is_percent = rng.below(2) == 0
+  amount = if is_percent { pick(edit rng, [1, 25, 33, 34, 50, 75, 100]) } else { 1 + rng.below(4) }
+  warning = Warning { title: "Hazard {@warnings.size}", condition, amount, is_percent }
+  @source.add("warn \"{warning.title}\" {warning.wording()}\n")
+  @warnings.push(warning)
 }
 
 // Each sample uses every operation.
@@ -178,6 +200,7 @@ pub fn Recipe.sample(self) -> Sample {
     sample.add_formula(edit rng, operation)
   }
 
+  for _ in 0..1 + rng.below(4) { sample.add_warning(edit rng) }
   if need is some(percent) { sample.source.add("need {percent}% valid\n") }
   sample
 }
