@@ -10,8 +10,23 @@ pub const units_in_one = 1_000_000_000
 pub data TooLarge {}
 
 // Reads a number such as -1.5 or 2e-3, and rounds it if it has more than nine decimal places.
-pub fn read(text: Str) -> Number? {
-  Number.read(text) else Number.from_float(try text.to_float(), :half_even)
+pub fn read(text: Str) -> Number? { Number.read(text) else rounded(try decimal.split(text)) }
+
+// This goes by the digits, since a float has too few of them for a large Number.
+fn rounded(written: decimal.Written) -> Number? {
+  (digits, scale) = written.significant()
+  kept = digits.size + scale + 9
+  if kept < 0 { return 0 }
+  if kept > 19 { return none }
+
+  var units: i128 = 0
+  for at in 0..kept {
+    units = 10 * units + if at < digits.size { digits[at] - '0' } else { 0 }
+  }
+
+  dropped = digits[min(kept, digits.size)..]  // It has no zeros at its end, so "5" is the only tie.
+  if dropped > "5" or (dropped == "5" and units % 2 == 1) { units += 1 }
+  Number.units(try Int.of(if written.is_negative { -units } else { units }))
 }
 
 pub fn text(value: Number) -> Text { value.text().without_trailing_zeros() }

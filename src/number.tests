@@ -9,6 +9,23 @@ test "numbers are read exactly, or rounded to nine places" {
   expect read(each("", "rain", "NaN", "inf", "1e10", "1,5", "--1")) is none
 }
 
+test "a long number is rounded once, and a tie goes to the even digit" {
+  expect text(of("123456789.1234567891")) == "123456789.123456789"
+  expect text(of("-8999999999.9999999991")) == "-8999999999.999999999"
+  expect text(of("1.00000000050000000001")) == "1.000000001"
+  expect text(of(each("0.0000000015", "0.00000000250"))) == "0.000000002"
+  expect text(of(each("5e-10", "9e-11", "-1e-9999", "0e9999"))) == "0"
+  expect text(of("6e-10")) == "0.000000001"
+  expect text(of("12e0002")) == "1200"
+  expect read(each("9223372036.8547758075", "1e9999")) is none
+}
+
+test "three more places are rounded as a division rounds them" (units: Int, extra: u16) {
+  count = i128(units) * 1000 + extra % 1000
+  expect read(decimal.text(count, 12)).map(value => value.units)
+    == Int.of(count.div_round(1000, :half_even) else panic("1000 isn't zero"))
+}
+
 test "a number is rounded for a map" {
   expect rounded_text(of("2.46"), 1) == "2.5"
   expect rounded_text(of("-0.04"), 1) == "0.0"
