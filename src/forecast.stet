@@ -135,7 +135,14 @@ fn Header.read_value(self, word: Str, line: Line) -> Number? {
   value = number.read(word)
     else fail line.mistake("'{word}' isn't a number between -9e9 and 9e9, or '?' for a missing one")
 
-  if @missing_numbers.has(value) { none } else { value }
+  if not @missing_numbers.has(value) { return value }
+
+  // A marker such as 1e-30 rounds to zero, but mustn't take the real zeros with it.
+  if value == 0 and not @missing_words.any(marker => marker.to_float() == word.to_float()) {
+    return value
+  }
+
+  none
 }
 
 fn Header.read_grid(self, section: Section, land: Terrain) -> Grid {

@@ -26,6 +26,16 @@ test "a forecast is read, without its values at sea" {
   expect forecast.hours[1].grids["rain"] == [none, none, 0, 0.5]
 }
 
+fn read_row(marker: Str, row: Str) -> Grid {
+  parse("cell 1 km\nmissing {marker}\nmap\n. . .\ngrid a\n{row}\nhour 0").fixed["a"]
+}
+
+test "a marker that rounds to zero isn't confused with zero" {
+  expect read_row("1e-30", "1e-30 1.0E-30 0") == [none, none, 0]
+  expect read_row("0", "0.0 -0 1e-30") == [none, none, 0]
+  expect read_row("-999.9", "-999.89999999999998 0 ?") == [none, 0, none]
+}
+
 test "a byte-order mark and Windows line ends are accepted" {
   expect parse("\u{feff}cell 1 km\r\nmap\r\n.\r\nhour 0\r\n").terrain.cell_count() == 1
 }
