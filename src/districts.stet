@@ -100,13 +100,30 @@ pub fn Tally.could_overturn(self, verdict: Verdict, coverage: Coverage) -> Bool 
   }
 }
 
+// Whether the answer is the statistic of a district's valid values, or is missing for too few.
+pub spec fn is_summary(
+  answer: Number?,
+  values: [Number?],
+  statistic: Statistic,
+  need_valid: Percent,
+) -> Bool {
+  valid = values.count(value => value is not none)
+  has_enough = valid >= 1 and is_share(valid, values.size, need_valid)
+  if answer is some(found) { has_enough and statistic.gives(found, values) } else { not has_enough }
+}
+
 fn statistic_of(
   values: [Number?],
   cells: [Size],
   statistic: Statistic,
   need_valid: Percent,
 ) -> Number? {
+  proved require every cell in cells { cell < values.size }
+  claim is_summary(result, cells.map(cell => values[cell]), statistic, need_valid)
+
   valid = cells.filter_map(cell => values[cell])
+  prove valid.sum(value => value.units) == cells.map(cell => values[cell]).sum(number.units_in)
+  prove valid.size == cells.map(cell => values[cell]).count(value => value is not none)
   if valid.size < cells_in_share(need_valid, cells.size) { return none }
   match statistic {
     :mean => number.mean(valid.sum(value => i128(value.units)), valid.size)
@@ -123,6 +140,18 @@ pub fn summarize(
   statistic: Statistic,
   need_valid: Percent,
 ) -> Grid {
+  require values.size == land.cell_count()
+  claim result.size == values.size
+  claim every district in land.districts {
+    every cell in district.cells {
+      is_summary(result[cell], district.cells.map(other => values[other]), statistic, need_valid)
+    }
+  }
+
+  claim every cell, answer in result {
+    answer is none or any district in land.districts { district.cells.has(cell) }
+  }
+
   var output = Grid.filled(values.size, none)
   for district in land.districts {
     summary = statistic_of(values, district.cells, statistic, need_valid)
@@ -137,4 +166,17 @@ pub table as_percent(value: Truth) -> Number? {
   :yes     => 100
   :no      => 0
   :unknown => none
+}
+
+// So the percentage is of the valid cells, and an unknown cell counts neither way.
+pub proof fn percent_is_of_valid_cells(answer: Number?, mask: [Truth], need_valid: Percent) {
+  require is_summary(answer, mask.map(as_percent), :mean, need_valid)
+
+  spec (yes, valid) =
+    (mask.count(value => value is :yes), mask.count(value => value is not :unknown))
+  claim (answer is not none) == (valid >= 1 and is_share(valid, mask.size, need_valid))
+  claim if answer is some(percent) { number.is_mean(percent, yes * Number(100).units, valid) }
+
+  prove mask.map(as_percent).count(value => value is not none) == valid
+  prove mask.map(as_percent).sum(number.units_in) == yes * Number(100).units
 }

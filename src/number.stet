@@ -84,13 +84,64 @@ pub fn negate(value: Number?) -> Number? { calculate(:subtract, 0, value) }
 
 pub fn absolute(value: Number?) -> Number? { calculate(:greatest, value, negate(value)) }
 
+// Whether no Number is nearer than this one to `total` units divided by `count`.
+pub spec fn is_mean(answer: Number, total: Int, count: Int) -> Bool {
+  count > 0 and -count <= 2 * (answer.units * count - total) <= count
+}
+
 // The mean of `count` numbers whose units add up to `total`, or none if there aren't any.
 pub fn mean(total: i128, count: Size) -> Number? {
+  claim if result is some(answer) { is_mean(answer, total, count) } else { count == 0 }
+
   units = try total.div_round(count, :half_even)
   Number.units(Int.of(units) else panic("a mean is within the range of its numbers"))
 }
 
 pub type Statistic = mean | lowest | highest
+
+// What a value adds to a total. A missing one is left out of the count too.
+pub spec fn units_in(value: Number?) -> Int {
+  if value is some(valid) { valid.units } else { 0 }
+}
+
+// Whether the answer is this statistic of the valid values.
+pub spec fn Statistic.gives(self, answer: Number, values: [Number?]) -> Bool {
+  match self {
+    :mean => is_mean(answer, values.sum(units_in), values.count(value => value is not none))
+    :lowest => values.has(answer) and every value in values { answer <= (value else answer) }
+    :highest => values.has(answer) and every value in values { answer >= (value else answer) }
+  }
+}
+
+// However many values are missing, they never drag a statistic outside the range of the valid ones,
+// as zeros would.
+pub proof fn gaps_are_not_zeros(
+  statistic: Statistic,
+  answer: Number,
+  values: [Number?],
+  low: Number,
+  high: Number,
+) {
+  require statistic.gives(answer, values)
+  require every value in values {
+    if value is some(valid) { low <= valid <= high }
+  }
+
+  claim low <= answer <= high
+
+  total_is_between(values, low, high)
+}
+
+proof fn total_is_between(values: [Number?], low: Number, high: Number) {
+  require every value in values {
+    if value is some(valid) { low <= valid <= high }
+  }
+
+  spec count = values.count(value => value is not none)
+  claim low.units * count <= values.sum(units_in) <= high.units * count
+
+  if values.size > 0 { total_is_between(values[..values.size - 1], low, high) }
+}
 
 // The lower or the higher of two values, leaving out one that's missing.
 pub fn Statistic.extreme(self, first: Number?, second: Number?) -> Number? {
