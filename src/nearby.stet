@@ -20,7 +20,8 @@ fn map_neighborhoods<T: Plain>(
   output.parallel_chunks(cells_in_a_batch, (first, edit batch) => {
     var finder = Finder.new(reach)
     for index in 0..batch.size {
-      batch[index] = summarize(first + index, finder.runs_around(land, first + index))
+      finder.move_to(land, first + index)
+      batch[index] = summarize(first + index, finder.runs)
     }
   })
 

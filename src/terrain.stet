@@ -214,6 +214,10 @@ fn with_cells(
   districts
 }
 
+pub spec fn Terrain.is_land(self, row: Int, column: Int) -> Bool {
+  any place in @places { place.row == row and place.column == column }
+}
+
 pub fn Terrain.height(self) -> Size { @rows.size }
 
 pub fn Terrain.cell_count(self) -> Size { @places.size }
