@@ -1,7 +1,7 @@
 // Operations over each cell's neighborhood. Each one first indexes its input, so that a whole run
 // of neighbors can be summed up in a few steps.
 import ./forecast { Grid }
-import ./neighborhood { Finder, Reach, Run }
+import ./neighborhood { Finder, Reach, Run, are_neighbors, is_neighborhood }
 import ./number { Number, Statistic }
 import ./terrain { Terrain }
 import ./truth { Truth }
@@ -16,10 +16,31 @@ fn map_neighborhoods<T: Plain>(
   blank: T,
   summarize: pure fn(Size, [Run]) -> T,
 ) -> List<T> {
+  claim result.size == land.places.size
+  claim every cell, value in result {
+    any runs: List<Run> {
+      is_neighborhood(runs, land, reach, cell) and identical(value, summarize(cell, runs))
+    }
+  }
+
   var output = List.filled(land.cell_count(), blank)
   output.parallel_chunks(cells_in_a_batch, (first, edit batch) => {
+    invariant every cell in 0..min(first, output.size) {
+      any runs: List<Run> {
+        is_neighborhood(runs, land, reach, cell) and identical(output[cell], summarize(cell, runs))
+      }
+    }
+
     var finder = Finder.new(reach)
     for index in 0..batch.size {
+      invariant finder.reach == reach
+      invariant every done in 0..index {
+        any runs: List<Run> {
+          is_neighborhood(runs, land, reach, first + done)
+            and identical(batch[done], summarize(first + done, runs))
+        }
+      }
+
       finder.move_to(land, first + index)
       batch[index] = summarize(first + index, finder.runs)
     }
@@ -79,6 +100,20 @@ fn IndexedMask.spread_over(self, runs: [Run]) -> Truth {
 
 // Yes where any neighbor is yes, and no only where every neighbor is no.
 pub fn spread(land: Terrain, mask: [Truth], reach: Reach) -> List<Truth> {
+  require mask.size == land.cell_count()
+  claim result.size == mask.size
+  claim every cell, from in land.places {
+    (result[cell] is :yes) == any other, to in land.places {
+      are_neighbors(land, reach, from, to) and mask[other] is :yes
+    }
+  }
+
+  claim every cell, from in land.places {
+    (result[cell] is :no) == every other, to in land.places {
+      not are_neighbors(land, reach, from, to) or mask[other] is :no
+    }
+  }
+
   indexed = IndexedMask.new(mask)
   map_neighborhoods(land, reach, Truth.unknown, (_, runs) => indexed.spread_over(runs))
 }
