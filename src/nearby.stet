@@ -1,7 +1,9 @@
 // Operations over each cell's neighborhood. Each one first indexes its input, so that a whole run
 // of neighbors can be summed up in a few steps.
+part proofs/nearby
+
 import ./forecast { Grid }
-import ./neighborhood { Finder, Reach, Run, are_neighbors, is_neighborhood }
+import ./neighborhood { Finder, Reach, Run, are_neighbors, is_neighborhood, times_in }
 import ./number { Number, Statistic }
 import ./terrain { Terrain }
 import ./truth { Truth }
@@ -17,36 +19,32 @@ fn map_neighborhoods<T: Plain>(
   summarize: pure fn(Size, [Run]) -> T,
 ) -> List<T> {
   claim result.size == land.places.size
-  claim every cell, value in result {
-    any runs: List<Run> {
-      is_neighborhood(runs, land, reach, cell) and identical(value, summarize(cell, runs))
-    }
-  }
+  claim every cell, value in result { is_summary(value, land, reach, cell, summarize) }
 
   var output = List.filled(land.cell_count(), blank)
   output.parallel_chunks(cells_in_a_batch, (first, edit batch) => {
     invariant every cell in 0..min(first, output.size) {
-      any runs: List<Run> {
-        is_neighborhood(runs, land, reach, cell) and identical(output[cell], summarize(cell, runs))
-      }
+      is_summary(output[cell], land, reach, cell, summarize)
     }
 
     var finder = Finder.new(reach)
     for index in 0..batch.size {
       invariant finder.reach == reach
       invariant every done in 0..index {
-        any runs: List<Run> {
-          is_neighborhood(runs, land, reach, first + done)
-            and identical(batch[done], summarize(first + done, runs))
-        }
+        is_summary(batch[done], land, reach, first + done, summarize)
       }
 
       finder.move_to(land, first + index)
-      batch[index] = summarize(first + index, finder.runs)
+      batch[index] = call(summarize, first + index, finder.runs)
     }
   })
 
   output
+}
+
+// A claim can say that this returns, which it can't say of a parameter.
+inline fn call<T: Plain>(summarize: pure fn(Size, [Run]) -> T, cell: Size, runs: [Run]) -> T {
+  summarize(cell, runs)
 }
 
 // Whether `next` is the first cell from `start` on that has this value, or else the mask's size.
@@ -122,9 +120,13 @@ pub fn spread(land: Terrain, mask: [Truth], reach: Reach) -> List<Truth> {
 data RunningTotal { units: i128, count: Int }
 
 fn running_totals(values: [Number?]) -> List<RunningTotal> {
+  claim are_totals_of(result, values)
+
   var total = RunningTotal { units: 0, count: 0 }
   var totals: List<RunningTotal> = [total]
-  for value in values {
+  for cell, value in values {
+    invariant are_totals_of(totals, values[..cell]) and total == totals[cell]
+
     if value is some(valid) {
       total = RunningTotal { units: total.units + valid.units, count: total.count + 1 }
     }
@@ -136,8 +138,14 @@ fn running_totals(values: [Number?]) -> List<RunningTotal> {
 }
 
 fn mean_over(runs: [Run], totals: [RunningTotal]) -> Number? {
+  claim is_mean_over(result, runs, totals)
+
   var units: i128 = 0, count = 0
-  for run in runs {
+  for index, run in runs {
+    invariant every done in runs[..index] { done.end < totals.size }
+    invariant units == units_over(runs[..index], totals)
+      and count == count_over(runs[..index], totals)
+
     units += totals[run.end].units - totals[run.start].units
     count += totals[run.end].count - totals[run.start].count
   }
@@ -147,8 +155,14 @@ fn mean_over(runs: [Run], totals: [RunningTotal]) -> Number? {
 
 // Item `cell` of list `level` is the extreme of the 2^level values from that cell on.
 fn extremes_by_level(values: [Number?], statistic: Statistic, longest_run: Size) -> List<Grid> {
+  require statistic is not :mean
+  claim are_levels_of(result, values, statistic)
+
   var levels: List<Grid> = [values], span = 1
   while 2 * span <= min(longest_run, values.size) {
+    invariant levels.size > 0 and span == 1 << (levels.size - 1)
+    invariant are_levels_of(levels, values, statistic)
+
     below = levels[levels.size - 1]
     level =
       List.filled_by(below.size - span, cell => statistic.extreme(below[cell], below[cell + span]))
@@ -160,10 +174,19 @@ fn extremes_by_level(values: [Number?], statistic: Statistic, longest_run: Size)
 }
 
 fn extreme_over(runs: [Run], levels: [Grid], statistic: Statistic) -> Number? {
+  claim if levels.size > 0 and are_levels_of(levels, levels[0], statistic) {
+    is_extreme_over(result, runs, levels[0], statistic)
+  }
+
   var best: Number? = none
-  for run in runs {
+  for index, run in runs {
+    invariant if levels.size > 0 and are_levels_of(levels, levels[0], statistic) {
+      is_extreme_over(best, runs[..index], levels[0], statistic)
+    }
+
     // Two spans of this level, one from each end, cover the run.
     level = 63 - u64(run.end - run.start).leading_zeros()
+    prove (1 << level) <= run.end - run.start < 2 * (1 << level)
     best = statistic.extreme(best, levels[level][run.start])
     best = statistic.extreme(best, levels[level][run.end - (1 << level)])
   }
@@ -171,18 +194,39 @@ fn extreme_over(runs: [Run], levels: [Grid], statistic: Statistic) -> Number? {
   best
 }
 
+// The values of a cell's neighbors.
+pub spec fn around(land: Terrain, reach: Reach, cell: Int, values: [Number?]) -> [Number?] {
+  require 0 <= cell < land.places.size, values.size <= land.places.size
+
+  range_list(0, values.size)
+    .filter(other => are_neighbors(land, reach, land.places[cell], land.places[other]))
+    .map(other => values[other])
+}
+
 // The statistic of each cell's valid neighbors. A missing cell stays missing.
 pub fn summarize(land: Terrain, values: [Number?], statistic: Statistic, reach: Reach) -> Grid {
+  require values.size == land.cell_count()
+  claim result.size == values.size
+  claim every cell, value in values {
+    if result[cell] is some(answer) {
+      value is not none and statistic.gives(answer, around(land, reach, cell, values))
+    } else {
+      value is none
+    }
+  }
+
   blank: Number? = none
   match statistic {
     :mean => {
       totals = running_totals(values)
+      proof means_are_of_neighbors(land, reach, values, totals)
       map_neighborhoods(land, reach, blank, (cell, runs) => {
         if values[cell] is none { none } else { mean_over(runs, totals) }
       })
     }
     :lowest | :highest => {
       levels = extremes_by_level(values, statistic, min(2 * reach.in_cells() + 1, land.width))
+      proof extremes_are_of_neighbors(land, reach, values, statistic)
       map_neighborhoods(land, reach, blank, (cell, runs) => {
         if values[cell] is none { none } else { extreme_over(runs, levels, statistic) }
       })
