@@ -1,9 +1,38 @@
 // Connected patches of a mask. Unknown cells may or may not belong to a patch, and may join two of
 // them, so whatever is counted in a patch has a lower and an upper bound.
+part proofs/patches
+
 import graph
 import ./number { Number }
 import ./terrain { Place, Terrain }
 import ./truth { Truth }
+
+// Cells are joined by an edge, or by a corner unless the sea runs between them there.
+pub spec fn are_joined(land: Terrain, a: Place, b: Place) -> Bool {
+  -1 <= a.row - b.row <= 1
+    and -1 <= a.column - b.column <= 1
+    and (land.is_land(a.row, b.column) or land.is_land(b.row, a.column))
+}
+
+pub spec data Chain { cells: List<Int> }
+
+pub spec fn Chain.links(self, land: Terrain, is_member: [Bool], from: Int, to: Int) -> Bool {
+  @cells.size > 0
+    and @cells[0] == from
+    and @cells[@cells.size - 1] == to
+    and (every cell in @cells {
+      0 <= cell < min(land.places.size, is_member.size) and is_member[cell]
+    })
+    and every at in 1..@cells.size {
+      are_joined(land, land.places[@cells[at - 1]], land.places[@cells[at]])
+    }
+}
+
+// Whether a chain of members, each joined to the next, leads from one cell to the other.
+pub spec fn are_connected(land: Terrain, is_member: [Bool], from: Int, to: Int) -> Bool {
+  opaque
+  any chain: Chain { chain.links(land, is_member, from, to) }
+}
 
 // Each cell's group, if it has one. They're numbered from 0 in the order of their first cells.
 type Groups { of_cell: List<Size?>, count: Size }
@@ -14,31 +43,82 @@ pub type Patches {
   possible: Groups,  // if every unknown cell is yes
 }
 
-// Cells are joined by an edge, or by a corner unless the sea runs between them there.
-fn for_each_joined_earlier(land: Terrain, cell: Size, visit: fn(Size)) {
+// The cells that are joined to this one, and come before it in reading order.
+fn joined_earlier(land: Terrain, cell: Size) -> [Size?; 4] {
+  require cell < land.cell_count()
+  claim every found in result {
+    if found is some(other) {
+      other < land.places.size and are_joined(land, land.places[cell], land.places[other])
+    }
+  }
+
+  claim every other, place in land.places {
+    if is_before(place, land.places[cell]) and are_joined(land, land.places[cell], place) {
+      result.has(other)
+    }
+  }
+
   Place { row, column } = land.places[cell]
   above = land.cell_at(Place { row: row - 1, column })
-  if above is some(other) { visit(other) }
-  for side in [-1, 1] {
-    beside = land.cell_at(Place { row, column: column + side })
-    if beside is some(other) and other < cell { visit(other) }
-    if above is none and beside is none { continue }
-    if land.cell_at(Place { row: row - 1, column: column + side }) is some(other) { visit(other) }
+  left = land.cell_at(Place { row, column: column - 1 })
+  right = land.cell_at(Place { row, column: column + 1 })
+  above_left = if (above else left) is none {
+    none
+  } else {
+    land.cell_at(Place { row: row - 1, column: column - 1 })
   }
+
+  above_right = if (above else right) is none {
+    none
+  } else {
+    land.cell_at(Place { row: row - 1, column: column + 1 })
+  }
+
+  prove land.is_land(row, column)
+  [above_left, above, above_right, left]
+}
+
+// For each cell, the first cell of its group. One that isn't a member is alone.
+fn first_cells(land: Terrain, is_member: [Bool]) -> List<Size> {
+  require is_member.size == land.cell_count()
+  claim are_roots(result, land, is_member)
+
+  var sets = graph.UnionFind.new()
+  for cell in 0..is_member.size {
+    invariant is_sound(sets, land, is_member)
+    invariant every done in 0..cell { has_joined(sets, land, is_member, done) }
+
+    if not is_member[cell] { continue }
+    earlier = joined_earlier(land, cell)
+    for index in 0..earlier.size {
+      invariant is_sound(sets, land, is_member)
+      invariant every done in 0..cell { has_joined(sets, land, is_member, done) }
+      invariant every done in 0..index {
+        if earlier[done] is some(other) and is_member[other] {
+          sets.smallest_in_set(other) == sets.smallest_in_set(cell)
+        }
+      }
+
+      if earlier[index] is some(other) and is_member[other] {
+        proof joining_is_sound(sets, land, is_member, cell, other)
+        _ = sets.union(cell, other)
+      }
+    }
+  }
+
+  proof sets_are_complete(sets, land, is_member)
+  sets.labels(is_member.size)
 }
 
 fn Groups.new(land: Terrain, is_member: [Bool]) -> Groups {
-  var sets = graph.UnionFind.new()
-  for cell in 0..is_member.size {
-    if not is_member[cell] { continue }
-    for_each_joined_earlier(land, cell, other => {
-      if is_member[other] { _ = sets.union(cell, other) }
-    })
-  }
+  claim result.are_patches_of(land, is_member)
 
-  // A set's root is its first cell, so it gets its number before the others ask for it.
+  // A group's first cell gets its number before the others ask for it.
   var groups = Groups { of_cell: [], count: 0 }
-  for cell, root in sets.labels(is_member.size) {
+  roots = first_cells(land, is_member)
+  for cell, root in roots {
+    invariant groups.of_cell.size == cell and groups.follow(roots, is_member)
+
     if not is_member[cell] {
       groups.of_cell.push(none)
     } else if root < cell {

@@ -239,7 +239,8 @@ pub fn Terrain.stretches_from(self, row: Int, column: Int) -> [Stretch] {
 
 // Returns none at sea and off the map.
 pub fn Terrain.cell_at(self, place: Place) -> Size? {
-  claim if result is some(cell) { cell < @places.size }
+  claim if result is some(cell) { cell < @places.size and @places[cell] == place }
+  claim (result is not none) == @is_land(place.row, place.column)
   claim every cell, at in @places { (at == place) == (result == cell) }
 
   stretch = try @stretches_from(place.row, place.column).first()
