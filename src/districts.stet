@@ -175,7 +175,7 @@ pub proof fn percent_is_of_valid_cells(answer: Number?, mask: [Truth], need_vali
   spec (yes, valid) =
     (mask.count(value => value is :yes), mask.count(value => value is not :unknown))
   claim (answer is not none) == (valid >= 1 and is_share(valid, mask.size, need_valid))
-  claim if answer is some(percent) { number.is_mean(percent, yes * Number(100).units, valid) }
+  claim if answer is some(percent) { number.is_nearest(percent, yes * Number(100).units, valid) }
 
   prove mask.map(as_percent).count(value => value is not none) == valid
   prove mask.map(as_percent).sum(number.units_in) == yes * Number(100).units

@@ -85,13 +85,13 @@ pub fn negate(value: Number?) -> Number? { calculate(:subtract, 0, value) }
 pub fn absolute(value: Number?) -> Number? { calculate(:greatest, value, negate(value)) }
 
 // Whether no Number is nearer than this one to `total` units divided by `count`.
-pub spec fn is_mean(answer: Number, total: Int, count: Int) -> Bool {
+pub spec fn is_nearest(answer: Number, total: Int, count: Int) -> Bool {
   count > 0 and -count <= 2 * (answer.units * count - total) <= count
 }
 
 // The mean of `count` numbers whose units add up to `total`, or none if there aren't any.
 pub fn mean(total: i128, count: Size) -> Number? {
-  claim if result is some(answer) { is_mean(answer, total, count) } else { count == 0 }
+  claim if result is some(answer) { is_nearest(answer, total, count) } else { count == 0 }
 
   units = try total.div_round(count, :half_even)
   Number.units(Int.of(units) else panic("a mean is within the range of its numbers"))
@@ -107,7 +107,7 @@ pub spec fn units_in(value: Number?) -> Int {
 // Whether the answer is this statistic of the valid values.
 pub spec fn Statistic.gives(self, answer: Number, values: [Number?]) -> Bool {
   match self {
-    :mean => is_mean(answer, values.sum(units_in), values.count(value => value is not none))
+    :mean => is_nearest(answer, values.sum(units_in), values.count(value => value is not none))
     :lowest => values.has(answer) and every value in values { answer <= (value else answer) }
     :highest => values.has(answer) and every value in values { answer >= (value else answer) }
   }

@@ -37,11 +37,20 @@ pub spec fn are_connected(land: Terrain, is_member: [Bool], from: Int, to: Int) 
 // Each cell's group, if it has one. They're numbered from 0 in the order of their first cells.
 type Groups { of_cell: List<Size?>, count: Size }
 
+// How many cells of a cell's patch are marked, when nothing is unknown.
+pub spec fn marked_in_patch(land: Terrain, is_member: [Bool], is_marked: [Bool], cell: Int) -> Int {
+  range_list(0, is_marked.size)
+    .count(other => is_marked[other] and are_connected(land, is_member, cell, other))
+}
+
 pub type Patches {
+  pub readonly land: ProofOnly<Terrain>,
   pub readonly mask: List<Truth>,
   certain: Groups,   // if every unknown cell is no
   possible: Groups,  // if every unknown cell is yes
 }
+  claim @certain.are_patches_of(@land, truth.surely(@mask))
+  claim @possible.are_patches_of(@land, truth.possibly(@mask))
 
 // The cells that are joined to this one, and come before it in reading order.
 fn joined_earlier(land: Terrain, cell: Size) -> [Size?; 4] {
@@ -133,17 +142,29 @@ fn Groups.new(land: Terrain, is_member: [Bool]) -> Groups {
 }
 
 // For each cell, how many cells of its group are counted.
-fn Groups.tally(self, is_counted: fn(Size) -> Bool) -> List<Int> {
+fn Groups.tally(self, is_counted: [Bool]) -> List<Int> {
+  require is_counted.size == @of_cell.size
+  claim result.size == @of_cell.size
+  claim every cell, group in @of_cell {
+    result[cell] == @counted_in(group, is_counted, @of_cell.size)
+  }
+
   var counts = List.filled(@count, 0)
   for cell, group in @of_cell {
-    if group is some(index) and is_counted(cell) { counts[index] += 1 }
+    invariant counts.size == @count
+    invariant every index in 0..@count { counts[index] == @counted_in(index, is_counted, cell) }
+
+    if group is some(index) and is_counted[cell] { counts[index] += 1 }
   }
 
   @of_cell.map(group => if group is some(index) { counts[index] } else { 0 })
 }
 
 pub fn Patches.new(land: Terrain, mask: [Truth]) -> Patches {
+  claim result.mask == mask and identical(result.land, proof_only(land))
+
   Patches {
+    land: proof_only(land),
     mask,
     certain: Groups.new(land, mask.map(value => value is :yes)),
     possible: Groups.new(land, mask.map(value => value is not :no)),
@@ -153,16 +174,70 @@ pub fn Patches.new(land: Terrain, mask: [Truth]) -> Patches {
 // The number that the user sees, from 1.
 pub fn Patches.label(self, cell: Size) -> Int? { @certain.of_cell[cell].map(index => index + 1) }
 
+// The yes cells have numbers, and two of them have the same one exactly when they're connected.
+pub proof fn labels_follow_chains(found: Patches, a: Size, b: Size) {
+  require a < found.mask.size, b < found.mask.size
+  claim (found.label(a) is not none) == (found.mask[a] is :yes)
+  claim (found.label(a) is not none and found.label(a) == found.label(b))
+    == are_connected(found.land, truth.surely(found.mask), a, b)
+}
+
 pub data Bounds { fewest: Size, most: Size } where fewest <= most
 
 // For each cell, how many cells of its patch are marked. That's 0 outside any patch.
 pub fn Patches.count_marked(self, marked: [Truth]) -> List<Bounds> {
-  fewest = @certain.tally(cell => marked[cell] is :yes)
-  most = @possible.tally(cell => marked[cell] is not :no)
+  require marked.size == @mask.size
+  claim result.size == @mask.size
+
+  // The bounds are the counts if every unknown cell is no, and if every one is yes.
+  claim every cell, bounds in result {
+    bounds.fewest == marked_in_patch(@land, truth.surely(@mask), truth.surely(marked), cell)
+      and bounds.most == marked_in_patch(@land, truth.possibly(@mask), truth.possibly(marked), cell)
+  } by {
+    tally_is_of_patch(@certain, @land, truth.surely(@mask), truth.surely(marked), cell)
+    tally_is_of_patch(@possible, @land, truth.possibly(@mask), truth.possibly(marked), cell)
+  }
+
+  fewest = @certain.tally(marked.map(value => value is :yes))
+  most = @possible.tally(marked.map(value => value is not :no))
   List.filled_by(@mask.size, cell => Bounds { fewest: fewest[cell], most: most[cell] })
 }
 
 pub fn Patches.sizes(self) -> List<Bounds> { @count_marked(@mask) }
+
+// Whatever the unknown cells really are, the real count is within the bounds.
+pub proof fn bounds_hold_real_count(
+  found: Patches,
+  marked: [Truth],
+  is_member: [Bool],
+  is_marked: [Bool],
+  cell: Size,
+) {
+  require cell < found.mask.size, marked.size == found.mask.size
+  require truth.could_be(found.mask, is_member), truth.could_be(marked, is_marked)
+
+  spec real = marked_in_patch(found.land, is_member, is_marked, cell)
+  claim if found.count_marked(marked) returns bounds {
+    bounds[cell].fewest <= real <= bounds[cell].most
+  }
+
+  counts_grow(
+    found.land,
+    truth.surely(found.mask),
+    truth.surely(marked),
+    is_member,
+    is_marked,
+    cell,
+  )
+  counts_grow(
+    found.land,
+    is_member,
+    is_marked,
+    truth.possibly(found.mask),
+    truth.possibly(marked),
+    cell,
+  )
+}
 
 pub fn Bounds.is_at_least(self, needed: i128) -> Truth {
   // The answer holds whatever the real count is, and is only unknown if it depends on that.
@@ -174,6 +249,12 @@ pub fn Bounds.is_at_least(self, needed: i128) -> Truth {
 
 // In square kilometers. It's missing if unknown cells leave the size open.
 pub fn Bounds.area(self, land: Terrain) -> Number? {
+  spec length = land.cell_km.units
+  claim if @fewest != @most { succeeds and result is none }
+  claim if @fewest == @most and succeeds {
+    result is some(area) and number.is_nearest(area, @most * length * length, Number(1).units)
+  }
+
   if @fewest != @most { return none }
   side = i128(land.cell_km.units)
   if (side * side).mul_div(@most, number.units_in_one, :half_even) is some(wide)
@@ -187,6 +268,11 @@ pub fn Bounds.area(self, land: Terrain) -> Number? {
 // The fewest cells that make a patch of this area. `cell_length` is in the area's unit of length.
 pub fn cells_to_cover(area: Number, cell_length: Number) -> i128 {
   require area >= 0, cell_length > 0
+  claim every count: Size {
+    (count >= result)
+      == (count >= 1
+        and count * cell_length.units * cell_length.units >= area.units * Number(1).units)
+  }
 
   cell_area = i128(cell_length.units) * cell_length.units
   max((i128(area.units) * number.units_in_one + cell_area - 1) / cell_area, 1)

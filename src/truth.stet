@@ -20,6 +20,17 @@ pub spec fn allows(shown: Truth, actual: Bool) -> Bool {
   }
 }
 
+// Whether `actual` may be what a whole mask really is.
+pub spec fn could_be(mask: [Truth], actual: [Bool]) -> Bool {
+  actual.size == mask.size and every cell, shown in mask { allows(shown, actual[cell]) }
+}
+
+// The mask if every unknown cell is no.
+pub spec fn surely(mask: [Truth]) -> [Bool] { mask.map(value => value is :yes) }
+
+// The mask if every unknown cell is yes.
+pub spec fn possibly(mask: [Truth]) -> [Bool] { mask.map(value => value is not :no) }
+
 pub table opposite(value: Truth) -> Truth {
   :yes     => :no
   :no      => :yes

@@ -44,7 +44,7 @@ spec fn count_over(runs: [Run], totals: [RunningTotal]) -> Int {
 spec fn is_mean_over(answer: Number?, runs: [Run], totals: [RunningTotal]) -> Bool {
   opaque
   if answer is some(mean) {
-    number.is_mean(mean, units_over(runs, totals), count_over(runs, totals))
+    number.is_nearest(mean, units_over(runs, totals), count_over(runs, totals))
   } else {
     count_over(runs, totals) == 0
   }

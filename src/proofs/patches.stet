@@ -172,3 +172,50 @@ spec fn Groups.are_patches_of(self, land: Terrain, is_member: [Bool]) -> Bool {
     }
   }
 }
+
+// How many of the cells before `end` are in this group and counted.
+spec fn Groups.counted_in(self, group: Size?, is_counted: [Bool], end: Int) -> Int {
+  require 0 <= end <= min(@of_cell.size, is_counted.size)
+
+  range_list(0, end)
+    .count(cell => is_counted[cell] and group is not none and @of_cell[cell] == group)
+}
+
+proof fn tally_is_of_patch(
+  groups: Groups,
+  land: Terrain,
+  is_member: [Bool],
+  is_marked: [Bool],
+  cell: Int,
+) {
+  require groups.are_patches_of(land, is_member),
+    is_marked.size == is_member.size,
+    0 <= cell < is_member.size
+  claim groups.counted_in(groups.of_cell[cell], is_marked, is_marked.size)
+    == marked_in_patch(land, is_member, is_marked, cell)
+}
+
+spec fn is_within(few: [Bool], more: [Bool]) -> Bool {
+  few.size == more.size and every cell in 0..few.size { more[cell] or not few[cell] }
+}
+
+proof fn counts_grow(
+  land: Terrain,
+  members: [Bool],
+  marks: [Bool],
+  more_members: [Bool],
+  more_marks: [Bool],
+  cell: Int,
+) {
+  require is_within(members, more_members), is_within(marks, more_marks)
+  claim marked_in_patch(land, members, marks, cell)
+    <= marked_in_patch(land, more_members, more_marks, cell)
+
+  prove every other in 0..marks.size {
+    if are_connected(land, members, cell, other) { are_connected(land, more_members, cell, other) }
+  } by {
+    prove every chain: Chain {
+      if chain.links(land, members, cell, other) { chain.links(land, more_members, cell, other) }
+    }
+  }
+}
