@@ -126,6 +126,15 @@ pub fn write(
   hours: [read Hour],
   is_summary_only: Bool,
 ) -> Text {
+  // Each warning is judged by its own condition, in the hour that the summary gives.
+  claim before judge(_, judged, cells, _) {
+    last evaluation.evaluate returned worked_out and cells == worked_out.mask(judged.mask)
+  }
+
+  claim before Summary.add_hour(_, shown, _) {
+    last evaluation.evaluate(_, _, worked_out, _) returned _ and worked_out.number == shown
+  }
+
   land = supplied.terrain
   masks = compiled.warnings.map(warning => warning.mask)
   var paragraphs = List<Text>(), summaries = compiled.warnings.map(_ => Summary.new(land))

@@ -58,6 +58,9 @@ pub fn needed_steps(compiled: Formulas, wanted: [StepId]) -> List<Bool> {
 }
 
 pub fn evaluate(compiled: Formulas, supplied: Forecast, hour: Hour, wanted: [StepId]) -> Layers {
+  // The file's `need N% valid` holds for every district function.
+  claim before districts.summarize(_, _, _, need_valid) { need_valid == compiled.need_valid }
+
   var layers = Layers { by_step: [] }
   for id, is_needed in needed_steps(compiled, wanted) {
     step = compiled.steps[id]
@@ -76,6 +79,20 @@ pub fn evaluate(compiled: Formulas, supplied: Forecast, hour: Hour, wanted: [Ste
   }
 
   layers
+}
+
+// An hour's layers are the same whatever the forecast's other hours hold.
+pub proof fn other_hours_are_ignored(
+  compiled: Formulas,
+  supplied: Forecast,
+  hour: Hour,
+  wanted: [StepId],
+  others: List<Hour>,
+) {
+  claim if evaluate(compiled, supplied, hour, wanted) returns first
+      and evaluate(compiled, Forecast { ..supplied, hours: others }, hour, wanted) returns second {
+    identical(first, second)
+  }
 }
 
 data TooLargeAt { cell: Size }
