@@ -153,10 +153,8 @@ fn Layers.work_out(self, compiled: Formulas, id: StepId, supplied: Forecast, hou
       sizes = @patches(inputs[0]).sizes()
       calculated(count, cell => sizes[cell].area(land))
     }
-    :large(cells) => :mask(@patches(inputs[0]).sizes().map(size => size.is_at_least(cells)))
-    :containing => {
-      :mask(@patches(inputs[0]).count_marked(@mask(inputs[1])).map(found => found.is_at_least(1)))
-    }
+    :large(cells) => :mask(@patches(inputs[0]).large(cells))
+    :containing => :mask(@patches(inputs[0]).containing(@mask(inputs[1])))
     :by_district(statistic) => {
       :numbers(districts.summarize(land, @numbers(inputs[0]), statistic, compiled.need_valid))
     }

@@ -80,9 +80,17 @@ pub fn calculate(operator: Operator, left: Number?, right: Number?) -> Number? {
   answer
 }
 
-pub fn negate(value: Number?) -> Number? { calculate(:subtract, 0, value) }
+pub fn negate(value: Number?) -> Number? {
+  claim if value is none { succeeds and result is none }
 
-pub fn absolute(value: Number?) -> Number? { calculate(:greatest, value, negate(value)) }
+  calculate(:subtract, 0, value)
+}
+
+pub fn absolute(value: Number?) -> Number? {
+  claim if value is none { succeeds and result is none }
+
+  calculate(:greatest, value, negate(value))
+}
 
 // Whether no Number is nearer than this one to `total` units divided by `count`.
 pub spec fn is_nearest(answer: Number, total: Int, count: Int) -> Bool {

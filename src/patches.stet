@@ -203,9 +203,47 @@ pub fn Patches.count_marked(self, marked: [Truth]) -> List<Bounds> {
   List.filled_by(@mask.size, cell => Bounds { fewest: fewest[cell], most: most[cell] })
 }
 
-pub fn Patches.sizes(self) -> List<Bounds> { @count_marked(@mask) }
+pub fn Patches.sizes(self) -> List<Bounds> {
+  claim result.size == @mask.size
+  claim every cell, bounds in result {
+    spec (surely, possibly) = (truth.surely(@mask), truth.possibly(@mask))
+    bounds.fewest == marked_in_patch(@land, surely, surely, cell)
+      and bounds.most == marked_in_patch(@land, possibly, possibly, cell)
+  }
 
-// Whatever the unknown cells really are, the real count is within the bounds.
+  @count_marked(@mask)
+}
+
+// Whether the answer is yes if the patch has enough marked cells without the unknown ones, no if it
+// has too few even with them, and otherwise unknown.
+pub spec fn Patches.is_answer(
+  self,
+  answer: Truth,
+  marked: [Truth],
+  needed: Int,
+  cell: Int,
+) -> Bool {
+  fewest = marked_in_patch(@land, truth.surely(@mask), truth.surely(marked), cell)
+  most = marked_in_patch(@land, truth.possibly(@mask), truth.possibly(marked), cell)
+  (answer is :yes) == (fewest >= needed) and (answer is :no) == (most < needed)
+}
+
+pub fn Patches.large(self, cells: i128) -> List<Truth> {
+  claim result.size == @mask.size
+  claim every cell, answer in result { @is_answer(answer, @mask, cells, cell) }
+
+  @sizes().map(size => size.is_at_least(cells))
+}
+
+pub fn Patches.containing(self, marked: [Truth]) -> List<Truth> {
+  claim result.size == @mask.size
+  claim every cell, answer in result { @is_answer(answer, marked, 1, cell) }
+
+  @count_marked(marked).map(found => found.is_at_least(1))
+}
+
+// Whatever the unknown cells really are, the real count is within the bounds, and so it never
+// contradicts an answer.
 pub proof fn bounds_hold_real_count(
   found: Patches,
   marked: [Truth],
@@ -219,6 +257,10 @@ pub proof fn bounds_hold_real_count(
   spec real = marked_in_patch(found.land, is_member, is_marked, cell)
   claim if found.count_marked(marked) returns bounds {
     bounds[cell].fewest <= real <= bounds[cell].most
+  }
+
+  claim every answer: Truth, needed: i128 {
+    if found.is_answer(answer, marked, needed, cell) { truth.allows(answer, real >= needed) }
   }
 
   counts_grow(

@@ -167,9 +167,10 @@ spec fn Groups.follow(self, roots: [Size], is_member: [Bool]) -> Bool {
 
 spec fn Groups.are_patches_of(self, land: Terrain, is_member: [Bool]) -> Bool {
   @of_cell.size == is_member.size and every a, group in @of_cell {
-    (group is not none) == is_member[a] and every b, other in @of_cell {
-      are_connected(land, is_member, a, b) == (group is not none and group == other)
-    }
+    (if group is some(index) { is_member[a] and index < @count } else { not is_member[a] })
+      and every b, other in @of_cell {
+        are_connected(land, is_member, a, b) == (group is not none and group == other)
+      }
   }
 }
 
