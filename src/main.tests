@@ -305,6 +305,26 @@ test "explain gives the plain model's value and verdicts" (recipe: Recipe, chose
   })
 }
 
+test "every step of an explanation has the plain model's value" (recipe: Recipe, chosen: u8)
+    with scenarios {
+  sample = recipe.sample()
+  if sample.world.land.is_empty() { return }
+  start = sample.world.land[Int(chosen) % sample.world.land.size].place
+  hour_index = Int(chosen) % sample.hours.size
+  options = "-r {start.0 + 1} -c {start.1 + 1} --hour {sample.hours[hour_index]}"
+  with_sample(sample, () => {
+    for formula in sample.formulas {
+      steps =
+        plain_output.steps_in(run_command("explain f g {formula.name} {options}").stdout, start)
+      expect steps.first()?.wording == formula.wording()
+      for step in steps {
+        expect (step.wording, step.value)
+          == (step.wording, plain_output.step_value(sample, hour_index, step))
+      }
+    }
+  })
+}
+
 test "each warning goes by its own condition" with scenarios {
   source = """
     cold = t < 0  warn "Frost" where cold covers 1 cell

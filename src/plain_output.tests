@@ -12,16 +12,20 @@ fn drawing(sample: Sample, word: fn(Size) -> Text) -> List<Text> {
   lines
 }
 
+// Patches are numbered in the order of their first cells.
+fn patch_number(sample: Sample, mask: Values, cell: Size) -> Int {
+  first = sample.world.patch(cell, mask, 0).min() else panic("a yes cell is in a patch")
+  List
+    .filled_by(first + 1, other => sample.world.patch(other, mask, 0).min() == other)
+    .count(is_first => is_first)
+}
+
 fn layer_lines(sample: Sample, kind: Kind, values: Values) -> List<Text> {
-  var first_cells = List<Size?>()
   map = drawing(sample, cell => {
     value = values[cell] else return Text("?")
     if kind is :number { return decimal_text(value, 9) }
     if value == 0 { return Text(".") }
-    if kind is :condition { return Text("#") }
-    first_cell = sample.world.patch(cell, values, 0).min()
-    first_cells.push_unique(first_cell)
-    "{(first_cells.find(first_cell) else panic("it was just added")) + 1}"
+    if kind is :condition { "#" } else { "{patch_number(sample, values, cell)}" }
   })
 
   legend: Text = match kind {
@@ -38,8 +42,7 @@ pub fn maps(sample: Sample) -> List<Text> {
   var lines = List<Text>()
   for index, hour in sample.hours {
     for formula in sample.formulas {
-      definition = if formula.text == formula.name { "" } else { " = {formula.text}" }
-      lines.push("Hour {hour}: {formula.name}{definition}")
+      lines.push("Hour {hour}: {formula.wording()}")
       lines.append(layer_lines(sample, formula.kind, formula.values[index]))
     }
   }
@@ -148,7 +151,7 @@ pub fn explanation(sample: Sample, warning: Warning, cell: Size) -> List<Text> {
     home_text = home.map(district => "district D{district}") else "no district"
     lines.push("Hour {hour}, row {row + 1}, column {column + 1}, in {home_text}")
     value = formula.values[index][cell].map(value => ["no", "yes"][value]) else "unknown"
-    lines.push("{formula.name} = {formula.text} -> {value}")
+    lines.push("{formula.wording()} -> {value}")
     district = home else continue
     for other in sample.warnings.filter(other => other.condition.name == formula.name) {
       Finding { verdict, reason } = finding(sample, other, index, district)
@@ -157,4 +160,41 @@ pub fn explanation(sample: Sample, warning: Warning, cell: Size) -> List<Text> {
   }
 
   lines
+}
+
+pub data Step { wording: Text, place: (Int, Int), value: Text }
+
+// Reads an explanation's steps. Each is at its parent's place, unless it names another.
+pub fn steps_in(printed: Str, start: (Int, Int)) -> List<Step> {
+  var steps = List<Step>(), places: List<(Int, Int)> = [start]
+  for line in printed.lines() {
+    (left, some(value)) = line.cut_text("  ->  ") else continue
+    var wording = left.trim_start()
+    places.truncate((left.size - wording.size) / 2 + 1)
+    var place = places[places.size - 1]
+    if wording.cut_text(": ") is (elsewhere, some(rest)) {
+      numbers = elsewhere.replace(",", "").words().filter_map(word => word.to_int())
+      place = (numbers[0] - 1, numbers[1] - 1)
+      wording = rest
+    }
+
+    places.push(place)
+    steps.push(Step { wording, place, value: value.trim_suffix("  (as above)") })
+  }
+
+  steps
+}
+
+pub fn step_value(sample: Sample, hour_index: Size, step: Step) -> Text {
+  formula = sample.formulas.first_where(
+    one => step.wording == one.wording() or step.wording == one.text
+  ) else return "no such formula"
+  cell = sample.world.land.find_where(cell => cell.place == step.place) else return "no such cell"
+  values = formula.values[hour_index]
+  value = values[cell] else return if formula.kind is :number { "missing" } else { "unknown" }
+  match formula.kind {
+    :number => decimal_text(value, 9).without_trailing_zeros()
+    :condition => ["no", "yes"][value]
+    :patches => if value == 0 { "no patch" } else { "patch {patch_number(sample, values, cell)}" }
+  }
 }

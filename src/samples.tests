@@ -11,6 +11,10 @@ pub data Recipe { height: Side, width: Side, seed: u64 }
 // `values` has an item for each hour, and `grids` names the grids that are behind the formula.
 pub data Formula { name: Text, kind: Kind, text: Text, values: List<Values>, grids: List<Text> }
 
+pub fn Formula.wording(self) -> Text {
+  if @text == @name { @name } else { "{@name} = {@text}" }
+}
+
 // `amount` is a percentage or a count of cells.
 pub data Warning { title: Text, condition: Formula, amount: Int, is_percent: Bool }
 
