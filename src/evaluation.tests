@@ -64,6 +64,14 @@ test "a result that's too large is refused, but only if it's needed" {
   expect values("unused = height * 500000000\nx = t") == "-1 0 ? 2"
 }
 
+test "the side of an `if` that isn't chosen can still be too large, and so can an area" {
+  expect values("x = if height > 0 then 1 else height * 500000000") fails Overflow { .. }
+  expect values(
+    "x = area(patches(r > 0))",
+    "cell 100000 km\nmap\n.\nhour 0\ngrid r\n1",
+  ) fails Overflow { .. }
+}
+
 const shore = "cell 2.5 km\nmap\n. . . . . ~ . .\nhour 0\ngrid r\n9 0 3 ? 5 100 0 1"
 
 test "smoothing reads the unchanged input, and leaves out missing cells and the far shore" {
@@ -124,4 +132,18 @@ test "a district is summed up from its valid cells, if it has enough" {
   expect values("x = district_highest(r)  need 50% valid", two) == "6 6 6 6 7 7 ?"
   expect values("x = district_percent(r > 1)", two).starts_with("66.666666667 ")
   expect values("x = district_mean(r)  need 76% valid", two) == "? ? ? ? ? ? ?"
+}
+
+test "the file's share of valid cells holds for each district function" {
+  half = "cell 1 km\ndistrict A Ash\nmap\nA A\nhour 0\ngrid r\n100 ?"
+  call =
+    each("district_mean(r)", "district_lowest(r)", "district_highest(r)", "district_percent(r > 0)")
+  expect values("need 50% valid  x = {call}", half) == "100 100"
+  expect values("x = {call}  need 50.000000001% valid", half) == "? ?"
+}
+
+test "the mean of the largest numbers doesn't overflow" {
+  largest = each("9223372036.854775807", "-9223372036.854775808")
+  text = "cell 1 km\ndistrict A Ash\nmap\nA A\nhour 0\ngrid r\n{largest} {largest}"
+  expect values("x = {each("smooth(r, 1 km)", "district_mean(r)")}", text) == "{largest} {largest}"
 }

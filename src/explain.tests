@@ -13,8 +13,8 @@ const inlet = """
   """
 
 // Explains the formula named x, and leaves out the heading.
-fn explained(source: Str, row: Int, column: Int) -> Text {
-  supplied = forecast.parse(inlet)
+fn explained(source: Str, row: Int, column: Int, text: Str = inlet) -> Text {
+  supplied = forecast.parse(text)
   compiled = parser.parse(source, supplied)
   place = Place { row: row - 1, column: column - 1 }
   write(compiled, supplied, supplied.hours[0], compiled.names["x"], place).lines()[1..].join("\n")
@@ -70,4 +70,21 @@ test "a missing value says why, and a formula that's used twice is shown once" {
   expect explained("x = lowest(r, 2 km)", 1, 3).contains("| the cell itself is missing")
   expect explained("x = containing(patches(r > 0), r > 20)", 1, 1)
     .contains("| in the patch, r > 20 holds in 0 to 1 cell, depending on missing data")
+}
+
+const ridge = "cell 1 km\nmap\n{". ".repeat(9)}\nhour 0\ngrid r\n9 0 9 0 0 0 9 0 0"
+
+test "of several causes, the nearest is followed, and then the first" {
+  source = "x = {each("spread(r > 0, 7 km)", "highest(r, 7 km)")}"
+  expect explained(source, 1, 6, ridge).contains("at row 1, column 7: ")
+  expect explained(source, 1, 5, ridge).contains("at row 1, column 3: ")
+}
+
+test "a neighborhood is only drawn if it reaches up to seven cells" {
+  expect explained("x = smooth(r, 7 km)", 1, 1, ridge).contains("| 1 9 0 9 0 0 0 9 0\n")
+  expect explained("x = smooth(r, 8 km)", 1, 1, ridge) == """
+    x = smooth(r, 8 km)  ->  3
+      | the mean of 9 valid cells, whose sum is 27
+      r  ->  9
+    """
 }

@@ -53,6 +53,8 @@ test "mistakes in the header and the map" {
   expect refusal("cell 0 km\nmap") == "1: expected a size above zero, as in 'cell 2.5 km'"
   expect refusal("cell 1 km\n" + head) == "2: the cell size is given twice"
   expect refusal("missing\n" + head) == "1: expected a marker, as in 'missing -9999'"
+  expect refusal("district S\n" + head)
+    == "1: expected a code and a name, as in 'district N North Vale'"
   expect refusal("district N Other\n" + head) == "4: district N is given twice"
   expect refusal("district S South\n" + head) == "5: district S isn't on the map"
   expect refusal("district {each("~", "N\u{1b}")} Odd\n" + head)
@@ -69,6 +71,7 @@ test "mistakes in the grids and the hours" {
   expect refusal(head + "missing 0") == "7: only grids and hours can come after the map"
   expect refusal(head + "hour -1") == "7: expected a whole number of hours, as in 'hour 6'"
   expect refusal(head + "hour 1\nhour 01") == "8: hour 1 is given twice"
+  expect refusal(head + "grid") == "7: expected a name, as in 'grid rain'"
   expect refusal(head + "grid 2m")
     == "7: a name has letters, digits and '_', and doesn't start with a digit"
   expect refusal(head + "grid a\n1 1 1") == "7: the grid has fewer rows than the map"

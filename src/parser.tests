@@ -60,6 +60,12 @@ test "mistakes are reported where they are" {
   expect refusal("x = " + each("(", "-", "not ").repeat(5000)).ends_with("nested too deeply")
 }
 
+test "a reserved word can't be a name, and a name can't be given twice" {
+  word = each("warn", "need", "and", "or", "not", "if", "then", "else", "km", "km2")
+  expect refusal("{word} = 1") != "accepted" and refusal("{word}_ = 1") == "accepted"
+  expect refusal("x = 1\nx = 2") == "2:1: 'x' already has a meaning"
+}
+
 test "warnings, and the share of valid cells that they need" {
   compiled = compile("""
     x = a > 0

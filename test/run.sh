@@ -28,3 +28,9 @@ expect_text err 'no such file or folder'
 
 expect_exit 0 "$PROGRAM" --help
 expect_text out usage
+
+# Output that's lost, as on a full disk, mustn't look like success.
+if [ -w /dev/full ]; then
+  expect_exit 3 sh -c '"$PROGRAM" map formulas forecast cold > /dev/full'
+  expect_text err 'the output is incomplete'
+fi
