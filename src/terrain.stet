@@ -56,6 +56,12 @@ pub spec fn are_apart(districts: [District]) -> Bool {
   }
 }
 
+pub spec fn have_same_names(these: [District], those: [District]) -> Bool {
+  these.size == those.size and every index, district in these {
+    district.code == those[index].code and district.name == those[index].name
+  }
+}
+
 pub type Terrain {
   pub readonly cell_km: Number,
   pub readonly width: Size,
@@ -87,6 +93,7 @@ pub fn Terrain.new(
   // The land cells are the map's squares of land, and each is in the district that the map gives
   // it.
   claim result.width == ground[0].size and result.rows.size == ground.size
+  claim result.cell_km == cell_km and have_same_names(result.districts, old districts)
   claim every row, line in ground {
     every column, square in line {
       (square is :land(_)) == result.places.has(Place { row, column })
@@ -183,7 +190,7 @@ fn with_cells(
     0 <= place.row < ground.size and 0 <= place.column < ground[place.row].size
   }
 
-  claim are_apart(result)
+  claim are_apart(result) and have_same_names(result, old districts)
   claim every district in result {
     every cell in district.cells { cell < places.size }
   }
@@ -196,7 +203,7 @@ fn with_cells(
   }
 
   for cell, place in places {
-    invariant are_apart(districts)
+    invariant are_apart(districts) and have_same_names(districts, old districts)
     invariant every district in districts {
       every done in district.cells { done < cell }
     }
