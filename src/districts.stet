@@ -177,6 +177,5 @@ pub proof fn percent_is_of_valid_cells(answer: Number?, mask: [Truth], need_vali
   claim (answer is not none) == (valid >= 1 and is_share(valid, mask.size, need_valid))
   claim if answer is some(percent) { number.is_nearest(percent, yes * Number(100).units, valid) }
 
-  prove mask.map(as_percent).count(value => value is not none) == valid
   prove mask.map(as_percent).sum(number.units_in) == yes * Number(100).units
 }

@@ -23,13 +23,8 @@ fn map_neighborhoods<T: Plain>(
 
   var output = List.filled(land.cell_count(), blank)
   output.parallel_chunks(cells_in_a_batch, (first, edit batch) => {
-    invariant every cell in 0..min(first, output.size) {
-      is_summary(output[cell], land, reach, cell, summarize)
-    }
-
     var finder = Finder.new(reach)
     for index in 0..batch.size {
-      invariant finder.reach == reach
       invariant every done in 0..index {
         is_summary(batch[done], land, reach, first + done, summarize)
       }
@@ -141,11 +136,7 @@ fn mean_over(runs: [Run], totals: [RunningTotal]) -> Number? {
   claim is_mean_over(result, runs, totals)
 
   var units: i128 = 0, count = 0
-  for index, run in runs {
-    invariant every done in runs[..index] { done.end < totals.size }
-    invariant units == units_over(runs[..index], totals)
-      and count == count_over(runs[..index], totals)
-
+  for run in runs {
     units += totals[run.end].units - totals[run.start].units
     count += totals[run.end].count - totals[run.start].count
   }
@@ -161,7 +152,6 @@ fn extremes_by_level(values: [Number?], statistic: Statistic, longest_run: Size)
   var levels: List<Grid> = [values], span = 1
   while 2 * span <= min(longest_run, values.size) {
     invariant levels.size > 0 and span == 1 << (levels.size - 1)
-    invariant are_levels_of(levels, values, statistic)
 
     below = levels[levels.size - 1]
     level =
@@ -184,8 +174,9 @@ fn extreme_over(runs: [Run], levels: [Grid], statistic: Statistic) -> Number? {
       is_extreme_over(best, runs[..index], levels[0], statistic)
     }
 
-    // Two spans of this level, one from each end, cover the run.
     level = 63 - u64(run.end - run.start).leading_zeros()
+
+    // Two spans of this level, one from each end, cover the run.
     prove (1 << level) <= run.end - run.start < 2 * (1 << level)
     best = statistic.extreme(best, levels[level][run.start])
     best = statistic.extreme(best, levels[level][run.end - (1 << level)])

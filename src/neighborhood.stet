@@ -106,7 +106,6 @@ data Slope { columns: Int, rows: Int } where rows > 0
 fn Slope.is_left_of(self, other: Slope) -> Bool {
   claim if result { @precedes(other) } else { other.precedes(self) } by {
     slopes_are_ordered(self, other)
-    slopes_are_ordered(other, self)
   }
 
   @columns * other.rows < other.columns * @rows
@@ -123,8 +122,6 @@ fn gap(first: Int, last: Int, half_rows: Int) -> Beam {
       result.left.passes_left_of(line) == (first <= line.left_at(half_rows))
         and result.right.passes_right_of(line) == (line.right_at(half_rows) <= last)
     }
-  } by {
-    gap_holds(result, first, last, half_rows, line)
   }
 
   Beam {
@@ -159,7 +156,6 @@ pub fn Finder.new(reach: Reach) -> Finder {
   claim result.reach == reach
 
   half_widths = List.filled_by(reach.in_cells() + 1, rows => (reach.squared - rows * rows).isqrt())
-  proof roots_make_disc(half_widths, reach)
   Finder { reach, half_widths }
 }
 
@@ -173,13 +169,11 @@ pub fn Finder.move_to(edit self, land: Terrain, cell: Size) {
 
   center = land.places[cell]
   home = land.stretches_from(center.row, center.column)[0]
-  proof stretch_has_its_cells(land, center.row, home)
   proof home_is_only_way_out(land, home, center)
 
   (first, last) = (home.first - center.column, home.last - center.column)
   @runs.clear()
   @add_run(cell, max(first, -@half_widths[0]), min(last, @half_widths[0]))
-  prove @has_found([], land, center, line => line.rows() == 0)
   @sweep(land, center, gap(first, last, 1), -1)
   @sweep(land, center, gap(first, last, 1), 1)
 }

@@ -83,7 +83,6 @@ fn joined_earlier(land: Terrain, cell: Size) -> [Size?; 4] {
     land.cell_at(Place { row: row - 1, column: column + 1 })
   }
 
-  prove land.is_land(row, column)
   [above_left, above, above_right, left]
 }
 
@@ -94,9 +93,6 @@ fn first_cells(land: Terrain, is_member: [Bool]) -> List<Size> {
 
   var sets = graph.UnionFind.new()
   for cell in 0..is_member.size {
-    invariant is_sound(sets, land, is_member)
-    invariant every done in 0..cell { has_joined(sets, land, is_member, done) }
-
     if not is_member[cell] { continue }
     earlier = joined_earlier(land, cell)
     for index in 0..earlier.size {
@@ -151,7 +147,6 @@ fn Groups.tally(self, is_counted: [Bool]) -> List<Int> {
 
   var counts = List.filled(@count, 0)
   for cell, group in @of_cell {
-    invariant counts.size == @count
     invariant every index in 0..@count { counts[index] == @counted_in(index, is_counted, cell) }
 
     if group is some(index) and is_counted[cell] { counts[index] += 1 }
@@ -194,6 +189,7 @@ pub fn Patches.count_marked(self, marked: [Truth]) -> List<Bounds> {
     bounds.fewest == marked_in_patch(@land, truth.surely(@mask), truth.surely(marked), cell)
       and bounds.most == marked_in_patch(@land, truth.possibly(@mask), truth.possibly(marked), cell)
   } by {
+    // Both bounds hold for the same reason.
     tally_is_of_patch(@certain, @land, truth.surely(@mask), truth.surely(marked), cell)
     tally_is_of_patch(@possible, @land, truth.possibly(@mask), truth.possibly(marked), cell)
   }

@@ -109,8 +109,6 @@ pub fn Terrain.new(
 
   var places = List<Place>(), rows = List<List<Stretch>>()
   for row, line in ground {
-    invariant rows.size == row
-    invariant every done, stretches in rows { is_row_of(stretches, done, places) }
     invariant every cell, place in places {
       0 <= place.row < row
         and 0 <= place.column < ground[0].size
@@ -145,18 +143,6 @@ fn add_row(edit places: List<Place>, row: Int, line: [Ground]) -> List<Stretch> 
 
   var stretches = List<Stretch>()
   for column, square in line {
-    invariant (old places).is_prefix_of(places) and is_row_of(stretches, row, places)
-    invariant every cell in (old places).size..places.size {
-      places[cell].row == row
-        and 0 <= places[cell].column < column
-        and line[places[cell].column] is :land(_)
-        and leads_to(stretches, places[cell].column, cell)
-    }
-
-    invariant every done in 0..column {
-      if line[done] is :land(_) { places.has(Place { row, column: done }) }
-    }
-
     invariant every stretch in stretches {
       stretch.last < column and line[stretch.last] is :land(_)
     }
@@ -203,16 +189,8 @@ fn with_cells(
   }
 
   for cell, place in places {
-    invariant are_apart(districts) and have_same_names(districts, old districts)
     invariant every district in districts {
       every done in district.cells { done < cell }
-    }
-
-    invariant every index, district in districts {
-      every done in 0..cell {
-        district.cells.has(done)
-          == (ground[places[done].row][places[done].column] is :land(some(home)) and home == index)
-      }
     }
 
     if ground[place.row][place.column] is :land(some(index)) { districts[index].cells.push(cell) }

@@ -207,7 +207,6 @@ proof fn extremes_are_of_neighbors(
       answer is some(best) and statistic.gives(best, around(land, reach, cell, values))
     }
   } by {
-    neighborhood.neighbors_stop_at_straits(land, reach, land.places[cell], land.places[cell], 0)
     around_has_neighbors(land, reach, cell, values)
   }
 }

@@ -189,11 +189,6 @@ spec fn is_root(root: Int, square: Int) -> Bool {
   root >= 0 and root * root <= square < (root + 1) * (root + 1)
 }
 
-proof fn roots_make_disc(half_widths: [Int], reach: Reach) {
-  require is_disc_of(half_widths, reach)
-  claim is_disc(half_widths, reach)
-}
-
 spec fn has_its_cells(land: Terrain, row: Int, stretch: Stretch) -> Bool {
   stretch.first <= stretch.last
     and stretch.first_cell + stretch.last - stretch.first < land.places.size
@@ -240,14 +235,6 @@ spec fn Slope.precedes(self, other: Slope) -> Bool {
 
 proof fn slopes_are_ordered(a: Slope, b: Slope) {
   claim if a.columns * b.rows <= b.columns * a.rows { a.precedes(b) }
-}
-
-proof fn gap_holds(opening: Beam, first: Int, last: Int, half_rows: Int, line: Line) {
-  require line.rows() > 0
-  require opening.left.columns == 2 * first - 1, opening.left.rows == half_rows
-  require opening.right.columns == 2 * last + 1, opening.right.rows == half_rows
-  claim opening.left.passes_left_of(line) == (first <= line.left_at(half_rows))
-  claim opening.right.passes_right_of(line) == (line.right_at(half_rows) <= last)
 }
 
 // A line stays between the columns of its two ends.
@@ -393,12 +380,6 @@ proof fn clear_line_is_in_sight(land: Terrain, line: Line) {
       crossing_touches_only_land(land, line, distance_between(line.from.row, row))
     }
   }
-
-  if is_in_sight(land, line.from, line.to) {
-    prove every step in 0..=line.rows() { line.crosses(land, step) } by {
-      crossing_touches_only_land(land, line, step)
-    }
-  }
 }
 
 proof fn disc_is_range(reach: Reach, half_widths: [Int], line: Line) {
@@ -452,7 +433,4 @@ proof fn line_meets_column(from: Place, to: Place, column: Int) {
   spec (start, end) =
     (Place { row: from.column, column: from.row }, Place { row: to.column, column: to.row })
   line_meets_row(start, end, column)
-  prove every row in min(from.row, to.row)..=max(from.row, to.row) {
-    touches(start, end, column, row) == touches(from, to, row, column)
-  }
 }

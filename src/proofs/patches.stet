@@ -79,7 +79,6 @@ proof fn joining_is_sound(
   } by {
     joined_cells_connect(land, is_member, cell, other)
     if a != cell { chains_join(land, is_member, a, cell, other) }
-    if b != other { chains_join(land, is_member, a, other, b) }
     chains_reverse(land, is_member, a, b)
   }
 }
@@ -118,7 +117,6 @@ proof fn chain_stays_in_set(
     chain_stays_in_set(sets, land, is_member, chain, a, b, at - 1)
     spec (from, to) = (chain.cells[at - 1], chain.cells[at])
     prove has_joined(sets, land, is_member, from) and has_joined(sets, land, is_member, to)
-    prove from == to or land.places[from] != land.places[to]
   }
 }
 
@@ -214,9 +212,5 @@ proof fn counts_grow(
 
   prove every other in 0..marks.size {
     if are_connected(land, members, cell, other) { are_connected(land, more_members, cell, other) }
-  } by {
-    prove every chain: Chain {
-      if chain.links(land, members, cell, other) { chain.links(land, more_members, cell, other) }
-    }
   }
 }
