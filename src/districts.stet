@@ -92,6 +92,12 @@ pub fn Tally.could_overturn(self, verdict: Verdict, coverage: Coverage) -> Bool 
     }
   }
 
+  // There are no false alarms either. Taking them all for no, or all for yes, would overturn it.
+  claim if result {
+    (verdict is :qualifies and not covers(@yes, @total, coverage))
+      or (verdict is :clear and covers(@yes + @total - @valid, @total, coverage))
+  }
+
   needed = coverage.cells_needed(@total)
   match verdict {
     :qualifies => @yes < needed
