@@ -122,21 +122,49 @@ such a map can take minutes.
 
 ## What's proved and what's tested
 
-Proved, for every input:
-- Given a condition's map and a district's cells, the district qualifies exactly when it has enough
-  valid cells and enough of those are yes, with no rounding. With too few, it's unknown.
-- When a district qualifies or is clear, and its missing cells are judged unable to tip that, it
-  would get the same verdict whatever they held.
-- At one cell, arithmetic on a missing number is missing, and a comparison with one is unknown.
-  `not`, `and`, `or` and `if` never give an answer that the missing data could contradict.
-- Given a cell's neighbors, `spread` is yes exactly when one of them is, and no exactly when all are.
-- Given the bounds on a patch's count of cells, `large` and `containing` only answer yes or no if
-  that holds for every count between them.
+Proved, for every input. Each proof is about one step's answer, given the grids that it's handed.
+None says that a run finishes without a crash, or without a result that's too large.
+
+- **The map.** Once its symbols have been read, each square of land is one cell, in the district
+  that the map gives it and no other.
+- **Cells.** Arithmetic on a missing number is missing, and a comparison with one is unknown.
+  `not`, `and`, `or` and `if` never give an answer that the missing data could contradict. The
+  values that they give for valid numbers are only tested.
+- **Neighbors.** A cell's neighbors are exactly the land cells within the distance whose line from
+  it touches no sea, each counted once. So nothing crosses a row or a column of sea.
+- **Neighborhoods.** At every cell of a map of any size, `spread` is yes exactly when a neighbor is,
+  and no exactly when all are. `smooth`, `lowest` and `highest` are the mean and the extremes of the
+  valid neighbors in the input, and are missing exactly when the cell is.
+- **Patches.** Two yes cells have the same number exactly when a chain of joined yes cells connects
+  them. `large` and `containing` are yes exactly when they would be if every unknown cell were no,
+  and no exactly when they would be if every one were yes. So no values in the unknown cells could
+  contradict them. Given those two sizes of a patch, `area` is missing exactly when they differ.
+- **District functions.** Each cell of a district gets the mean or the extreme of that district's
+  valid values, or the percentage of its valid cells that are yes. That's missing exactly when too
+  few are valid by the file's `need N% valid`, and it's missing outside any district.
+- **Gaps aren't zeros.** A mean or an extreme is never outside the range of the valid values. A mean
+  is the nearest number with nine places, though which way a tie goes is only tested.
+- **Verdicts.** Given a condition's map and a district's cells, the district qualifies exactly when
+  it has enough valid cells and enough of those are yes, with no rounding. With too few, it's
+  unknown. The missing cells are judged able to tip a verdict exactly when some values in them
+  would. The draft judges each warning by its own condition.
+- **Hours.** Once the forecast has been read, an hour's answers are the same whatever the other
+  hours hold.
 
 Only tested:
-- Finding neighbors and patches, `smooth`, `lowest` and `highest`, against slow, plain versions on
-  generated coasts.
-- On generated forecasts, that turning the map turns the answers, that filling in missing cells
-  never changes a known spread, patch test or area, and that an explanation has the map's value.
-- Reading the two files, applying each operation to the right grids and hour, the district
-  functions, and all printing, by examples. One script runs each command on a million cells.
+- The way from the files to what's printed: reading both files, giving each operation the right
+  grids, distance and area, and putting each answer in the right place in a map, a table or an
+  explanation. The commands are compared with a slow, plain model of the language, on generated
+  forecasts of up to 6 by 6 cells, three hours, three districts and four warnings, whose formulas
+  use every operation. That covers each map, the whole draft, and each value in an explanation.
+- On generated forecasts, that turning the map turns the answers, and that filling in missing cells
+  never changes a known spread, patch test or area in a formula of several steps.
+- By examples: how operators bind, mistakes in the files, results that are too large, the notes in
+  an explanation and the cell that it follows, and the spacing of the output. One test shares a map
+  among several cores, and one script runs each command on a million cells.
+
+Checked on every call, where a bug would stop the run: that a step's grids are of the right kind,
+that those of a neighborhood, patch or district operation have a value for each land cell, and that
+no index or sum is out of range.
+
+The claims are beside the code in src/, and the longer proofs are in src/proofs/.
