@@ -227,6 +227,39 @@ test "the example gives the summary that README.md shows" with scenarios {
   })
 }
 
+test "a district whose valleys have no data isn't cleared by its hills" with scenarios {
+  with_formulas(`ice = height < 100 and rain > 0  warn "Ice" where ice covers 25%`, () => {
+    write_file(
+      "vale",
+      """
+        cell 1 km
+        district V Vale
+        map
+        V V V V
+        grid height
+        500 50 500 500
+        hour 0
+        grid rain
+        5 5 5 5
+        hour 3
+        grid rain
+        ? ? ? ?
+        hour 6
+        grid rain
+        ? 0 ? ?
+        """,
+    )
+    expect_output(
+      "draft f vale --summary",
+      """
+        Summary: Ice, where ice covers 25%
+           Hour     0  3  6
+        V  Vale  WARN  ?  -
+        """,
+    )
+  })
+}
+
 // Changes one byte, or cuts the input off there.
 fn damaged(input: [u8], position: u16, new_byte: u8?) -> List<u8> {
   var bytes = copy input
