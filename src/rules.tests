@@ -1,9 +1,11 @@
 // Tries the rules in NOTES.md on generated forecasts, from the text of the files onward.
 import random
+import ./districts { Coverage, Verdict }
+import ./draft
 import ./evaluation { Layers }
 import ./explain
 import ./forecast { Forecast }
-import ./formulas { Formulas }
+import ./formulas { Formulas, Warning }
 import ./maps
 import ./parser
 import ./plain_geometry
@@ -162,20 +164,42 @@ test "patches match a plain version when nothing is missing" (drawn: Scene) {
   }
 }
 
-test "filling in the missing cells never changes a mask or an area that was known" (scene: Scene) {
-  squares = scene.squares()
-  var rng = random.new(~scene.seed), filled = copy squares
-  filler = each(some(-1), some(6), none)
-  for edit row in filled {
+// The squares with `filler` in each missing cell, or with random values if that's none.
+fn Scene.filled(self, filler: Int?) -> Squares {
+  var rng = random.new(~@seed), squares = @squares()
+  for edit row in squares {
     for edit square in row {
       square.value = square.value else filler else rng.below(13) - 6
     }
   }
 
-  (before, after) = (scene.run(squares), scene.run(filled))
+  squares
+}
+
+test "filling in the missing cells never changes a mask or an area that was known" (scene: Scene) {
+  squares = scene.squares()
+  (before, after) = (scene.run(squares), scene.run(scene.filled(each(some(-1), some(6), none))))
   for place in places_where(squares, _ => true) {
     for name in masks + ["size"] {
       expect before.at(name, place) == "?" or before.at(name, place) == after.at(name, place)
+    }
+  }
+}
+
+fn Outcome.verdict(self, name: Str, coverage: Coverage) -> Verdict {
+  warning = Warning { title: "Hazard", name, mask: @compiled.names[name], coverage }
+  district = @supplied.terrain.districts[0]
+  draft.judge(@compiled, warning, @layers.mask(warning.mask), district).verdict
+}
+
+const coverages: List<Coverage> = [:percent(5), :percent(25), :percent(50), :cells(1), :cells(4)]
+
+test "filling in the missing cells never warns a district that was clear" (scene: Scene) {
+  before = scene.run(scene.squares())
+  after = scene.run(scene.filled(each(some(-1), some(6), none)))
+  for name in masks {
+    for coverage in coverages {
+      expect before.verdict(name, coverage) is not :clear or after.verdict(name, coverage) is :clear
     }
   }
 }
