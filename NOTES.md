@@ -4,9 +4,10 @@
 - **Are there warnings at sea?** I took "respecting coastlines" to mean that the work is on land.
   Values at sea are dropped, so rain offshore doesn't count as being beside a coastal valley, and
   there are no marine districts.
-- **Should a district be unknown whenever its missing cells could change the answer?** The spec
-  only makes it unknown when too few valid cells remain, so a percentage is taken of the valid
-  cells. The draft adds a remark to a verdict that the missing cells could overturn.
+- **Should a district be unknown whenever its missing cells could change the answer?** It qualifies
+  by its valid cells, as the spec says, even if the missing ones could overturn that, and the draft
+  then adds a remark. But it's never cleared while they could make it qualify, since a lost rain grid
+  would then read as a dry day. So a low share, such as 1%, makes a district with a few gaps unknown.
 - **How few is too few?** The spec doesn't say. It's fewer than 75% of a district's cells, and the
   formulas can set another share.
 
@@ -16,7 +17,8 @@
    turn or mirror with it.
 3. Nothing is smoothed, spread or joined into a patch across the sea.
 4. A district qualifies by its exact count of valid cells, with no rounding.
-5. A district with too few valid cells is unknown. It's never cleared, and never warned.
+5. A district with too few valid cells is unknown. It's never cleared, and never warned. Nor is a
+   district cleared if its missing cells could make it qualify.
 6. An hour's answers come from that hour's grids and the fixed ones, and never from another hour.
 7. The explanation of a cell shows the same value as the map does.
 

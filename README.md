@@ -107,11 +107,13 @@ unknown only if that could change the answer, while `area` is then always missin
 | `district_mean(x)`, `district_lowest(x)`, `district_highest(x)` | Over the valid cells of the cell's district. Missing if it has too few, and outside any district |
 | `district_percent(c)` | The percentage of its valid cells that are yes, in the same way |
 | `warn "Title" where name covers 30%` | A district qualifies if at least that share of its valid cells is yes |
-| `warn "Title" where name covers 5 cells` | It qualifies by a count, and is unknown if only its missing cells could reach that |
+| `warn "Title" where name covers 5 cells` | It qualifies if at least that many are yes |
 | `need 75% valid` | A district with a smaller share of valid cells, or none, is unknown. 75% is the default, and it holds for the whole file |
 
-A valid cell is one whose condition is yes or no. The draft says "which could tip it" when a
-district's missing cells could overturn its verdict.
+A valid cell is one whose condition is yes or no. A district that doesn't qualify is only clear if it
+still wouldn't with yes in all of its missing cells, and otherwise it's unknown. The draft says "which
+could tip it" of such a district, and of one that qualifies but mightn't if its missing cells were
+known. The summary leaves that remark out.
 
 Numbers are decimals with nine places, up to about nine billion either way. Sums and comparisons are
 exact, and inputs, products, quotients and means are rounded to nine places.
@@ -146,8 +148,9 @@ None says that a run finishes without a crash, or without a result that's too la
   is the nearest number with nine places, though which way a tie goes is only tested.
 - **Verdicts.** Given a condition's map and a district's cells, the district qualifies exactly when
   it has enough valid cells and enough of those are yes, with no rounding. With too few, it's
-  unknown. The missing cells are judged able to tip a verdict exactly when some values in them
-  would. The draft judges each warning by its own condition.
+  unknown. It's clear exactly when it has enough, and no values in its missing cells would make it
+  qualify. Those cells are judged able to tip a verdict exactly when some values in them would. The
+  draft judges each warning by its own condition.
 - **Hours.** Once the forecast has been read, an hour's answers are the same whatever the other
   hours hold.
 
@@ -158,7 +161,8 @@ Only tested:
   forecasts of up to 6 by 6 cells, three hours, three districts and four warnings, whose formulas
   use every operation. That covers each map, the whole draft, and each value in an explanation.
 - On generated forecasts, that turning the map turns the answers, and that filling in missing cells
-  never changes a known spread, patch test or area in a formula of several steps.
+  never changes a known spread, patch test or area in a formula of several steps, or warns a
+  district that such a formula had cleared.
 - By examples: how operators bind, mistakes in the files, results that are too large, the notes in
   an explanation and the cell that it follows, and the spacing of the output. One test shares a map
   among several cores, and one script runs each command on a million cells.

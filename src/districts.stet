@@ -68,7 +68,7 @@ pub fn Tally.has_enough(self, need_valid: Percent) -> Bool {
 
 pub fn Tally.verdict(self, coverage: Coverage, need_valid: Percent) -> Verdict {
   spec enough = @valid >= 1 and is_share(@valid, @total, need_valid)
-  spec is_open = coverage is :cells(_) and covers(@yes + @total - @valid, @total, coverage)
+  spec is_open = covers(@yes + @total - @valid, @total, coverage)
   claim (result is :qualifies) == (enough and covers(@yes, @valid, coverage))
   claim (result is :clear) == (enough and not covers(@yes, @valid, coverage) and not is_open)
 
@@ -81,34 +81,27 @@ pub fn Tally.verdict(self, coverage: Coverage, need_valid: Percent) -> Verdict {
     every really_yes in @yes..=@yes + @total - @valid { not covers(really_yes, @total, coverage) }
   }
 
-  if not @has_enough(need_valid) { return :unknown }
-  needed = coverage.cells_needed(@valid)
-  if @yes >= needed { return :qualifies }
+  // Nor would one that qualifies be cleared, unless its missing cells are said to be able to tip
+  // it.
+  claim if result is :qualifies and not @could_tip(coverage) {
+    every really_yes in @yes..=@yes + @total - @valid { covers(really_yes, @total, coverage) }
+  }
 
-  // To clear a district that only its missing cells keep below a count would take them for no.
-  if coverage is :cells(_) and @yes + @missing() >= needed { :unknown } else { :clear }
+  if not @has_enough(need_valid) { return :unknown }
+  if @yes >= coverage.cells_needed(@valid) { return :qualifies }
+
+  // The valid cells aren't a fair sample. With no rain grid, `valley and rain > 0` is still no on
+  // the hills, and is missing in just the cells that could be warned.
+  if @could_tip(coverage) { :unknown } else { :clear }
 }
 
-// Whether some values in the missing cells would give the district the opposite verdict.
-pub fn Tally.could_overturn(self, verdict: Verdict, coverage: Coverage) -> Bool {
-  claim if not result and verdict is not :unknown {
-    every really_yes in @yes..=@yes + @total - @valid {
-      covers(really_yes, @total, coverage) == (verdict is :qualifies)
-    }
+// Whether the missing cells decide if the condition covers enough of the whole district.
+pub fn Tally.could_tip(self, coverage: Coverage) -> Bool {
+  claim result == any really_yes in @yes..=@yes + @total - @valid {
+    covers(really_yes, @total, coverage) != covers(@yes, @total, coverage)
   }
 
-  // There are no false alarms either. Taking them all for no, or all for yes, would overturn it.
-  claim if result {
-    (verdict is :qualifies and not covers(@yes, @total, coverage))
-      or (verdict is :clear and covers(@yes + @total - @valid, @total, coverage))
-  }
-
-  needed = coverage.cells_needed(@total)
-  match verdict {
-    :qualifies => @yes < needed
-    :clear => @yes + @missing() >= needed
-    :unknown => false
-  }
+  @yes < coverage.cells_needed(@total) <= @yes + @missing()
 }
 
 // Whether the answer is the statistic of a district's valid values, or is missing for too few.

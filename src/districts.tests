@@ -26,9 +26,12 @@ test "missing cells don't count against a number of cells" {
   expect judge(1, 9, 10, :cells(3)) is :clear
 }
 
-test "a close verdict could be overturned by the missing cells" {
-  expect Tally { yes: 4, valid: 8, total: 10 }.could_overturn(:qualifies, :percent(50))
-  expect not Tally { yes: 5, valid: 8, total: 10 }.could_overturn(:qualifies, :percent(50))
-  expect Tally { yes: 3, valid: 8, total: 10 }.could_overturn(:clear, :percent(50))
-  expect not Tally { yes: 2, valid: 8, total: 10 }.could_overturn(:clear, :percent(50))
+test "a district isn't cleared if its missing cells could bring it up to a share" {
+  expect judge(3, 8, 10, :percent(50)) is :unknown
+  expect judge(2, 8, 10, :percent(50)) is :clear
+}
+
+test "a close verdict could be tipped by the missing cells" {
+  expect Tally { yes: each(3, 4), valid: 8, total: 10 }.could_tip(:percent(50))
+  expect not Tally { yes: each(2, 5), valid: 8, total: 10 }.could_tip(:percent(50))
 }

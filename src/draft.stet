@@ -25,9 +25,7 @@ pub fn judge(compiled: Formulas, warning: Warning, mask: [Truth], district: Dist
   needed = warning.coverage.cells_needed(tally.valid)
   var reason = "{tally.yes} of {tally.valid} valid cells, needs {needed}"
   if tally.missing() > 0 { reason.add("; {tally.missing()} missing") }
-  if verdict is :unknown or tally.could_overturn(verdict, warning.coverage) {
-    reason.add(", which could tip it")
-  }
+  if tally.could_tip(warning.coverage) { reason.add(", which could tip it") }
 
   Finding { tally, verdict, reason }
 }

@@ -111,7 +111,7 @@ test "draft says when missing cells could tip a verdict" with scenarios {
     printed = run_command("draft f bay --hour 0").stdout
     expect printed.lines().filter(line => line.starts_with("N") and line.contains("valid")) == [
       "N  North  qualifies  1 of 2 valid cells, needs 1; 1 missing, which could tip it",
-      "N  North  clear  1 of 2 valid cells, needs 2; 1 missing, which could tip it",
+      "N  North  unknown  1 of 2 valid cells, needs 2; 1 missing, which could tip it",
       "N  North  unknown  1 of 2 valid cells, needs 2; 1 missing, which could tip it",
       "N  North  qualifies  1 of 2 valid cells, needs 1; 1 missing",
     ]

@@ -85,7 +85,7 @@ fn finding(sample: Sample, warning: Warning, hour_index: Size, district: Size) -
   if missing > 0 { reason.add("; {missing} missing") }
   if could_tip { reason.add(", which could tip it") }
   if is_met { return Finding { verdict: :qualifies, reason } }
-  Finding { verdict: if could_tip and not warning.is_percent { :unknown } else { :clear }, reason }
+  Finding { verdict: if could_tip { :unknown } else { :clear }, reason }
 }
 
 fn hour_lines(sample: Sample, warning: Warning, hour_index: Size) -> List<Text> {
