@@ -36,6 +36,12 @@ test "a marker that rounds to zero isn't confused with zero" {
   expect read_row("-999.9", "-999.89999999999998 0 ?") == [none, 0, none]
 }
 
+test "a very small or very large marker is still known when it's written another way" {
+  expect read_row("1e-30", "1.0000000031710769e-30 0 1") == [none, 0, 1]
+  expect read_row("9.999e20", "9.999E+20 999900000000000000000 0") == [none, none, 0]
+  expect read_row("1e-400", "1e-400 0 0.0") == [none, 0, 0]
+}
+
 test "a byte-order mark and Windows line ends are accepted" {
   expect parse("\u{feff}cell 1 km\r\nmap\r\n.\r\nhour 0\r\n").terrain.cell_count() == 1
 }
