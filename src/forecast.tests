@@ -42,6 +42,28 @@ test "a very small or very large marker is still known when it's written another
   expect read_row("1e-400", "1e-400 0 0.0") == [none, 0, 0]
 }
 
+type Leading = Int where 1 <= it <= 9999
+type Exponent = Int where -500 <= it <= 500
+
+test "a marker of any size covers its own value, and no real zero" (
+  leading: Leading,
+  exponent: Exponent,
+  is_negative: Bool,
+) {
+  digits = "{if is_negative { "-" } else { "" }}{leading}"
+  marker = "{digits}e{exponent}"
+  expect read_row(marker, "{digits}.0E{exponent} {digits}00e{exponent - 2} 0") == [none, none, 0]
+  expect read_row("0", "0e{exponent} -0.0 1e{-10 - exponent.abs()}") == [none, none, 0]
+
+  // These differ from the marker only beyond the ninth place.
+  if exponent < -13 {
+    expect read_row(marker, "{digits}.0000001e{exponent} 0.0 ?") == [none, 0, none]
+  }
+
+  // A number that's out of range is a mistake, unless it's the marker.
+  expect read_row(marker, "0 0 {leading + 1}e{max(exponent, 10)}") fails Mistake { line: 6, .. }
+}
+
 test "a byte-order mark and Windows line ends are accepted" {
   expect parse("\u{feff}cell 1 km\r\nmap\r\n.\r\nhour 0\r\n").terrain.cell_count() == 1
 }
