@@ -29,7 +29,8 @@
 - Hours are whole numbers from 0. They can be in any order in the file, and are printed in rising
   order.
 - A `missing` marker also covers any number that's equal to it at nine places, so -9999 covers
-  -9999.0. But a marker such as 1e-30 doesn't cover 0, and a marker of 0 doesn't cover 1e-30.
+  -9999.0. But a marker such as 1e-30 doesn't cover 0, and a marker of 0 doesn't cover 1e-30. A
+  marker that's out of range, such as 1e20, covers just that value, however it's written.
 - A number that lies halfway is rounded to the even digit.
 - A district that's declared but isn't on the map is a mistake, and so is a draft with no `warn`.
 - A name can't be given twice, or to both a grid and a formula. The words `warn`, `need`, `and`,

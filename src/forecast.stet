@@ -1,4 +1,5 @@
 // Reads a forecast file: a header, the map, the fixed grids, and then each hour's grids.
+import decimal { Unbounded }
 import ./number { Number }
 import ./terrain { District, Ground, Terrain }
 
@@ -53,11 +54,29 @@ fn split_sections(text: Str) -> List<Section> {
   sections
 }
 
+// What stands for a missing value. `rounded` is none for a word, and for a number that's too large.
+type Marker { word: Text, rounded: Number?, exact: Unbounded? }
+
+fn Marker.new(word: Str) -> Marker {
+  Marker { word, rounded: number.read(word), exact: Unbounded.read(word) }
+}
+
+// `rounded` is what the word is read as, so that a marker of -9999 also covers -9999.0.
+fn Marker.covers(self, word: Str, rounded: Number?) -> Bool {
+  if rounded != @rounded { return false }
+  if word == @word { return true }
+  (some(own), some(other)) = (@exact, Unbounded.read(word)) else return false
+  if rounded is none { return own == other }
+
+  // A marker such as 1e-30 rounds to zero, but mustn't take the real zeros with it.
+  zero = Unbounded.of_int(0)
+  (own == zero) == (other == zero)
+}
+
 type Header {
   cell_km: Number? = none,
   districts: List<District> = [],
-  missing_words: List<Text> = ["?"],
-  missing_numbers: List<Number> = [],  // so that a marker of -9999 also covers -9999.0
+  markers: List<Marker> = [Marker.new("?")],
 }
 
 fn Header.add(edit self, section: Section) {
@@ -74,8 +93,7 @@ fn Header.add(edit self, section: Section) {
     :missing => {
       [marker] =
         section.arguments else fail line.mistake("expected a marker, as in 'missing -9999'")
-      @missing_words.push(marker)
-      if number.read(marker) is some(value) { @missing_numbers.push(value) }
+      @markers.push(Marker.new(marker))
     }
     :district => {
       [code, _, ..] = section.arguments
@@ -131,18 +149,13 @@ fn Header.read_map(self, section: Section) -> Terrain {
 }
 
 fn Header.read_value(self, word: Str, line: Line) -> Number? {
-  if @missing_words.any(marker => marker == word) { return none }
-  value = number.read(word)
-    else fail line.mistake("'{word}' isn't a number between -9e9 and 9e9, or '?' for a missing one")
-
-  if not @missing_numbers.has(value) { return value }
-
-  // A marker such as 1e-30 rounds to zero, but mustn't take the real zeros with it.
-  if value == 0 and not @missing_words.any(marker => marker.to_float() == word.to_float()) {
-    return value
+  rounded = number.read(word)
+  if @markers.any(marker => marker.covers(word, rounded)) { return none }
+  if rounded is none {
+    fail line.mistake("'{word}' isn't a number between -9e9 and 9e9, or '?' for a missing one")
   }
 
-  none
+  rounded
 }
 
 fn Header.read_grid(self, section: Section, land: Terrain) -> Grid {
