@@ -91,3 +91,17 @@ test "mistakes in warnings" {
   expect refusal("need 101% valid") == "1:6: expected 0% to 100%"
   expect refusal("need 1% valid\nneed 2% valid") == "2:1: 'need' is given twice"
 }
+
+test "a share, a count, a distance or an area is never rounded" {
+  source = each(
+    `x = a > 0  warn "Ice" where x covers 66.6666666666%`,
+    `x = a > 0  warn "Ice" where x covers 2.0000000001 cells`,
+    "need 66.6666666666% valid",
+    "x = smooth(a, 1.4142135624 cells)",
+    "x = spread(a > 0, 1.9999999999 km)",
+    "x = large(patches(a > 0), 4.0000000001 km2)",
+  )
+  expect refusal(source).ends_with(": this has to be exact, so it can have up to nine places")
+  expect compile("need 66.666666666000% valid").need_valid == 66.666666666
+  expect compile("x = 0.6666666666").steps.any(step => step.operation == :constant(0.666666667))
+}
