@@ -116,7 +116,8 @@ could tip it" of such a district, and of one that qualifies but mightn't if its 
 known. The summary leaves that remark out.
 
 Numbers are decimals with nine places, up to about nine billion either way. Sums and comparisons are
-exact, and inputs, products, quotients and means are rounded to nine places.
+exact, and inputs, products, quotients and means are rounded to nine places. A share, a count, a
+distance or an area in the formulas is never rounded, so it's refused if it needs more places.
 
 The example's formulas take about half a second an hour on a million cells, on four cores. The time
 grows with a distance and with the number of lakes and inlets in reach, so a distance that spans

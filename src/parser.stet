@@ -86,6 +86,14 @@ fn Parser.literal(edit self) -> Number {
     else fail @input.error_at(start, "expected a number between -9e9 and 9e9")
 }
 
+// A share, a count, a distance or an area. Rounding one could put whole cells on its other side.
+fn Parser.threshold(edit self) -> Number {
+  start = @next_offset()
+  _ = @literal()
+  Number.read(@input.text_since(start))
+    else fail @input.error_at(start, "this has to be exact, so it can have up to nine places")
+}
+
 // Adds a step that was written from `start` up to here.
 fn Parser.add(
   edit self,
@@ -124,7 +132,7 @@ fn Parser.statement(edit self) {
 
 fn Parser.percent(edit self) -> Percent {
   start = @next_offset()
-  percent = Percent.of(@literal()) else fail @input.error_at(start, "expected 0% to 100%")
+  percent = Percent.of(@threshold()) else fail @input.error_at(start, "expected 0% to 100%")
   @expect_symbol("%")
   percent
 }
@@ -149,7 +157,7 @@ fn Parser.warning(edit self) {
 
 fn Parser.coverage(edit self) -> Coverage {
   start = @next_offset()
-  amount = @literal()
+  amount = @threshold()
   if @input.eat_token("%") {
     if Percent.of(amount) is some(percent) and percent > 0 { return :percent(percent) }
   } else if @eat_cells() {
@@ -325,7 +333,7 @@ fn Parser.nearby(edit self, statistic: Statistic) -> Call {
 
 fn Parser.amount(edit self) -> Number {
   start = @next_offset()
-  amount = @literal()
+  amount = @threshold()
   if amount < 0 { fail @input.error_at(start, "this can't be negative") }
   amount
 }
