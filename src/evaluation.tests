@@ -147,3 +147,11 @@ test "the mean of the largest numbers doesn't overflow" {
   text = "cell 1 km\ndistrict A Ash\nmap\nA A\nhour 0\ngrid r\n{largest} {largest}"
   expect values("x = {each("smooth(r, 1 km)", "district_mean(r)")}", text) == "{largest} {largest}"
 }
+
+test "a long chain of formulas doesn't keep a grid for every step" {
+  supplied = forecast.parse(strip)
+  chain = List.filled_by(100, index => "t{index + 1} = t{index} * 0.5 + 1").join("\n")
+  compiled = parser.parse("t0 = t\n{chain}", supplied)
+  layers = evaluate(compiled, supplied, supplied.hours[0], [compiled.names["t100"]])
+  expect layers.by_step.count(layer => layer is not none) == 1
+}
