@@ -1,5 +1,6 @@
 import ./maps
 import ./parser
+import ./samples { Recipe }
 
 const strip = """
   cell 1 km
@@ -154,4 +155,22 @@ test "a long chain of formulas doesn't keep a grid for every step" {
   compiled = parser.parse("t0 = t\n{chain}", supplied)
   layers = evaluate(compiled, supplied, supplied.hours[0], [compiled.names["t100"]])
   expect layers.by_step.count(layer => layer is not none) == 1
+}
+
+test "just the wanted layers are kept, and each is as if all were" (
+  recipe: Recipe,
+  picks: [u8; 3],
+) {
+  sample = recipe.sample()
+  supplied = forecast.parse(sample.forecast)
+  compiled = parser.parse(sample.source, supplied)
+  every_step = List<StepId>.filled_by(compiled.steps.size, id => id)
+  wanted = picks.map(pick => every_step[Int(pick) % every_step.size])
+  all = evaluate(compiled, supplied, supplied.hours[0], every_step)
+  few = evaluate(compiled, supplied, supplied.hours[0], wanted)
+  for id, layer in few.by_step { expect (layer is not none) == wanted.has(id) }
+  for id in wanted {
+    expect maps.of_layer(supplied.terrain, few.get(id), 9)
+      == maps.of_layer(supplied.terrain, all.get(id), 9)
+  }
 }
