@@ -107,10 +107,8 @@ fn Summary.text(self) -> Text {
 // Names the grids that the warnings use and this hour doesn't have.
 fn absence_notes(compiled: Formulas, supplied: Forecast, hour: Hour) -> List<Text> {
   var notes = List<Text>()
-  for id, is_needed in evaluation.needed_steps(compiled, compiled.warnings.map(w => w.mask)) {
-    if is_needed
-        and compiled.steps[id].operation is :grid(name)
-        and supplied.grid(name, hour) is none {
+  for id in evaluation.needed_steps(compiled, compiled.warnings.map(warning => warning.mask)) {
+    if compiled.steps[id].operation is :grid(name) and supplied.grid(name, hour) is none {
       notes.push("Hour {hour.number} has no grid {name}, so it's missing in every cell.\n")
     }
   }

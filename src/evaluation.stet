@@ -11,11 +11,11 @@ import ./truth { Truth }
 
 pub type Layer = numbers(Grid) | mask(List<Truth>) | patches(Patches)
 
-// A step's layer is none if nothing that was asked for depends on it.
+// A step's layer is none unless it was asked for, or a step that's still to come reads it.
 pub type Layers { by_step: List<Frozen<Layer>?> }
 
 pub fn Layers.get(self, id: StepId) -> read Layer {
-  some(layer) = @by_step[id] else panic("a step is evaluated before it's read")
+  some(layer) = @by_step[id] else panic("a layer is kept for as long as it's read")
   layer.value
 }
 
@@ -44,37 +44,51 @@ pub fn Layer.is_missing(self, cell: Size) -> Bool {
 
 pub data Overflow { wording: Text, hour: Size, place: Place }
 
-// Says for each step whether it's wanted, or is behind one that is.
-pub fn needed_steps(compiled: Formulas, wanted: [StepId]) -> List<Bool> {
-  var is_needed = List.filled(compiled.steps.size, false)
-  for id in wanted { is_needed[id] = true }
+// For each step, the last one that needs its layer, or none if nothing that's wanted depends on it.
+// A wanted layer is needed beyond the last step.
+fn last_readers(compiled: Formulas, wanted: [StepId]) -> List<StepId?> {
+  var readers = List<StepId?>.filled(compiled.steps.size, none)
+  for id in wanted { readers[id] = compiled.steps.size }
   for id, step in reverse compiled.steps {
-    if is_needed[id] {
-      for input in step.inputs { is_needed[input] = true }
-    }
+    if readers[id] is none { continue }
+    for input in step.inputs { readers[input] = readers[input] else id }
   }
 
-  is_needed
+  readers
 }
 
+// The wanted steps and those behind them, in order.
+pub fn needed_steps(compiled: Formulas, wanted: [StepId]) -> List<StepId> {
+  var needed = List<StepId>()
+  for id, reader in last_readers(compiled, wanted) {
+    if reader is not none { needed.push(id) }
+  }
+
+  needed
+}
+
+// Only the wanted layers are kept, so that memory doesn't grow with the number of steps.
 pub fn evaluate(compiled: Formulas, supplied: Forecast, hour: Hour, wanted: [StepId]) -> Layers {
   // The file's `need N% valid` holds for every district function.
   claim before districts.summarize(_, _, _, need_valid) { need_valid == compiled.need_valid }
 
-  var layers = Layers { by_step: [] }
-  for id, is_needed in needed_steps(compiled, wanted) {
-    step = compiled.steps[id]
-    if not is_needed {
-      layers.by_step.push(none)
-    } else if step.operation is :named(_) {
-      layers.by_step.push(layers.by_step[step.inputs[0]])
+  var layers = Layers { by_step: List.filled_by(compiled.steps.size, _ => none) }
+  readers = last_readers(compiled, wanted)
+  for id, step in compiled.steps {
+    if readers[id] is none { continue }
+    if step.operation is :named(_) {
+      layers.by_step[id] = layers.by_step[step.inputs[0]]
     } else {
       layer = layers.work_out(compiled, id, supplied, hour) catch TooLargeAt { cell } {
         place = supplied.terrain.places[cell]
         fail Overflow { wording: compiled.wording(id), hour: hour.number, place }
       }
 
-      layers.by_step.push(Frozen.of(layer))
+      layers.by_step[id] = Frozen.of(layer)
+    }
+
+    for input in step.inputs {
+      if readers[input] == id { layers.by_step[input] = none }
     }
   }
 

@@ -241,7 +241,7 @@ fn Explainer.has_name(self, id: StepId) -> Bool {
 pub fn write(compiled: Formulas, supplied: Forecast, hour: Hour, id: StepId, place: Place) -> Text {
   heading = "Hour {hour.number}, {place}"
   cell = supplied.terrain.cell_at(place) else return "{heading} is at sea, and has no values.\n"
-  layers = evaluation.evaluate(compiled, supplied, hour, [id])
+  layers = evaluation.evaluate(compiled, supplied, hour, evaluation.needed_steps(compiled, [id]))
   explainer = Explainer { compiled, land: supplied.terrain, layers }
   tree = explainer.tree(id, cell)
   district = explainer.district_of(cell) else return "{heading}, in no district\n{tree}"
