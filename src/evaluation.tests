@@ -111,6 +111,11 @@ test "a gap in the data doesn't make a patch small" {
   expect values("x = large(patches(r > 0), 0 cells)", rain) == "##?#.##.?"
 }
 
+test "an area that lies halfway is rounded to the even digit" {
+  tiny = "cell 0.00005 km\nmap\n. . . . .\nhour 0\ngrid r\n1 0 1 1 1"
+  expect values("x = area(patches(r > 0)) * 1000000000", tiny) == "2 0 8 8 8"
+}
+
 test "a patch is picked by what it contains" {
   rain = forecast_of("1 9 ? 1 0 1 1 0 1 ?")
   expect values("x = containing(patches(r > 0), r > 5)", rain) == "##??....??"

@@ -88,3 +88,24 @@ test "a neighborhood is only drawn if it reaches up to seven cells" {
       r  ->  9
     """
 }
+
+test "a spread that's yes is followed to a yes, past a nearer gap" {
+  expect explained("x = spread(r > 8, 4 km)", 1, 3).contains("at row 2, column 3: r > 8  ->  yes")
+}
+
+test "a neighborhood is drawn with the map's own rows and columns" {
+  square = "cell 2 km\nmap\n{". . .\n".repeat(3)}hour 0\ngrid r\n1 2 3\n4 5 6\n7 8 9"
+  expect explained("x = lowest(r, 1 cell)", 3, 3, square) == """
+    x = lowest(r, 1 cell)  ->  6
+      | the lowest of 3 valid cells
+      |   2 3
+      | 2   6
+      | 3 8 9
+      at row 2, column 3: r  ->  6
+    """
+}
+
+test "an area gives the size of a cell" {
+  expect explained("x = area(patches(r > 20))", 1, 5)
+    .contains("| in km2, with cells of 2 km a side")
+}

@@ -152,6 +152,7 @@ test "explain shows a cell's calculation, and its district's verdict" with scena
     )
     expect run_command("explain f bay t -r 0 -c 1").exit_code == 2
     expect_refusal("explain f bay t -r 3 -c 1", 2, "the map has rows 1 to 2 and columns 1 to 4")
+    expect_refusal("explain f bay t -r 1 -c 5", 2, "the map has rows 1 to 2 and columns 1 to 4")
   })
 }
 

@@ -44,6 +44,15 @@ test "arithmetic is decimal" {
   expect calculate(each(Operator.add, :multiply), of("9e9"), of("9e9")) fails TooLarge {}
 }
 
+test "a result that lies halfway is rounded to the even digit" {
+  expect ["0.25", "0.35", "-0.25"].map(each_one => rounded_text(of(each_one), 1))
+    == ["0.2", "0.4", "-0.2"]
+  (units, even) = each((1, 0), (3, 2), (-5, -2))
+  expect calculate(:multiply, Number.units(units), 0.5) == Number.units(even)
+  expect calculate(:divide, Number.units(units), 2) == Number.units(even)
+  expect mean(units, 2) == Number.units(even)
+}
+
 test "a mean needs at least one number" {
   expect mean(of("5").units, 2) == of("2.5")
   expect mean(0, 0) is none
