@@ -131,8 +131,10 @@ None says that a run finishes without a crash, or without a result that's too la
 - **The map.** Once its symbols have been read, each square of land is one cell, in the district
   that the map gives it and no other.
 - **Cells.** Arithmetic on a missing number is missing, and a comparison with one is unknown.
-  `not`, `and`, `or` and `if` never give an answer that the missing data could contradict. The
-  values that they give for valid numbers are only tested.
+  `not`, `and`, `or` and `if` never give an answer that the missing data could contradict, and only
+  withhold one if their operands leave it open. Arithmetic on valid numbers is exact, or gives the
+  nearest number with nine places. Comparing valid numbers, dividing by a negative one, and which way
+  a tie goes are only tested.
 - **Neighbors.** A cell's neighbors are exactly the land cells within the distance whose line from
   it touches no sea, each counted once. So nothing crosses a row or a column of sea.
 - **Neighborhoods.** At every cell of a map of any size, `spread` is yes exactly when a neighbor is,

@@ -17,7 +17,7 @@ pub fn Reach.new(distance: Number, cell_length: Number, land: Terrain) -> Reach 
   require distance >= 0, cell_length > 0
 
   // Two cells on the map are in reach exactly when their centers are within the distance.
-  claim every down in 0..land.height() {
+  claim every down in 0..land.rows.size {
     every across in 0..land.width {
       spec squared = down * down + across * across
       (squared <= result.squared)

@@ -58,11 +58,28 @@ pub table Operator | symbol: Str {
   greatest         | "max"
 }
 
+// Whether the answer is the exact one, or for a product or a quotient, the nearest to it. Dividing
+// by a negative number is only tested, since std's rounding isn't proved for that.
+spec fn Operator.gives(self, answer: Number, a: Number, b: Number) -> Bool {
+  one = Number(1).units
+  match self {
+    :add => answer.units == a.units + b.units
+    :subtract => answer.units + b.units == a.units
+    :multiply => is_nearest(answer, a.units * b.units, one)
+    :divide => b < 0 or is_nearest(answer, a.units * one, b.units)
+    :least => (answer == a or answer == b) and answer <= a and answer <= b
+    :greatest => (answer == a or answer == b) and answer >= a and answer >= b
+  }
+}
+
 pub fn calculate(operator: Operator, left: Number?, right: Number?) -> Number? {
   // A missing operand gives a missing answer. So does dividing by zero, and nothing else.
   spec is_undefined = left is none or right is none or (operator is :divide and right == 0)
   claim if is_undefined { succeeds and result is none }
   claim if succeeds and not is_undefined { result is not none }
+  claim if succeeds and result is some(found) and left is some(first) and right is some(second) {
+    operator.gives(found, first, second)
+  }
 
   a = try left
   b = try right
@@ -82,12 +99,18 @@ pub fn calculate(operator: Operator, left: Number?, right: Number?) -> Number? {
 
 pub fn negate(value: Number?) -> Number? {
   claim if value is none { succeeds and result is none }
+  claim if succeeds and value is some(valid) {
+    result is some(answer) and answer.units == -valid.units
+  }
 
   calculate(:subtract, 0, value)
 }
 
 pub fn absolute(value: Number?) -> Number? {
   claim if value is none { succeeds and result is none }
+  claim if succeeds and value is some(valid) {
+    result is some(answer) and answer.units == max(valid.units, -valid.units)
+  }
 
   calculate(:greatest, value, negate(value))
 }

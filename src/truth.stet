@@ -59,6 +59,18 @@ pub proof fn logic_never_guesses(left: Truth, right: Truth, a: Bool, b: Bool) {
   claim allows(either(left, right), a or b)
 }
 
+// Nor are they unknown, unless it could go either way.
+pub proof fn logic_only_doubts_with_cause(left: Truth, right: Truth, answer: Bool) {
+  claim if opposite(left) is :unknown { allows(left, answer) }
+  claim if both(left, right) is :unknown {
+    any a: Bool, b: Bool { allows(left, a) and allows(right, b) and (a and b) == answer }
+  }
+
+  claim if either(left, right) is :unknown {
+    any a: Bool, b: Bool { allows(left, a) and allows(right, b) and (a or b) == answer }
+  }
+}
+
 pub table Comparison | symbol: Str {
   at_most            | "<="
   at_least           | ">="
@@ -87,6 +99,13 @@ pub fn compare(comparison: Comparison, left: Number?, right: Number?) -> Truth {
 pub fn choose(condition: Truth, first: Number?, second: Number?) -> Number? {
   claim if result is not none and allows(condition, true) { result == first }
   claim if result is not none and allows(condition, false) { result == second }
+
+  // It's only missing if a side that may be chosen is, or if the choice is open and matters.
+  claim if result is none {
+    (allows(condition, true) and first is none)
+      or (allows(condition, false) and second is none)
+      or (condition is :unknown and first != second)
+  }
 
   match condition {
     :yes => first
