@@ -6,10 +6,20 @@
   there are no marine districts.
 - **Should a district be unknown whenever its missing cells could change the answer?** It qualifies
   by its valid cells, as the spec says, even if the missing ones could overturn that, and the draft
-  then adds a remark. But it's never cleared while they could make it qualify, since a lost rain grid
-  would then read as a dry day. So a low share, such as 1%, makes a district with a few gaps unknown.
+  then adds a remark. But it's never cleared while they could make it qualify, since a lost rain
+  grid would then read as a dry day. So a low share, such as 1%, makes a district with a few gaps
+  unknown.
 - **How few is too few?** The spec doesn't say. It's fewer than 75% of a district's cells, and the
   formulas can set another share.
+- **Should `district_percent` be missing when gaps could change it?** It's a share of the valid
+  cells, like a mean. So with no rain grid, `district_percent(valley and rain > 0)` can be 0, by the
+  hills alone, and a warning that's built on it is then clear. `covers` doesn't have that flaw.
+- **Should a result that's too large stop the run, even on the side of an `if` that isn't chosen?**
+  It does, so `if d > 0.001 then 100 / d else 0` stops at a cell where d is 1e-8. The other way is
+  to make such a cell missing, which could hide a wrong formula. `100 / max(d, 0.001)` avoids it.
+- **Should a marker cover values that are only close to it?** `missing -999.9` doesn't cover
+  -999.900024, as single precision prints it, so that's read as a real value. It takes a second
+  `missing` line.
 
 ## Rules that must always hold
 1. A missing cell is never treated as zero, or as "no".
@@ -24,8 +34,9 @@
 
 ## Other rules that a user would notice
 - Nothing is printed until every hour has been worked out, so a failure never leaves half a draft.
-- Only the formulas that a command needs are worked out. Both sides of an `if` are, so a result
-  that's too large on the side that isn't chosen still stops the run.
+- Only the formulas that a command needs are worked out.
+- A line ends with LF or CR LF. A CR alone doesn't end one, or a comment.
+- A number in the forecast can have an exponent, as in 1e-3, but one in the formulas can't.
 - Hours are whole numbers from 0. They can be in any order in the file, and are printed in rising
   order.
 - A `missing` marker also covers any number that's equal to it at nine places, so -9999 covers

@@ -43,7 +43,8 @@ and columns count from 1 at the top left. `--hour` can be repeated, and every ho
 it.
 
 The exit code is 1 for a mistake in a file or a result that's too large, 2 for a wrong command line
-or a file that can't be read as text, and 3 if the output was lost.
+or a file that can't be read as text, 3 if the output was lost, and 141 if its reader went away, as
+after `| head`.
 
 ## The forecast file
 
@@ -110,18 +111,20 @@ unknown only if that could change the answer, while `area` is then always missin
 | `warn "Title" where name covers 5 cells` | It qualifies if at least that many are yes |
 | `need 75% valid` | A district with a smaller share of valid cells, or none, is unknown. 75% is the default, and it holds for the whole file |
 
-A valid cell is one whose condition is yes or no. A district that doesn't qualify is only clear if it
-still wouldn't with yes in all of its missing cells, and otherwise it's unknown. The draft says "which
-could tip it" of such a district, and of one that qualifies but mightn't if its missing cells were
-known. The summary leaves that remark out.
+A valid cell is one whose condition is yes or no. A district that doesn't qualify is only clear if
+it still wouldn't with yes in all of its missing cells, and otherwise it's unknown. The draft says
+"which could tip it" of such a district, and of one that qualifies but mightn't if its missing cells
+were known. The summary leaves that remark out.
 
 Numbers are decimals with nine places, up to about nine billion either way. Sums and comparisons are
 exact, and inputs, products, quotients and means are rounded to nine places. A share, a count, a
 distance or an area in the formulas is never rounded, so it's refused if it needs more places.
 
 The example's formulas take about half a second an hour on a million cells, on four cores. The time
-grows with a distance and with the number of lakes and inlets in reach, so a distance that spans
-such a map can take minutes.
+grows with a distance and with the number of lakes and inlets in reach. On that many cells, one
+spread of 200 cells takes 4 seconds with no lakes, and 80 among 2,000 small ones. `explain` keeps
+every step in memory, at up to 16 bytes a cell, while `draft` and `map` keep only those that they
+still need.
 
 ## What's proved and what's tested
 
@@ -130,11 +133,11 @@ None says that a run finishes without a crash, or without a result that's too la
 
 - **The map.** Once its symbols have been read, each square of land is one cell, in the district
   that the map gives it and no other.
-- **Cells.** Arithmetic on a missing number is missing, and a comparison with one is unknown.
-  `not`, `and`, `or` and `if` never give an answer that the missing data could contradict, and only
+- **Cells.** Arithmetic on a missing number is missing, and a comparison with one is unknown. `not`,
+  `and`, `or` and `if` never give an answer that the missing data could contradict, and only
   withhold one if their operands leave it open. Arithmetic on valid numbers is exact, or gives the
-  nearest number with nine places. Comparing valid numbers, dividing by a negative one, and which way
-  a tie goes are only tested.
+  nearest number with nine places. Comparing valid numbers, dividing by a negative one, and which
+  way a tie goes are only tested.
 - **Neighbors.** A cell's neighbors are exactly the land cells within the distance whose line from
   it touches no sea, each counted once. So nothing crosses a row or a column of sea.
 - **Neighborhoods.** At every cell of a map of any size, `spread` is yes exactly when a neighbor is,
