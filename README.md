@@ -123,8 +123,8 @@ distance or an area in the formulas is never rounded, so it's refused if it need
 The example's formulas take about half a second an hour on a million cells, on four cores. The time
 grows with a distance and with the number of lakes and inlets in reach. On that many cells, one
 spread of 200 cells takes 4 seconds with no lakes, and 80 among 2,000 small ones. `explain` keeps
-every step in memory, at up to 16 bytes a cell, while `draft` and `map` keep only those that they
-still need.
+every step in memory, at about 16 MB for a million numbers, while `draft` and `map` keep only those
+that they still need.
 
 ## What's proved and what's tested
 
