@@ -42,6 +42,14 @@ test "a very small or very large marker is still known when it's written another
   expect read_row("1e-400", "1e-400 0 0.0") == [none, 0, 0]
 }
 
+test "a marker covers what single precision makes of it, up to a millionth of its size" {
+  expect read_row("-999.9", "-999.900024 -999.9009 -999.8991") == [none, none, none]
+  expect read_row("-999.9", "-999.901 -999.899 999.9") == [-999.901, -999.899, 999.9]
+  expect read_row("9.96921e36", "9.969209968386869e36 0 2.5") == [none, 0, 2.5]
+  expect read_row("1e20", "1.00000002e+20 0 2.5") == [none, 0, 2.5]
+  expect read_row("1e20", "1.00001e20 0 2.5") fails Mistake { line: 6, .. }
+}
+
 type Leading = Int where 1 <= it <= 9999
 type Exponent = Int where -500 <= it <= 500
 

@@ -261,6 +261,52 @@ test "a district whose valleys have no data isn't cleared by its hills" with sce
   })
 }
 
+const wet = `wet = rain >= 2  warn "Rain" where wet covers 50%`
+
+// A forecast for one district of four cells in a row.
+fn vale(hours: Str, markers: [Str] = []) -> Text {
+  header = markers.map(marker => "missing {marker}\n").join("")
+  "cell 5 km\n{header}district A Vale\nmap\nA A A A\n{hours}"
+}
+
+test "a district whose gaps were written in single precision isn't cleared" with scenarios {
+  with_formulas(wet, () => {
+    write_file("g", vale("hour 0\ngrid rain\n-999.900024 -999.900024 -999.900024 3", ["-999.9"]))
+    expect_output(
+      "draft f g",
+      """
+        Hour 0: Rain, where wet covers 50%
+          1 2 3 4
+        1 ? ? ? o
+        # met, warned  + rest of a warned district  o met, not warned
+        : rest of an unknown district  ? missing  . not met  ~ sea
+
+        A  Vale  unknown  only 1 of 4 cells valid, needs 3
+
+        Summary: Rain, where wet covers 50%
+           Hour  0
+        A  Vale  ?
+        """,
+    )
+  })
+}
+
+test "each marker covers its own values, and any other that's out of range is refused"
+    with scenarios {
+  with_formulas(wet, () => {
+    markers = ["9.96921e36", "1e20"]
+    write_file("g", vale("hour 0\ngrid rain\n9.969209968386869e36 1.00000002e+20 0 2.5", markers))
+    expect run_command("map f g rain").stdout.contains("\n1   ?   ? 0.0 2.5\n")
+
+    write_file("g", vale("hour 0\ngrid rain\n1.00001e20 1 0 2.5", markers))
+    expect_refusal(
+      "map f g rain",
+      1,
+      "g:9: '1.00001e20' isn't a number between -9e9 and 9e9, or '?' for a missing one",
+    )
+  })
+}
+
 // Changes one byte, or cuts the input off there.
 fn damaged(input: [u8], position: u16, new_byte: u8?) -> List<u8> {
   var bytes = copy input
