@@ -101,7 +101,7 @@ fn Sample.add_grid(edit self, edit rng: Rng, name: Str) -> Values {
     if rng.below(100) < missing_percent { none } else { (rng.below(13) - 6) * one / 2 }
   })
 
-  marker = pick(edit rng, ["?", "-99", "-99.0"])
+  marker = pick(edit rng, ["?", "-99", "-99.0", "-99.000099", "-98.9999924"])
   rows = @rows(cell => values[cell].map(value => decimal_text(value, 9)) else marker)
   @forecast.add("grid {name}\n{rows.join("\n").replace("~", pick(edit rng, ["~", "3"]))}\n")
   values
