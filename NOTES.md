@@ -17,9 +17,6 @@
 - **Should a result that's too large stop the run, even on the side of an `if` that isn't chosen?**
   It does, so `if d > 0.001 then 100 / d else 0` stops at a cell where d is 1e-8. The other way is
   to make such a cell missing, which could hide a wrong formula. `100 / max(d, 0.001)` avoids it.
-- **Should a marker cover values that are only close to it?** `missing -999.9` doesn't cover
-  -999.900024, as single precision prints it, so that's read as a real value. It takes a second
-  `missing` line.
 
 ## Rules that must always hold
 1. A missing cell is never treated as zero, or as "no".
@@ -31,6 +28,7 @@
    district cleared if its missing cells could make it qualify.
 6. An hour's answers come from that hour's grids and the fixed ones, and never from another hour.
 7. The explanation of a cell shows the same value as the map does.
+8. A value that a marker covers is missing everywhere it's used, and no other value is.
 
 ## Other rules that a user would notice
 - Nothing is printed until every hour has been worked out, so a failure never leaves half a draft.
@@ -39,9 +37,9 @@
 - A number in the forecast can have an exponent, as in 1e-3, but one in the formulas can't.
 - Hours are whole numbers from 0. They can be in any order in the file, and are printed in rising
   order.
-- A `missing` marker also covers any number that's equal to it at nine places, so -9999 covers
-  -9999.0. But a marker such as 1e-30 doesn't cover 0, and a marker of 0 doesn't cover 1e-30. A
-  marker that's out of range, such as 1e20, covers just that value, however it's written.
+- Besides what's within a millionth of it, a `missing` marker covers any number that's equal to it
+  at nine places, so 1e-30 covers 2e-30. But it doesn't cover 0, and a marker of 0 doesn't cover
+  1e-30. The millionth goes by the digits as they're written, before any rounding.
 - A number that lies halfway is rounded to the even digit.
 - A district that's declared but isn't on the map is a mistake, and so is a draft with no `warn`.
 - A name can't be given twice, or to both a grid and a formula. The words `warn`, `need`, `and`,

@@ -67,6 +67,12 @@ after `| head`.
 
 A grid that some hours have and another lacks is missing in every cell of that hour.
 
+There can be several `missing` lines. A marker that's a number also covers every value that differs
+from it by at most one millionth of the marker's own size, however large or small that is. So -999.9
+covers -999.900024, as single precision prints it, and -999.9009, but not -999.901. A real value
+that's that close is missing too, so choose a marker that's far from your data. A marker of 0 covers
+only zero. A value that's out of range is a mistake, unless a marker covers it.
+
 ## The formulas
 
 A formula is `name = expression`, and can use the grids and the formulas above it. It may run over
@@ -169,6 +175,8 @@ Only tested:
 - On generated forecasts, that turning the map turns the answers, and that filling in missing cells
   never changes a known spread, patch test or area in a formula of several steps, or warns a
   district that such a formula had cleared.
+- What a marker covers, against the rule in whole numbers, for generated markers from about 1e-500
+  to 1e500 and values on both sides of their limits.
 - By examples: how operators bind, mistakes in the files, results that are too large, the notes in
   an explanation and the cell that it follows, and the spacing of the output. One test shares a map
   among several cores, and one script runs each command on a million cells.

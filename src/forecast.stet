@@ -1,4 +1,5 @@
 // Reads a forecast file: a header, the map, the fixed grids, and then each hour's grids.
+import big
 import decimal { Unbounded }
 import ./number { Number }
 import ./terrain { District, Ground, Terrain }
@@ -54,23 +55,52 @@ fn split_sections(text: Str) -> List<Section> {
   sections
 }
 
-// What stands for a missing value. `rounded` is none for a word, and for a number that's too large.
-type Marker { word: Text, rounded: Number?, exact: Unbounded? }
+// An end of the range that a marker covers. `rounded` is the nearest Number, however far off.
+type Limit { exact: Unbounded, rounded: Number }
 
-fn Marker.new(word: Str) -> Marker {
-  Marker { word, rounded: number.read(word), exact: Unbounded.read(word) }
+// The marker times this many millionths.
+fn Limit.new(marker: decimal.Written, millionths: u64) -> Limit {
+  digits = marker.digits()
+  whole = big.Nat.parse_decimal(digits, digits.size) else panic("a number has digits")
+  product = whole.mul(big.Nat.from_u64(millionths))
+  word = "{if marker.is_negative { "-" } else { "" }}{product}e{marker.scale() - 6}"
+  furthest = Number.units(if marker.is_negative { Int.min_value() } else { Int.max_value() })
+  Limit {
+    exact: Unbounded.read(word) else panic("that's a number"),
+    rounded: number.read(word) else furthest,
+  }
 }
 
-// `rounded` is what the word is read as, so that a marker of -9999 also covers -9999.0.
+// A marker that's a number. `rounded` is none if it's too large.
+type Numeric { exact: Unbounded, rounded: Number?, low: Limit, high: Limit }
+
+fn Numeric.new(word: Str) -> Numeric? {
+  written = try decimal.split(word)
+  (inner, outer) = (Limit.new(written, 999_999), Limit.new(written, 1_000_001))
+  (low, high) = if written.is_negative { (outer, inner) } else { (inner, outer) }
+  Numeric { exact: try Unbounded.read(word), rounded: number.read(word), low, high }
+}
+
+// What stands for a missing value.
+type Marker { word: Text, numeric: Numeric? }
+
+fn Marker.new(word: Str) -> Marker { Marker { word, numeric: Numeric.new(word) } }
+
+// A number covers what's within a millionth of its size, and what's equal to it at nine places.
+// `rounded` is what the word is read as.
 fn Marker.covers(self, word: Str, rounded: Number?) -> Bool {
-  if rounded != @rounded { return false }
+  some(own) = @numeric else return rounded is none and word == @word
+
+  // Rounding keeps numbers in order, so most values are ruled out without a look at their digits.
+  if rounded is some(value) and not own.low.rounded <= value <= own.high.rounded { return false }
   if word == @word { return true }
-  (some(own), some(other)) = (@exact, Unbounded.read(word)) else return false
-  if rounded is none { return own == other }
+  other = Unbounded.read(word) else return false
 
   // A marker such as 1e-30 rounds to zero, but mustn't take the real zeros with it.
   zero = Unbounded.of_int(0)
-  (own == zero) == (other == zero)
+  if (own.exact == zero) != (other == zero) { return false }
+  if rounded is not none and rounded == own.rounded { return true }
+  own.low.exact.compare(other) <= 0 <= own.high.exact.compare(other)
 }
 
 type Header {
