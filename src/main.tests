@@ -307,6 +307,90 @@ test "each marker covers its own values, and any other that's out of range is re
   })
 }
 
+const drifting = `fluffy = ratio >= 12  warn "Drifting snow" where fluffy covers 50%`
+const trace_of_liquid = "hour 0\ngrid snow\n5 120 60 9\ngrid liquid\n1 0.00000001 4 1"
+const too_large = "warnmap: hour 0, row 1, column 2: snow / liquid is too large\n"
+
+fn expect_too_large(arguments: Str, lines: Str) {
+  expect run_command(arguments) == CommandResult { stdout: "{lines}\n", stderr: too_large }
+}
+
+test "a guarded division that's too large at one cell doesn't lose the draft" with scenarios {
+  with_formulas("ratio = if liquid > 0.1 then snow / liquid else 0  {drifting}", () => {
+    write_file("g", vale("hour 0\ngrid snow\n0 120 60 12\ngrid liquid\n0 0.00000001 4 1"))
+    expect_too_large(
+      "draft f g",
+      """
+        Hour 0: Drifting snow, where fluffy covers 50%
+          1 2 3 4
+        1 + + # #
+        # met, warned  + rest of a warned district  o met, not warned
+        : rest of an unknown district  ? missing  . not met  ~ sea
+
+        A  Vale  qualifies  2 of 4 valid cells, needs 2
+
+        Summary: Drifting snow, where fluffy covers 50%
+           Hour     0
+        A  Vale  WARN
+        """,
+    )
+    expect_too_large(
+      "explain f g ratio --row 1 --column 2",
+      """
+        Hour 0, row 1, column 2, in district A
+        ratio = if liquid > 0.1 then snow / liquid else 0  ->  0
+          liquid > 0.1  ->  no
+            liquid  ->  0.00000001
+          snow / liquid  ->  missing
+            | too large
+            snow  ->  120
+            liquid  ->  0.00000001
+        """,
+    )
+  })
+}
+
+test "a result that's too large is missing, so it can't clear a district" with scenarios {
+  with_formulas("ratio = snow / liquid  {drifting}", () => {
+    write_file("g", vale(trace_of_liquid))
+    expect_too_large(
+      "map f g ratio",
+      """
+        Hour 0: ratio = snow / liquid
+             1    2    3    4
+        1  5.0    ? 15.0  9.0
+        ? missing  ~ sea
+        """,
+    )
+    expect_too_large(
+      "draft f g",
+      """
+        Hour 0: Drifting snow, where fluffy covers 50%
+          1 2 3 4
+        1 : ? o :
+        # met, warned  + rest of a warned district  o met, not warned
+        : rest of an unknown district  ? missing  . not met  ~ sea
+
+        A  Vale  unknown  1 of 3 valid cells, needs 2; 1 missing, which could tip it
+
+        Summary: Drifting snow, where fluffy covers 50%
+           Hour  0
+        A  Vale  ?
+        """,
+    )
+  })
+}
+
+test "a result that's too large is reported even if the reader goes away" with scenarios {
+  with_formulas("ratio = snow / liquid", () => {
+    write_file("g", vale(trace_of_liquid))
+    process = start_command("map f g ratio")
+    process.close_output()
+    expect process.wait_for_exit(1m) == 141
+    expect process.stderr() == too_large
+  })
+}
+
 // Changes one byte, or cuts the input off there.
 fn damaged(input: [u8], position: u16, new_byte: u8?) -> List<u8> {
   var bytes = copy input
