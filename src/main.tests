@@ -430,26 +430,41 @@ fn with_sample(sample: Sample, scene: fn()) {
   )
 }
 
-fn expect_lines(arguments: Str, expected: [Text]) {
+fn Sample.all_hours(self) -> List<Size> { List<Size>.filled_by(@hours.size, index => index) }
+
+fn expect_lines(arguments: Str, expected: [Text], complaints: Str) {
   outcome = run_command(arguments)
-  expect outcome.exit_code == 0 and outcome.stderr.is_empty()
+  expect outcome.exit_code == 0
+  expect outcome.stderr == complaints
   expect plain_output.squeezed(outcome.stdout).join("\n") == expected.join("\n")
 }
 
 test "every formula's map matches the plain model, in every hour" (recipe: Recipe) with scenarios {
   sample = recipe.sample()
   names = sample.formulas.map(formula => formula.name).join(" ")
-  with_sample(sample, () => expect_lines("map f g {names} --places 9", plain_output.maps(sample)))
+  complaints = plain_output.complaints(sample, sample.formulas, sample.all_hours())
+  with_sample(sample, () => {
+    expect_lines("map f g {names} --places 9", plain_output.maps(sample), complaints)
+  })
 }
 
 test "a draft matches the plain model, for all hours or for each alone" (recipe: Recipe)
     with scenarios {
   sample = recipe.sample()
-  all_hours = List<Size>.filled_by(sample.hours.size, index => index)
+  all_hours = sample.all_hours()
+  conditions = sample.warnings.map(warning => warning.condition)
   with_sample(sample, () => {
-    expect_lines("draft f g", plain_output.draft(sample, all_hours, false))
+    expect_lines(
+      "draft f g",
+      plain_output.draft(sample, all_hours, false),
+      plain_output.complaints(sample, conditions, all_hours),
+    )
     for index, hour in sample.hours {
-      expect_lines("draft f g --summary --hour {hour}", plain_output.draft(sample, [index], true))
+      expect_lines(
+        "draft f g --summary --hour {hour}",
+        plain_output.draft(sample, [index], true),
+        plain_output.complaints(sample, conditions, [index]),
+      )
     }
   })
 }
@@ -465,6 +480,8 @@ test "explain gives the plain model's value and verdicts" (recipe: Recipe, chose
       outcome = run_command("explain f g {warning.condition.name} -r {row + 1} -c {column + 1}")
       outline = outcome.stdout.lines().filter(line => not line.starts_with(" ")).join("\n")
       expect plain_output.squeezed(outline) == plain_output.explanation(sample, warning, cell)
+      expect outcome.stderr
+        == plain_output.complaints(sample, [warning.condition], sample.all_hours())
     }
   })
 }
@@ -478,8 +495,9 @@ test "every step of an explanation has the plain model's value" (recipe: Recipe,
   options = "-r {start.0 + 1} -c {start.1 + 1} --hour {sample.hours[hour_index]}"
   with_sample(sample, () => {
     for formula in sample.formulas {
-      steps =
-        plain_output.steps_in(run_command("explain f g {formula.name} {options}").stdout, start)
+      outcome = run_command("explain f g {formula.name} {options}")
+      expect outcome.stderr == plain_output.complaints(sample, [formula], [hour_index])
+      steps = plain_output.steps_in(outcome.stdout, start)
       expect steps.first()?.wording == formula.wording()
       for step in steps {
         expect (step.wording, step.value)

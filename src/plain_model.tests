@@ -57,17 +57,17 @@ pub table Operation | gives: Kind | form: Str {
 }
 
 // Rounds to the nearest whole number, and a half to the even one.
-fn quotient(top: i128, bottom: i128) -> Int {
+fn quotient(top: i128, bottom: i128) -> i128 {
   (whole, rest) = (top.abs() / bottom.abs(), top.abs() % bottom.abs())
   is_up = 2 * rest > bottom.abs() or (2 * rest == bottom.abs() and whole % 2 == 1)
-  size = Int(whole) + Int(is_up)
+  size = whole + Int(is_up)
   if (top < 0) == (bottom < 0) { size } else { -size }
 }
 
-fn mean(values: [Int]) -> Int { quotient(values.sum(), values.size) }
+fn mean(values: [Int]) -> i128 { quotient(values.sum(value => i128(value)), values.size) }
 
 // The answer, if it's the same whatever the missing data is.
-fn agreed(first: Int?, second: Int?) -> Int? {
+fn agreed(first: i128?, second: i128?) -> i128? {
   if first == second { first } else { none }
 }
 
@@ -115,32 +115,27 @@ fn World.district_values(self, cell: Size, values: Values) -> List<Int>? {
   if @is_enough(valid.size, inside.size) { valid } else { none }
 }
 
-// `amount` is a distance in meters, or an area in square meters.
+// `amount` is a distance in meters, or an area in square meters. The answer may be too large.
 pub fn World.value_at(
   self,
   cell: Size,
   operation: Operation,
   inputs: [Values],
   amount: Int,
-) -> Int? {
-  a = inputs[0][cell]
-  b = if inputs.size > 1 { inputs[1][cell] } else { none }
+) -> i128? {
+  operands = inputs.map(values => values[cell].map(value => i128(value)))
+  a = operands[0]
+  b = if operands.size > 1 { operands[1] } else { none }
   match operation {
     :add => (try a) + (try b)
     :subtract => (try a) - (try b)
-    :multiply => quotient(i128(try a) * (try b), one)
-    :divide => if b == 0 { none } else { quotient(i128(try a) * one, try b) }
+    :multiply => quotient((try a) * (try b), one)
+    :divide => if b == 0 { none } else { quotient((try a) * one, try b) }
     :negate => -(try a)
     :abs => (try a).abs()
     :min => min(try a, try b)
     :max => max(try a, try b)
-    :choose => if a == 1 {
-      b
-    } else if a == 0 {
-      inputs[2][cell]
-    } else {
-      agreed(b, inputs[2][cell])
-    }
+    :choose => if a == 1 { b } else if a == 0 { operands[2] } else { agreed(b, operands[2]) }
     :below => Int((try a) < (try b))
     :at_most => Int((try a) <= (try b))
     :above => Int((try a) > (try b))
@@ -165,17 +160,19 @@ pub fn World.value_at(
     :large | :containing | :area => {
       answers = [0, 1].map(unknown => {
         patch = @patch(cell, inputs[0], unknown)
-        square_meters = patch.size * @cell_meters.pow(2)
+        square_meters = i128(patch.size) * @cell_meters.pow(2)
         if operation is :area { return square_meters * (one / 1_000_000) }
-        if operation is :large { return Int(patch.size > 0 and square_meters >= amount) }
-        Int(patch.any(other => (inputs[1][other] else unknown) == 1))
+        if operation is :large { return i128(Int(patch.size > 0 and square_meters >= amount)) }
+        i128(Int(patch.any(other => (inputs[1][other] else unknown) == 1)))
       })
 
       agreed(answers[0], answers[1])
     }
     :district_mean => mean(try @district_values(cell, inputs[0]))
-    :district_lowest => (try @district_values(cell, inputs[0])).sorted().first()
-    :district_highest => (try @district_values(cell, inputs[0])).sorted().last()
+    :district_lowest =>
+      (try @district_values(cell, inputs[0])).sorted().first().map(low => i128(low))
+    :district_highest =>
+      (try @district_values(cell, inputs[0])).sorted().last().map(high => i128(high))
     :district_percent => mean((try @district_values(cell, inputs[0])).map(yes => yes * 100 * one))
   }
 }

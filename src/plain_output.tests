@@ -1,6 +1,6 @@
 // What the commands should print for a sample, with one space between words and no blank lines.
 import ./plain_model { Kind, Values }
-import ./samples { Sample, Warning, decimal_text }
+import ./samples { Formula, Sample, Warning, decimal_text }
 
 pub fn squeezed(printed: Str) -> List<Text> {
   printed.lines().map(line => line.words().list().join(" ")).filter(line => not line.is_empty())
@@ -48,6 +48,25 @@ pub fn maps(sample: Sample) -> List<Text> {
   }
 
   lines
+}
+
+// What goes to standard error when these formulas are worked out, for these of the sample's hours.
+pub fn complaints(sample: Sample, wanted: [Formula], hour_indexes: [Size]) -> Text {
+  pieces = sample.formulas
+    .filter(formula => wanted.any(top => top.name == formula.name or top.behind.has(formula.name)))
+    .flat_map(formula => formula.pieces)
+  var text = ""
+  for index in hour_indexes {
+    for piece in pieces {
+      if hour_indexes.first_where(hour => piece.too_large[hour].has(true)) != index { continue }
+      cell = piece.too_large[index].find(true) else panic("it's too large in this hour")
+      (row, column) = sample.world.land[cell].place
+      text.add("warnmap: hour {sample.hours[index]}, row {row + 1}, column {column + 1}: ")
+      text.add("{piece.wording} is too large\n")
+    }
+  }
+
+  text
 }
 
 type Verdict = qualifies | clear | unknown
@@ -117,7 +136,7 @@ pub fn draft(sample: Sample, hour_indexes: [Size], is_summary_only: Bool) -> Lis
   var lines = List<Text>()
   for index in hour_indexes {
     if sample.short_hours.has(sample.hours[index])
-        and sample.warnings.any(warning => warning.condition.grids.has("patchy")) {
+        and sample.warnings.any(warning => warning.condition.behind.has("patchy")) {
       lines.push("Hour {sample.hours[index]} has no grid patchy, so it's missing in every cell.")
     }
 
@@ -162,12 +181,15 @@ pub fn explanation(sample: Sample, warning: Warning, cell: Size) -> List<Text> {
   lines
 }
 
-pub data Step { wording: Text, place: (Int, Int), value: Text }
+// A step that's a repeat has no notes. Otherwise `value` ends with the note "too large", if it has
+// it.
+pub data Step { wording: Text, place: (Int, Int), value: Text, is_repeat: Bool }
 
 // Reads an explanation's steps. Each is at its parent's place, unless it names another.
 pub fn steps_in(printed: Str, start: (Int, Int)) -> List<Step> {
   var steps = List<Step>(), places: List<(Int, Int)> = [start]
   for line in printed.lines() {
+    if line.trim() == "| too large" { steps[steps.size - 1].value.add(", too large") }
     (left, some(value)) = line.cut_text("  ->  ") else continue
     var wording = left.trim_start()
     places.truncate((left.size - wording.size) / 2 + 1)
@@ -179,7 +201,8 @@ pub fn steps_in(printed: Str, start: (Int, Int)) -> List<Step> {
     }
 
     places.push(place)
-    steps.push(Step { wording, place, value: value.trim_suffix("  (as above)") })
+    is_repeat = value.ends_with("  (as above)")
+    steps.push(Step { wording, place, value: value.trim_suffix("  (as above)"), is_repeat })
   }
 
   steps
@@ -190,6 +213,10 @@ pub fn step_value(sample: Sample, hour_index: Size, step: Step) -> Text {
     one => step.wording == one.wording() or step.wording == one.text
   ) else return "no such formula"
   cell = sample.world.land.find_where(cell => cell.place == step.place) else return "no such cell"
+  if formula.pieces.last() is some(piece) and piece.too_large[hour_index][cell] {
+    return if step.is_repeat { "missing" } else { "missing, too large" }
+  }
+
   values = formula.values[hour_index]
   value = values[cell] else return if formula.kind is :number { "missing" } else { "unknown" }
   match formula.kind {

@@ -8,8 +8,17 @@ type Side = Int where 1 <= it <= 6
 // The odds are all drawn from the seed, since generated numbers lean toward the ends of a range.
 pub data Recipe { height: Side, width: Side, seed: u64 }
 
-// `values` has an item for each hour, and `grids` names the grids that are behind the formula.
-pub data Formula { name: Text, kind: Kind, text: Text, values: List<Values>, grids: List<Text> }
+// One operation in a formula. `too_large` has, for each hour, whether it's too large at each cell.
+pub data Piece { wording: Text, too_large: List<List<Bool>> }
+
+pub data Formula {
+  name: Text,
+  kind: Kind,
+  text: Text,
+  values: List<Values>,      // for each hour
+  behind: List<Text> = [],   // the grids and the formulas that it needs
+  pieces: List<Piece> = [],  // those in its own text, each after its operands
+}
 
 pub fn Formula.wording(self) -> Text {
   if @text == @name { @name } else { "{@name} = {@text}" }
@@ -40,9 +49,9 @@ const grid_names: List<Text> = ["fixed", "usual", "patchy"]
 
 fn pick<T: Copy>(edit rng: Rng, choices: [T]) -> T { choices[rng.below(choices.size)] }
 
-pub fn decimal_text(count: Int, places: Int) -> Text {
+pub fn decimal_text(count: i128, places: Int) -> Text {
   scale = 10.pow(places)
-  "{if count < 0 { "-" } else { "" }}{count.abs() / scale}.{(count.abs() % scale).zero_pad(places)}"
+  "{if count < 0 { "-" } else { "" }}{count.abs() / scale}.{Int(count.abs() % scale).zero_pad(places)}"
 }
 
 // The rows of the map, with a word for each land cell.
@@ -54,7 +63,7 @@ pub fn Sample.rows(self, word: fn(Size) -> Text) -> List<Text> {
 
 fn Sample.with_map(edit rng: Rng, height: Side, width: Side) -> Sample {
   var world = World {
-    cell_meters: pick(edit rng, [1000, 1500, 2500]),
+    cell_meters: pick(edit rng, [1000, 1500, 2500, 60_000_000]),
     land: [],
     sea: [],
     need_valid: 75,
@@ -95,10 +104,15 @@ fn Sample.with_map(edit rng: Rng, height: Side, width: Side) -> Sample {
   sample
 }
 
+const extremes = [Int.min_value(), Int.max_value(), -5_000_000_000 * one, 100_000 * one, 1, -10]
+
 fn Sample.add_grid(edit self, edit rng: Rng, name: Str) -> Values {
   missing_percent = pick(edit rng, [0, 5, 15, 40])
+  extreme_percent = pick(edit rng, [0, 0, 0, 10, 50])
   values: Values = @world.land.map(_ => {
-    if rng.below(100) < missing_percent { none } else { (rng.below(13) - 6) * one / 2 }
+    if rng.below(100) < missing_percent { return none }
+    if rng.below(100) < extreme_percent { return some(pick(edit rng, extremes)) }
+    some((rng.below(13) - 6) * one / 2)
   })
 
   marker = pick(edit rng, ["?", "-99", "-99.0", "-99.000099", "-98.9999924"])
@@ -113,7 +127,7 @@ fn Sample.add_grids(edit self, edit rng: Rng) {
   absent: Values = @world.land.map(_ => none)
   for name in grid_names {
     values = @hours.map(_ => if name == grid_names[0] { fixed } else { absent })
-    @formulas.push(Formula { name, kind: :number, text: name, values, grids: [name] })
+    @formulas.push(Formula { name, kind: :number, text: name, values })
   }
 
   var order = List.filled_by(@hours.size, index => index)
@@ -146,6 +160,7 @@ fn Sample.amount(self, edit rng: Rng, is_area: Bool) -> (Text, Int) {
 // Its operands are earlier formulas, which it either names or spells out again.
 fn Sample.add_formula(edit self, edit rng: Rng, operation: Operation) {
   var text = "", operands = List<Formula>(), amount = 0
+  var behind = List<Text>(), pieces = List<Piece>()
   for letter in operation.form.bytes {
     if letter is 'D' | 'A' {
       drawn = @amount(edit rng, letter == 'A')
@@ -163,22 +178,30 @@ fn Sample.add_formula(edit self, edit rng: Rng, operation: Operation) {
       is_grid = letter == 'G' or (letter == 'N' and rng.below(2) == 0)
       earlier = if is_grid { @formulas[..grid_names.size] } else { @formulas[..] }
       operand = pick(edit rng, earlier.filter(formula => formula.kind == kind))
-      text.add(if rng.below(3) == 0 { "({operand.text})" } else { operand.name })
+      is_spelled_out = rng.below(3) == 0
+      text.add(if is_spelled_out { "({operand.text})" } else { operand.name })
+      if is_spelled_out { pieces.extend(operand.pieces) }
+      if not is_spelled_out or operand.pieces.is_empty() { behind.push_unique(operand.name) }
+      for name in operand.behind { behind.push_unique(name) }
       operands.push(operand)
     } else {
       text.push_char(Char(letter))
     }
   }
 
-  values = List.filled_by(@hours.size, hour => {
+  answers = List.filled_by(@hours.size, hour => {
     inputs = operands.map(operand => operand.values[hour])
     List.filled_by(@world.land.size, cell => @world.value_at(cell, operation, inputs, amount))
   })
 
+  // An answer whose billionths don't fit in an Int is too large, and so it's missing.
+  values = answers.map(hour => hour.map(answer => Int.of(try answer)))
+  too_large = answers.map(hour => hour.map(answer => answer is some(n) and Int.of(n) is none))
+  pieces.push(Piece { wording: text, too_large })
+
   name = "f{@formulas.size}"
   @source.add("{name} = {text}\n")
-  grids = operands.flat_map(operand => operand.grids)
-  @formulas.push(Formula { name, kind: operation.gives, text, values, grids })
+  @formulas.push(Formula { name, kind: operation.gives, text, values, behind, pieces })
 }
 
 fn Sample.add_warning(edit self, edit rng: Rng) {
