@@ -14,9 +14,6 @@
 - **Should `district_percent` be missing when gaps could change it?** It's a share of the valid
   cells, like a mean. So with no rain grid, `district_percent(valley and rain > 0)` can be 0, by the
   hills alone, and a warning that's built on it is then clear. `covers` doesn't have that flaw.
-- **Should a result that's too large stop the run, even on the side of an `if` that isn't chosen?**
-  It does, so `if d > 0.001 then 100 / d else 0` stops at a cell where d is 1e-8. The other way is
-  to make such a cell missing, which could hide a wrong formula. `100 / max(d, 0.001)` avoids it.
 
 ## Rules that must always hold
 1. A missing cell is never treated as zero, or as "no".
@@ -29,10 +26,15 @@
 6. An hour's answers come from that hour's grids and the fixed ones, and never from another hour.
 7. The explanation of a cell shows the same value as the map does.
 8. A value that a marker covers is missing everywhere it's used, and no other value is.
+9. A result that's too large is never shown or used as a number, and never passes without a word on
+   standard error.
 
 ## Other rules that a user would notice
 - Nothing is printed until every hour has been worked out, so a failure never leaves half a draft.
-- Only the formulas that a command needs are worked out.
+- Only the formulas and the hours that a command needs are worked out, so only those are reported as
+  too large. `explain` works out the whole map, so its line may name another cell.
+- The lines about results that are too large come before the output, by hour and then in the order
+  of working out. A piece that's written twice gets two lines, and a formula that's used twice, one.
 - A line ends with LF or CR LF. A CR alone doesn't end one, or a comment.
 - A number in the forecast can have an exponent, as in 1e-3, but one in the formulas can't.
 - Hours are whole numbers from 0. They can be in any order in the file, and are printed in rising

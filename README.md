@@ -42,9 +42,8 @@ each step's value at a cell, and follows a spread or an extreme to the cell that
 and columns count from 1 at the top left. `--hour` can be repeated, and every hour is shown without
 it.
 
-The exit code is 1 for a mistake in a file or a result that's too large, 2 for a wrong command line
-or a file that can't be read as text, 3 if the output was lost, and 141 if its reader went away, as
-after `| head`.
+The exit code is 1 for a mistake in a file, 2 for a wrong command line or a file that can't be read
+as text, 3 if the output was lost, and 141 if its reader went away, as after `| head`.
 
 ## The forecast file
 
@@ -126,6 +125,14 @@ Numbers are decimals with nine places, up to about nine billion either way. Sums
 exact, and inputs, products, quotients and means are rounded to nine places. A share, a count, a
 distance or an area in the formulas is never rounded, so it's refused if it needs more places.
 
+A number that's written out of range is a mistake. But a result that's too large is missing at that
+cell, as a division by zero is, and the run goes on and exits with 0. That goes for every operation,
+`area` included. `explain` notes `too large` at such a step. Standard error gets one line for each
+piece of a formula where it happened, even on the side of an `if` that wasn't chosen. The line names
+the earliest hour, and that hour's first such cell in reading order:
+
+    warnmap: hour 0, row 1, column 2: snow / liquid is too large
+
 The example's formulas take about half a second an hour on a million cells, on four cores. The time
 grows with a distance and with the number of lakes and inlets in reach. On that many cells, one
 spread of 200 cells takes 4 seconds with no lakes, and 80 among 2,000 small ones. `explain` keeps
@@ -135,7 +142,7 @@ that they still need.
 ## What's proved and what's tested
 
 Proved, for every input. Each proof is about one step's answer, given the grids that it's handed.
-None says that a run finishes without a crash, or without a result that's too large.
+None says that a run finishes without a crash, or that a result isn't too large.
 
 - **The map.** Once its symbols have been read, each square of land is one cell, in the district
   that the map gives it and no other.
@@ -171,15 +178,16 @@ Only tested:
   grids, distance and area, and putting each answer in the right place in a map, a table or an
   explanation. The commands are compared with a slow, plain model of the language, on generated
   forecasts of up to 6 by 6 cells, three hours, three districts and four warnings, whose formulas
-  use every operation. That covers each map, the whole draft, and each value in an explanation.
+  use every operation. That covers each map, the whole draft, and each value in an explanation. It
+  also covers results that are too large: that they're missing, their note, and standard error.
 - On generated forecasts, that turning the map turns the answers, and that filling in missing cells
   never changes a known spread, patch test or area in a formula of several steps, or warns a
   district that such a formula had cleared.
 - What a marker covers, against the rule in whole numbers, for generated markers from about 1e-500
   to 1e500 and values on both sides of their limits.
-- By examples: how operators bind, mistakes in the files, results that are too large, the notes in
-  an explanation and the cell that it follows, and the spacing of the output. One test shares a map
-  among several cores, and one script runs each command on a million cells.
+- By examples: how operators bind, mistakes in the files, the other notes in an explanation and the
+  cell that it follows, and the spacing of the output. One test shares a map among several cores,
+  and one script runs each command on a million cells.
 
 Checked on every call, where a bug would stop the run: that a step's grids are of the right kind,
 that those of a neighborhood, patch or district operation have a value for each land cell, and that

@@ -1,7 +1,7 @@
 // The draft warnings: a map and the districts' verdicts for each hour, and a summary of them all.
 import unicode
 import ./districts { Tally, Verdict }
-import ./evaluation
+import ./evaluation { Overflows }
 import ./forecast { Forecast, Hour }
 import ./formulas { Formulas, Warning }
 import ./maps
@@ -121,6 +121,7 @@ pub fn write(
   supplied: Forecast,
   hours: [read Hour],
   is_summary_only: Bool,
+  edit overflows: Overflows,
 ) -> Text {
   // Each warning is judged by its own condition, in the hour that the summary gives.
   claim before judge(_, judged, cells, _) {
@@ -137,6 +138,7 @@ pub fn write(
   for hour in hours {
     paragraphs.append(absence_notes(compiled, supplied, hour))
     layers = evaluation.evaluate(compiled, supplied, hour, masks)
+    overflows.add(layers.overflows)
     for index, warning in compiled.warnings {
       mask = layers.mask(warning.mask)
       findings = land.districts.map(district => judge(compiled, warning, mask, district))

@@ -12,7 +12,7 @@ import ./truth { Truth }
 pub type Layer = numbers(Grid) | mask(List<Truth>) | patches(Patches)
 
 // A step's layer is none unless it was asked for, or a step that's still to come reads it.
-pub type Layers { by_step: List<Frozen<Layer>?> }
+pub type Layers { by_step: List<Frozen<Layer>?>, pub readonly overflows: List<Overflow> = [] }
 
 pub fn Layers.get(self, id: StepId) -> read Layer {
   some(layer) = @by_step[id] else panic("a layer is kept for as long as it's read")
@@ -42,7 +42,24 @@ pub fn Layer.is_missing(self, cell: Size) -> Bool {
   }
 }
 
-pub data Overflow { wording: Text, hour: Size, place: Place }
+// The first cell of an hour at which a step's result was too large, and so is missing.
+pub data Overflow { step: StepId, wording: Text, hour: Size, place: Place }
+
+// Each step's earliest overflow, over all the hours of a run.
+pub type Overflows { by_step: Map<StepId, Overflow> }
+
+pub fn Overflows.new() -> Overflows { Overflows { by_step: Map() } }
+
+// The hours have to be added in rising order.
+pub fn Overflows.add(edit self, found: [Overflow]) {
+  for overflow in found {
+    if not @by_step.has(overflow.step) { @by_step[overflow.step] = overflow }
+  }
+}
+
+pub fn Overflows.messages(self) -> List<Text> {
+  @by_step.map((_, first) => "hour {first.hour}, {first.place}: {first.wording} is too large")
+}
 
 // For each step, the last one that needs its layer, or none if nothing that's wanted depends on it.
 // A wanted layer is needed beyond the last step.
@@ -79,12 +96,12 @@ pub fn evaluate(compiled: Formulas, supplied: Forecast, hour: Hour, wanted: [Ste
     if step.operation is :named(_) {
       layers.by_step[id] = layers.by_step[step.inputs[0]]
     } else {
-      layer = layers.work_out(compiled, id, supplied, hour) catch TooLargeAt { cell } {
-        place = supplied.terrain.places[cell]
-        fail Overflow { wording: compiled.wording(id), hour: hour.number, place }
+      var too_large: Size? = none
+      layers.by_step[id] = Frozen.of(layers.work_out(compiled, id, supplied, hour, edit too_large))
+      if too_large is some(cell) {
+        (wording, place) = (compiled.wording(id), supplied.terrain.places[cell])
+        layers.overflows.push(Overflow { step: id, wording, hour: hour.number, place })
       }
-
-      layers.by_step[id] = Frozen.of(layer)
     }
 
     for input in step.inputs {
@@ -109,13 +126,26 @@ pub proof fn other_hours_are_ignored(
   }
 }
 
-data TooLargeAt { cell: Size }
-
-fn calculated(count: Size, at: fn(Size) -> number.Number? fails number.TooLarge) -> Layer {
-  :numbers(List.filled_by(count, cell => at(cell) catch _ { fail TooLargeAt { cell } }))
+// A result that's too large is missing, and `too_large` is set to the first cell that has one.
+fn calculated(
+  count: Size,
+  edit too_large: Size?,
+  at: fn(Size) -> number.Number? fails number.TooLarge,
+) -> Layer {
+  :numbers(List.filled_by(count, cell => at(cell) catch _ {
+    too_large = too_large else cell
+    none
+  }))
 }
 
-fn Layers.work_out(self, compiled: Formulas, id: StepId, supplied: Forecast, hour: Hour) -> Layer {
+fn Layers.work_out(
+  self,
+  compiled: Formulas,
+  id: StepId,
+  supplied: Forecast,
+  hour: Hour,
+  edit too_large: Size?,
+) -> Layer {
   inputs = compiled.steps[id].inputs
   land = supplied.terrain
   count = land.cell_count()
@@ -125,15 +155,15 @@ fn Layers.work_out(self, compiled: Formulas, id: StepId, supplied: Forecast, hou
     :named(_) => @get(inputs[0])
     :arithmetic(operator) => {
       (left, right) = (@numbers(inputs[0]), @numbers(inputs[1]))
-      calculated(count, cell => number.calculate(operator, left[cell], right[cell]))
+      calculated(count, edit too_large, cell => number.calculate(operator, left[cell], right[cell]))
     }
     :negate => {
       values = @numbers(inputs[0])
-      calculated(count, cell => number.negate(values[cell]))
+      calculated(count, edit too_large, cell => number.negate(values[cell]))
     }
     :absolute => {
       values = @numbers(inputs[0])
-      calculated(count, cell => number.absolute(values[cell]))
+      calculated(count, edit too_large, cell => number.absolute(values[cell]))
     }
     :choose => {
       (condition, first, second) = (@mask(inputs[0]), @numbers(inputs[1]), @numbers(inputs[2]))
@@ -165,7 +195,7 @@ fn Layers.work_out(self, compiled: Formulas, id: StepId, supplied: Forecast, hou
     :patches => :patches(Patches.new(land, @mask(inputs[0])))
     :area => {
       sizes = @patches(inputs[0]).sizes()
-      calculated(count, cell => sizes[cell].area(land))
+      calculated(count, edit too_large, cell => sizes[cell].area(land))
     }
     :large(cells) => :mask(@patches(inputs[0]).large(cells))
     :containing => :mask(@patches(inputs[0]).containing(@mask(inputs[1])))

@@ -55,22 +55,43 @@ test "an hour has its own grids and the fixed ones, and any other is missing" {
   expect values("x = rain") == "? ? ? ?"
 }
 
-test "a result that's too large is refused, but only if it's needed" {
-  expect values("x = 1 + height * 500000000") fails Overflow {
-    wording: "height * 500000000",
-    hour: 0,
-    place: Place { row: 0, column: 1 },
+// What's reported when the formula named x is evaluated for every hour.
+fn messages(source: Str, text: Str = strip) -> List<Text> {
+  supplied = forecast.parse(text)
+  compiled = parser.parse(source, supplied)
+  var overflows = Overflows.new()
+  for hour in supplied.hours {
+    overflows.add(evaluate(compiled, supplied, hour, [compiled.names["x"]]).overflows)
   }
 
-  expect values("unused = height * 500000000\nx = t") == "-1 0 ? 2"
+  overflows.messages()
+}
+
+test "a result that's too large is missing, and is reported once if it's needed" {
+  source = "x = 1 + height * 500000000"
+  expect values(source) == "5000000001 ? ? ?"
+  expect messages(source) == ["hour 0, row 1, column 2: height * 500000000 is too large"]
+
+  unused = "unused = height * 500000000\nx = t"
+  expect values(unused) == "-1 0 ? 2" and messages(unused).is_empty()
 }
 
 test "the side of an `if` that isn't chosen can still be too large, and so can an area" {
-  expect values("x = if height > 0 then 1 else height * 500000000") fails Overflow { .. }
-  expect values(
-    "x = area(patches(r > 0))",
-    "cell 100000 km\nmap\n.\nhour 0\ngrid r\n1",
-  ) fails Overflow { .. }
+  guarded = "x = if height > 0 then 1 else height * 500000000"
+  expect values(guarded) == "1 1 1 ?"
+  expect messages(guarded) == ["hour 0, row 1, column 2: height * 500000000 is too large"]
+
+  (area, vast) = ("x = area(patches(r > 0))", "cell 100000 km\nmap\n. .\nhour 0\ngrid r\n0 1")
+  expect values(area, vast) == "0 ?"
+  expect messages(area, vast) == ["hour 0, row 1, column 2: area(patches(r > 0)) is too large"]
+}
+
+test "each piece is reported at its own earliest hour, even if another is written the same way" {
+  expect messages("y = t * 3000000000\nx = max(y + y, t * 3000000000)") == [
+    "hour 0, row 1, column 5: y + y is too large",
+    "hour 3, row 1, column 1: t * 3000000000 is too large",
+    "hour 3, row 1, column 1: t * 3000000000 is too large",
+  ]
 }
 
 const shore = "cell 2.5 km\nmap\n. . . . . ~ . .\nhour 0\ngrid r\n9 0 3 ? 5 100 0 1"

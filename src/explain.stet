@@ -2,7 +2,7 @@
 // the maps are drawn from.
 import ./districts
 import ./draft
-import ./evaluation { Layer, Layers }
+import ./evaluation { Layer, Layers, Overflows }
 import ./forecast { Forecast, Hour }
 import ./formulas { Formulas, StepId }
 import ./maps
@@ -148,6 +148,12 @@ fn patch_notes(found: Patches, cell: Size, lead: Str, bounds: Bounds) -> List<Te
   if found.mask[cell] is :no { [] } else { ["{lead} {bounds_text(bounds)}"] }
 }
 
+// For arithmetic or an area whose operands give it a value, which is then only missing if it's too
+// large.
+fn Explainer.size_notes(self, id: StepId, cell: Size) -> List<Text> {
+  if @layers.get(id).is_missing(cell) { ["too large"] } else { [] }
+}
+
 fn Explainer.account(self, id: StepId, cell: Size) -> Account {
   inputs = @compiled.steps[id].inputs
   notes: List<Text> = match @compiled.steps[id].operation {
@@ -166,9 +172,17 @@ fn Explainer.account(self, id: StepId, cell: Size) -> Account {
       patch_notes(found, cell, "in the patch, {@compiled.wording(inputs[1])} holds in", marked)
     }
     :large(cells) => ["a patch needs {cells} or more cells"]
-    :area => ["in km2, with cells of {number.text(@land.cell_km)} km a side"]
+    :area => {
+      size = @layers.patches(inputs[0]).sizes()[cell]
+      unit: List<Text> = ["in km2, with cells of {number.text(@land.cell_km)} km a side"]
+      if size.fewest == size.most { @size_notes(id, cell) + unit } else { unit }
+    }
     :arithmetic(:divide) if @layers.numbers(inputs[1])[cell] == 0 => ["a division by zero"]
-    :constant(_) | :grid(_) | :named(_) | :arithmetic(_) | :negate | :absolute | :choose => []
+    :arithmetic(_) | :negate | :absolute => {
+      has_gap = inputs.any(input => @layers.get(input).is_missing(cell))
+      if has_gap { [] } else { @size_notes(id, cell) }
+    }
+    :constant(_) | :grid(_) | :named(_) | :choose => []
     :compare(_) | :is_missing | :opposite | :both | :either => []
   }
 
@@ -238,10 +252,18 @@ fn Explainer.has_name(self, id: StepId) -> Bool {
   @compiled.steps[id].operation is :named(_) | :grid(_)
 }
 
-pub fn write(compiled: Formulas, supplied: Forecast, hour: Hour, id: StepId, place: Place) -> Text {
+pub fn write(
+  compiled: Formulas,
+  supplied: Forecast,
+  hour: Hour,
+  id: StepId,
+  place: Place,
+  edit overflows: Overflows,
+) -> Text {
   heading = "Hour {hour.number}, {place}"
   cell = supplied.terrain.cell_at(place) else return "{heading} is at sea, and has no values.\n"
   layers = evaluation.evaluate(compiled, supplied, hour, evaluation.needed_steps(compiled, [id]))
+  overflows.add(layers.overflows)
   explainer = Explainer { compiled, land: supplied.terrain, layers }
   tree = explainer.tree(id, cell)
   district = explainer.district_of(cell) else return "{heading}, in no district\n{tree}"

@@ -17,7 +17,10 @@ fn explained(source: Str, row: Int, column: Int, text: Str = inlet) -> Text {
   supplied = forecast.parse(text)
   compiled = parser.parse(source, supplied)
   place = Place { row: row - 1, column: column - 1 }
-  write(compiled, supplied, supplied.hours[0], compiled.names["x"], place).lines()[1..].join("\n")
+  var overflows = Overflows.new()
+  write(compiled, supplied, supplied.hours[0], compiled.names["x"], place, edit overflows)
+    .lines()[1..]
+    .join("\n")
 }
 
 test "a mean shows the neighbors that went into it" {
@@ -70,6 +73,21 @@ test "a missing value says why, and a formula that's used twice is shown once" {
   expect explained("x = lowest(r, 2 km)", 1, 3).contains("| the cell itself is missing")
   expect explained("x = containing(patches(r > 0), r > 20)", 1, 1)
     .contains("| in the patch, r > 20 holds in 0 to 1 cell, depending on missing data")
+}
+
+test "a result that's too large says so, but not where it's missing for another reason" {
+  expect explained("x = r * 2000000000 + 1", 2, 3) == """
+    x = r * 2000000000 + 1  ->  missing
+      r * 2000000000  ->  missing
+        | too large
+        r  ->  9
+    """
+  expect not explained("x = r * 2000000000", 1, each(2, 3)).contains("too large")
+
+  vast = "cell 100000 km\nmap\n. . . .\nhour 0\ngrid r\n1 0 1 ?"
+  expect explained("x = area(patches(r > 0))", 1, 1, vast)
+    .contains("->  missing\n  | too large\n  | in km2, with cells of 100000 km a side\n")
+  expect not explained("x = area(patches(r > 0))", 1, each(2, 3, 4), vast).contains("too large")
 }
 
 const ridge = "cell 1 km\nmap\n{". ".repeat(9)}\nhour 0\ngrid r\n9 0 9 0 0 0 9 0 0"

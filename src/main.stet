@@ -4,7 +4,7 @@ import io
 import scan
 import system
 import ./draft
-import ./evaluation
+import ./evaluation { Overflows }
 import ./explain
 import ./forecast { Forecast, Hour }
 import ./formulas { Formulas, StepId }
@@ -103,20 +103,21 @@ fn Inputs.chosen_hours(self, asked: [Size]) -> List<read Hour> {
   chosen
 }
 
-fn Inputs.write_draft(self, options: DraftOptions) -> Text {
+fn Inputs.write_draft(self, options: DraftOptions, edit overflows: Overflows) -> Text {
   if @compiled.warnings.is_empty() {
     message = `the formulas have no line such as: warn "Frost" where cold covers 30%`
     fail Stop { problem: :bad_input, message }
   }
 
-  draft.write(@compiled, @supplied, @chosen_hours(options.hour), options.summary)
+  draft.write(@compiled, @supplied, @chosen_hours(options.hour), options.summary, edit overflows)
 }
 
-fn Inputs.draw_maps(self, names: [Text], options: MapOptions) -> Text {
+fn Inputs.draw_maps(self, names: [Text], options: MapOptions, edit overflows: Overflows) -> Text {
   ids = names.map(name => @step_named(name))
   var drawn = List<Text>()
   for hour in @chosen_hours(options.hour) {
     layers = evaluation.evaluate(@compiled, @supplied, hour, ids)
+    overflows.add(layers.overflows)
     for id in ids {
       map = maps.of_layer(@supplied.terrain, layers.get(id), options.places)
       drawn.push("Hour {hour.number}: {@compiled.wording(id)}\n{map}")
@@ -126,7 +127,12 @@ fn Inputs.draw_maps(self, names: [Text], options: MapOptions) -> Text {
   drawn.join("\n")
 }
 
-fn Inputs.explain_cell(self, name: Str, options: ExplainOptions) -> Text {
+fn Inputs.explain_cell(
+  self,
+  name: Str,
+  options: ExplainOptions,
+  edit overflows: Overflows,
+) -> Text {
   id = @step_named(name)
   land = @supplied.terrain
   if options.row > land.height() or options.column > land.width {
@@ -136,30 +142,31 @@ fn Inputs.explain_cell(self, name: Str, options: ExplainOptions) -> Text {
 
   place = Place { row: options.row - 1, column: options.column - 1 }
   hours = @chosen_hours(options.hour)
-  hours.map(hour => explain.write(@compiled, @supplied, hour, id, place)).join("\n")
+  hours.map(hour => explain.write(@compiled, @supplied, hour, id, place, edit overflows)).join("\n")
 }
 
-fn answer(command: Command) -> Text {
+fn answer(command: Command, edit overflows: Overflows) -> Text {
   match command {
     :draft(formulas_file, forecast_file, options) => {
-      read_inputs(formulas_file, forecast_file).write_draft(options)
+      read_inputs(formulas_file, forecast_file).write_draft(options, edit overflows)
     }
     :explain(formulas_file, forecast_file, name, options) => {
-      read_inputs(formulas_file, forecast_file).explain_cell(name, options)
+      read_inputs(formulas_file, forecast_file).explain_cell(name, options, edit overflows)
     }
     :districts(forecast_file) => maps.of_districts(read_forecast(forecast_file).terrain)
     :map(formulas_file, forecast_file, names, options) => {
-      read_inputs(formulas_file, forecast_file).draw_maps(names, options)
+      read_inputs(formulas_file, forecast_file).draw_maps(names, options, edit overflows)
     }
   }
 }
 
 // Nothing is printed until every hour has been worked out, so a failure can't leave half a draft.
 fn run(command: Command) {
-  output = answer(command) catch evaluation.Overflow(e) {
-    message = "hour {e.hour}, {e.place}: {e.wording} is too large"
-    fail Stop { problem: :bad_input, message }
-  }
+  var overflows = Overflows.new()
+  output = answer(command, edit overflows)
+
+  // These come first, so that they aren't lost if the output's reader goes away.
+  for message in overflows.messages() { Log.line("warnmap: {system.unquoted_line(message)}") }
 
   io.with_stdout(add => add(output)) catch e {
     fail Stop { problem: :lost_output, message: "the output is incomplete: {e.text()}" }

@@ -189,11 +189,9 @@ test "each kind of mistake has its message and exit code, and prints nothing els
       1,
       "f:1: expected cell, missing, district, map, grid or hour, but found 'big'",
     )
-    expect_refusal(
-      "map f bay big",
-      1,
-      "hour 6, row 1, column 1: 1 / (t - 1.000000001) * 100 is too large",
-    )
+
+    write_file("huge", "x = t * 10000000000")
+    expect_refusal("map huge bay x", 1, "huge:1:9: expected a number between -9e9 and 9e9")
   })
 }
 

@@ -2,7 +2,7 @@
 import random
 import ./districts { Coverage, Verdict }
 import ./draft
-import ./evaluation { Layers }
+import ./evaluation { Layers, Overflows }
 import ./explain
 import ./forecast { Forecast }
 import ./formulas { Formulas, Warning }
@@ -239,9 +239,17 @@ test "an explanation has the map's value" (scene: Scene, chosen: u8) {
   outcome = scene.run(scene.squares())
   land = outcome.supplied.terrain
   place = land.places[Int(chosen) % land.cell_count()]
+  var overflows = Overflows.new()
   for name in masks + numbers {
     id = outcome.compiled.names[name]
-    text = explain.write(outcome.compiled, outcome.supplied, outcome.supplied.hours[0], id, place)
+    text = explain.write(
+      outcome.compiled,
+      outcome.supplied,
+      outcome.supplied.hours[0],
+      id,
+      place,
+      edit overflows,
+    )
     expected = match outcome.at(name, (place.row, place.column)) {
       "#" => "yes"
       "." => "no"
