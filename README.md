@@ -142,7 +142,7 @@ that they still need.
 ## What's proved and what's tested
 
 Proved, for every input. Each proof is about one step's answer, given the grids that it's handed.
-None says that a run finishes without a crash, or that a result isn't too large.
+None says that a run finishes without a crash.
 
 - **The map.** Once its symbols have been read, each square of land is one cell, in the district
   that the map gives it and no other.
@@ -151,6 +151,9 @@ None says that a run finishes without a crash, or that a result isn't too large.
   withhold one if their operands leave it open. Arithmetic on valid numbers is exact, or gives the
   nearest number with nine places. Comparing valid numbers, dividing by a negative one, and which
   way a tie goes are only tested.
+- **Too large.** Arithmetic and `area` never call a result too large if its exact value is within
+  range, and never give a wrong number in its place. Again, a negative divisor is only tested, and
+  so is making that cell missing and printing its line.
 - **Neighbors.** A cell's neighbors are exactly the land cells within the distance whose line from
   it touches no sea, each counted once. So nothing crosses a row or a column of sea.
 - **Neighborhoods.** At every cell of a map of any size, `spread` is yes exactly when a neighbor is,
@@ -159,7 +162,8 @@ None says that a run finishes without a crash, or that a result isn't too large.
 - **Patches.** Two yes cells have the same number exactly when a chain of joined yes cells connects
   them. `large` and `containing` are yes exactly when they would be if every unknown cell were no,
   and no exactly when they would be if every one were yes. So no values in the unknown cells could
-  contradict them. Given those two sizes of a patch, `area` is missing exactly when they differ.
+  contradict them. Given those two sizes of a patch, `area` is missing exactly when they differ,
+  unless it's too large.
 - **District functions.** Each cell of a district gets the mean or the extreme of that district's
   valid values, or the percentage of its valid cells that are yes. That's missing exactly when too
   few are valid by the file's `need N% valid`, and it's missing outside any district.

@@ -146,6 +146,9 @@ fn Inputs.explain_cell(
 }
 
 fn answer(command: Command, edit overflows: Overflows) -> Text {
+  // No command drops what was too large in an hour that it worked out.
+  claim after evaluation.evaluate returned layers { Overflows.add(_, layers.overflows) called }
+
   match command {
     :draft(formulas_file, forecast_file, options) => {
       read_inputs(formulas_file, forecast_file).write_draft(options, edit overflows)

@@ -72,6 +72,23 @@ spec fn Operator.gives(self, answer: Number, a: Number, b: Number) -> Bool {
   }
 }
 
+// Whether `total` units divided by `count` is within the range of a Number.
+pub spec fn fits(total: Int, count: Int) -> Bool {
+  count > 0 and Int.min_value() * count <= total <= Int.max_value() * count
+}
+
+// Whether the exact answer is within range. As above, this leaves out a negative divisor.
+spec fn Operator.stays_in_range(self, a: Number, b: Number) -> Bool {
+  one = Number(1).units
+  match self {
+    :add => fits(a.units + b.units, 1)
+    :subtract => fits(a.units - b.units, 1)
+    :multiply => fits(a.units * b.units, one)
+    :divide => fits(a.units * one, b.units)
+    :least | :greatest => true
+  }
+}
+
 pub fn calculate(operator: Operator, left: Number?, right: Number?) -> Number? {
   // A missing operand gives a missing answer. So does dividing by zero, and nothing else.
   spec is_undefined = left is none or right is none or (operator is :divide and right == 0)
@@ -79,6 +96,13 @@ pub fn calculate(operator: Operator, left: Number?, right: Number?) -> Number? {
   claim if succeeds and not is_undefined { result is not none }
   claim if succeeds and result is some(found) and left is some(first) and right is some(second) {
     operator.gives(found, first, second)
+  }
+
+  // An answer that's within range is never given up as too large.
+  claim if left is some(first)
+      and right is some(second)
+      and operator.stays_in_range(first, second) {
+    succeeds
   }
 
   a = try left
@@ -103,6 +127,8 @@ pub fn negate(value: Number?) -> Number? {
     result is some(answer) and answer.units == -valid.units
   }
 
+  claim if value is some(valid) and fits(-valid.units, 1) { succeeds }
+
   calculate(:subtract, 0, value)
 }
 
@@ -111,6 +137,8 @@ pub fn absolute(value: Number?) -> Number? {
   claim if succeeds and value is some(valid) {
     result is some(answer) and answer.units == max(valid.units, -valid.units)
   }
+
+  claim if value is some(valid) and fits(-valid.units, 1) { succeeds }
 
   calculate(:greatest, value, negate(value))
 }

@@ -293,6 +293,8 @@ pub fn Bounds.area(self, land: Terrain) -> Number? {
     result is some(area) and number.is_nearest(area, @most * length * length, Number(1).units)
   }
 
+  claim if number.fits(@most * length * length, Number(1).units) { succeeds }
+
   if @fewest != @most { return none }
   side = i128(land.cell_km.units)
   if (side * side).mul_div(@most, number.units_in_one, :half_even) is some(wide)
