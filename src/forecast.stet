@@ -71,42 +71,37 @@ fn Limit.new(marker: decimal.Written, millionths: u64) -> Limit {
   }
 }
 
-// A marker that's a number. `rounded` is none if it's too large.
-type Numeric { exact: Unbounded, rounded: Number?, low: Limit, high: Limit }
+// A number that stands for a missing value. `rounded` is none if it's too large.
+type Marker { word: Text, exact: Unbounded, rounded: Number?, low: Limit, high: Limit }
 
-fn Numeric.new(word: Str) -> Numeric? {
+// Returns none if the word isn't a number.
+fn Marker.read(word: Str) -> Marker? {
   written = try decimal.split(word)
   (inner, outer) = (Limit.new(written, 999_999), Limit.new(written, 1_000_001))
   (low, high) = if written.is_negative { (outer, inner) } else { (inner, outer) }
-  Numeric { exact: try Unbounded.read(word), rounded: number.read(word), low, high }
+  Marker { word, exact: try Unbounded.read(word), rounded: number.read(word), low, high }
 }
 
-// What stands for a missing value.
-type Marker { word: Text, numeric: Numeric? }
-
-fn Marker.new(word: Str) -> Marker { Marker { word, numeric: Numeric.new(word) } }
-
-// A number covers what's within a millionth of its size, and what's equal to it at nine places.
+// It covers what's within a millionth of its size, and what's equal to it at nine places.
 // `rounded` is what the word is read as.
 fn Marker.covers(self, word: Str, rounded: Number?) -> Bool {
-  some(own) = @numeric else return rounded is none and word == @word
-
   // Rounding keeps numbers in order, so most values are ruled out without a look at their digits.
-  if rounded is some(value) and not own.low.rounded <= value <= own.high.rounded { return false }
+  if rounded is some(value) and not @low.rounded <= value <= @high.rounded { return false }
   if word == @word { return true }
   other = Unbounded.read(word) else return false
 
   // A marker such as 1e-30 rounds to zero, but mustn't take the real zeros with it.
   zero = Unbounded.of_int(0)
-  if (own.exact == zero) != (other == zero) { return false }
-  if rounded is not none and rounded == own.rounded { return true }
-  own.low.exact.compare(other) <= 0 <= own.high.exact.compare(other)
+  if (@exact == zero) != (other == zero) { return false }
+  if rounded is not none and rounded == @rounded { return true }
+  @low.exact.compare(other) <= 0 <= @high.exact.compare(other)
 }
 
 type Header {
   cell_km: Number? = none,
   districts: List<District> = [],
-  markers: List<Marker> = [Marker.new("?")],
+  markers: List<Marker> = [],
+  missing_words: List<Text> = ["?"],  // the markers that aren't numbers
 }
 
 fn Header.add(edit self, section: Section) {
@@ -121,9 +116,12 @@ fn Header.add(edit self, section: Section) {
       }
     }
     :missing => {
-      [marker] =
-        section.arguments else fail line.mistake("expected a marker, as in 'missing -9999'")
-      @markers.push(Marker.new(marker))
+      [word] = section.arguments else fail line.mistake("expected a marker, as in 'missing -9999'")
+      if Marker.read(word) is some(marker) {
+        @markers.push(marker)
+      } else {
+        @missing_words.push(word)
+      }
     }
     :district => {
       [code, _, ..] = section.arguments
@@ -181,7 +179,7 @@ fn Header.read_map(self, section: Section) -> Terrain {
 fn Header.read_value(self, word: Str, line: Line) -> Number? {
   rounded = number.read(word)
   if @markers.any(marker => marker.covers(word, rounded)) { return none }
-  if rounded is none {
+  if rounded is none and not @missing_words.has(word) {
     fail line.mistake("'{word}' isn't a number between -9e9 and 9e9, or '?' for a missing one")
   }
 

@@ -31,6 +31,11 @@ fn read_row(marker: Str, row: Str) -> Grid {
   parse("cell 1 km\nmissing {marker}\nmap\n. . .\ngrid a\n{row}\nhour 0").fixed["a"]
 }
 
+test "a marker that isn't a number covers just its own word" {
+  expect read_row("NaN", "NaN ? 0") == [none, none, 0]
+  expect read_row(each("NaN", "1e20"), "nan ? 0") fails Mistake { line: 6, .. }
+}
+
 test "a marker that rounds to zero isn't confused with zero" {
   expect read_row("1e-30", "1e-30 1.0E-30 0") == [none, none, 0]
   expect read_row("0", "0.0 -0 1e-30") == [none, none, 0]
