@@ -1,19 +1,7 @@
 # Notes
 
 ## Open questions about the spec
-- **Are there warnings at sea?** I took "respecting coastlines" to mean that the work is on land.
-  Values at sea are dropped, so rain offshore doesn't count as being beside a coastal valley, and
-  there are no marine districts.
-- **Should a district be unknown whenever its missing cells could change the answer?** It qualifies
-  by its valid cells, as the spec says, even if the missing ones could overturn that, and the draft
-  then adds a remark. But it's never cleared while they could make it qualify, since a lost rain
-  grid would then read as a dry day. So a low share, such as 1%, makes a district with a few gaps
-  unknown.
-- **How few is too few?** The spec doesn't say. It's fewer than 75% of a district's cells, and the
-  formulas can set another share.
-- **Should `district_percent` be missing when gaps could change it?** It's a share of the valid
-  cells, like a mean. So with no rain grid, `district_percent(valley and rain > 0)` can be 0, by the
-  hills alone, and a warning that's built on it is then clear. `covers` doesn't have that flaw.
+None.
 
 ## Rules that must always hold
 1. A missing cell is never treated as zero, or as "no".
@@ -30,6 +18,8 @@
    standard error.
 
 ## Other rules that a user would notice
+- Values at sea are dropped, so rain offshore isn't beside a coastal valley, and there are no marine
+  districts.
 - Nothing is printed until every hour has been worked out, so a failure never leaves half a draft.
 - Only the formulas and the hours that a command needs are worked out, so only those are reported as
   too large. `explain` works out the whole map, so its line may name another cell.

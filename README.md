@@ -119,7 +119,13 @@ unknown only if that could change the answer, while `area` is then always missin
 A valid cell is one whose condition is yes or no. A district that doesn't qualify is only clear if
 it still wouldn't with yes in all of its missing cells, and otherwise it's unknown. The draft says
 "which could tip it" of such a district, and of one that qualifies but mightn't if its missing cells
-were known. The summary leaves that remark out.
+were known. The summary leaves that remark out, and still says WARN of the second.
+
+**`covers` is the safe way to warn.** `district_percent` and the other district functions go by the
+valid cells alone, so a threshold on one can be "no" when the deciding cells are missing. With no
+rain grid, `district_percent(valley and rain > 0) >= 15` can be no, by the hills alone, and a
+warning that's built on it is then clear. Instead, write `wet = valley and rain > 0`, and warn
+`where wet covers 15%`, which is unknown there.
 
 Numbers are decimals with nine places, up to about nine billion either way. Sums and comparisons are
 exact, and inputs, products, quotients and means are rounded to nine places. A share, a count, a
