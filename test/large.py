@@ -14,9 +14,11 @@ def rows(word):
     )
 
 
-def run(*arguments):
+def run(*arguments, stderr=""):
     command = [os.environ["PROGRAM"], *arguments]
-    return subprocess.run(command, check=True, capture_output=True, text=True).stdout
+    result = subprocess.run(command, check=True, capture_output=True, text=True)
+    assert result.stderr == stderr, result.stderr
+    return result.stdout
 
 
 with open("forecast", "w") as file:
@@ -51,3 +53,26 @@ explained = run("explain", "formulas", "forecast", "near", "-r", "700", "-c", "3
 assert "at row 700, column 401: band" in explained and "the patch has 100000 cells" in explained
 
 assert "East  499000 cells" in run("districts", "forecast")
+
+# Every cell of the west is a gap in single precision, and every cell of the east is too large.
+with open("forecast", "w") as file:
+    file.write("cell 1 km\nmissing -999.9\ndistrict W West\ndistrict E East\nmap\n")
+    file.write(rows(lambda row, column: "W" if column < STRAIT else "E"))
+    for hour in (6, 3):
+        file.write(f"hour {hour}\ngrid liquid\n")
+        file.write(rows(lambda row, column: "-999.900024" if column < STRAIT else "1e-8"))
+
+with open("formulas", "w") as file:
+    file.write('fluffy = 120 / liquid >= 12  warn "Drifting" where fluffy covers 50%')
+
+TOO_LARGE = "warnmap: hour 3, row 1, column 502: 120 / liquid is too large\n"
+draft = run("draft", "formulas", "forecast", stderr=TOO_LARGE)
+assert draft.count("W  West  unknown  only 0 of 500000 cells valid") == 2
+assert draft.count("E  East  unknown  only 0 of 499000 cells valid") == 2
+
+fluffy = run("map", "formulas", "forecast", "fluffy", "--hour", "3", stderr=TOO_LARGE)
+cells = [line.split()[1:] for line in fluffy.splitlines()[2:-1]]
+assert cells == [["?"] * 500 + ["~"] + ["?"] * 499] * SIDE
+
+explained = run("explain", "formulas", "forecast", "fluffy", "-r9", "-c900", stderr=TOO_LARGE)
+assert explained.count("| too large\n") == 2
