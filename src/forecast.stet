@@ -178,8 +178,9 @@ fn Header.read_map(self, section: Section) -> Terrain {
 
 fn Header.read_value(self, word: Str, line: Line) -> Number? {
   rounded = number.read(word)
+  if rounded is none and @missing_words.has(word) { return none }
   if @markers.any(marker => marker.covers(word, rounded)) { return none }
-  if rounded is none and not @missing_words.has(word) {
+  if rounded is none {
     fail line.mistake("'{word}' isn't a number between -9e9 and 9e9, or '?' for a missing one")
   }
 
