@@ -26,7 +26,8 @@ None.
 - The lines about results that are too large come before the output, by hour and then in the order
   of working out. A piece that's written twice gets two lines, and a formula that's used twice, one.
 - A line ends with LF or CR LF. A CR alone doesn't end one, or a comment.
-- A number in the forecast can have an exponent, as in 1e-3, but one in the formulas can't.
+- A number in the forecast can have an exponent, as in 1e-3, but one in the formulas can't. An
+  exponent that's beyond 2^56 either way is read as that limit.
 - Hours are whole numbers from 0. They can be in any order in the file, and are printed in rising
   order.
 - Besides what's within a millionth of it, a `missing` marker covers any number that's equal to it
