@@ -2,6 +2,7 @@
 import big
 import decimal { Unbounded }
 import ./number { Number }
+import ./schedule { Schedule, StepLength }
 import ./terrain { District, Ground, Terrain }
 
 // A value for each land cell.
@@ -32,23 +33,32 @@ type Line { number: Int, text: Str }
 
 fn Line.mistake(self, message: Str) -> Mistake { Mistake { line: @number, message } }
 
-type Keyword = cell | missing | district | map | grid | hour
+type Keyword = cell | missing | district | step | map | grid | hour
 
 // A line that starts with a keyword, and the rows below it.
 type Section { keyword: Keyword, heading: Line, arguments: List<Str>, rows: List<Line> }
+
+// The word `step` isn't reserved, so a grid's row can begin with it, as a marker or at sea.
+fn is_grid_unfinished(sections: [Section]) -> Bool {
+  map = sections.first_where(section => section.keyword is :map) else return false
+  sections.last() is some(grid) and grid.keyword is :grid and grid.rows.size < map.rows.size
+}
 
 fn split_sections(text: Str) -> List<Section> {
   var sections = List<Section>()
   for index, whole_line in text.trim_prefix("\u{feff}").lines() {
     line = Line { number: index + 1, text: whole_line.cut('#').0 }
     word = line.text.words().first() else continue
-    if Keyword.from_name(word) is some(keyword) {
+    if Keyword.from_name(word) is some(keyword)
+        and not (keyword is :step and is_grid_unfinished(sections)) {
       arguments = copy line.text.words().list()[1..]
       sections.push(Section { keyword, heading: line, arguments, rows: [] })
     } else if edit sections.last() is some(section) and section.keyword is :map | :grid {
       section.rows.push(line)
     } else {
-      fail line.mistake("expected cell, missing, district, map, grid or hour, but found '{word}'")
+      fail line.mistake(
+        "expected cell, missing, district, step, map, grid or hour, but found '{word}'"
+      )
     }
   }
 
@@ -102,6 +112,37 @@ type Header {
   districts: List<District> = [],
   markers: List<Marker> = [],
   missing_words: List<Text> = ["?"],  // the markers that aren't numbers
+  schedule: Schedule? = none,
+}
+
+fn read_hour(word: Str) -> Size? { Size.of(try word.to_int()) }
+
+fn read_step_length(arguments: [Str]) -> StepLength? {
+  [word, "hour" | "hours", ..] = arguments else return none
+  StepLength.of(try word.to_int())
+}
+
+fn Header.add_step(edit self, section: Section) {
+  line = section.heading
+  length = read_step_length(section.arguments)
+    else fail line.mistake("expected a whole number of hours from 1, as in 'step 3 hours'")
+  rest = section.arguments[2..]
+  edit steps = @schedule else {
+    if not rest.is_empty() {
+      fail line.mistake("the first step line has just a length, with no 'after'")
+    }
+
+    @schedule = Schedule.new(length)
+    return
+  }
+
+  if rest is ["after", word] and read_hour(word) is some(after) {
+    if not steps.change(after, length) {
+      fail line.mistake("a step's 'after' has to be a due hour, above 0 and above the previous one")
+    }
+  } else {
+    fail line.mistake("expected the hour that this step follows, as in 'step 3 hours after 36'")
+  }
 }
 
 fn Header.add(edit self, section: Section) {
@@ -136,6 +177,7 @@ fn Header.add(edit self, section: Section) {
 
       @districts.push(District { code, name: section.arguments[1..].join(" ") })
     }
+    :step => @add_step(section)
     :map | :grid | :hour => fail line.mistake("the map has to come before any grid or hour")
   }
 }
@@ -204,11 +246,15 @@ fn Header.read_grid(self, section: Section, land: Terrain) -> Grid {
   grid
 }
 
-fn Forecast.add_hour(edit self, section: Section) {
+fn Forecast.add_hour(edit self, section: Section, header: Header) {
   line = section.heading
-  if section.arguments is [word] and word.to_int() is some(n) and Size.of(n) is some(hour) {
+  if section.arguments is [word] and read_hour(word) is some(hour) {
     if @hours.any(earlier => earlier.number == hour) {
       fail line.mistake("hour {hour} is given twice")
+    }
+
+    if header.schedule is some(steps) and not steps.is_due(hour) {
+      fail line.mistake("hour {hour} isn't due, by the step lines")
     }
 
     @hours.push(Hour { number: hour, grids: Map() })
@@ -244,9 +290,9 @@ pub fn parse(text: Str) -> Forecast {
   var forecast = Forecast { terrain: header.read_map(sections[map_at]), fixed: Map(), hours: [] }
   for section in sections[map_at + 1..] {
     match section.keyword {
-      :hour => forecast.add_hour(section)
+      :hour => forecast.add_hour(section, header)
       :grid => forecast.add_grid(section, header)
-      :cell | :missing | :district | :map => {
+      :cell | :missing | :district | :step | :map => {
         fail section.heading.mistake("only grids and hours can come after the map")
       }
     }

@@ -133,7 +133,7 @@ fn refusal(text: Str) -> Text {
 test "mistakes in the header and the map" {
   expect refusal("") == "1: the forecast has no map"
   expect refusal("size 3")
-    == "1: expected cell, missing, district, map, grid or hour, but found 'size'"
+    == "1: expected cell, missing, district, step, map, grid or hour, but found 'size'"
   expect refusal("map\n.") == "1: a line such as 'cell 2.5 km' has to come first"
   expect refusal("cell 0 km\nmap") == "1: expected a size above zero, as in 'cell 2.5 km'"
   expect refusal("cell 1 km\n" + head) == "2: the cell size is given twice"
@@ -165,4 +165,40 @@ test "mistakes in the grids and the hours" {
   expect refusal(head + "hour 0\n" + grid + grid) == "11: grid a is given twice"
   expect refusal(head + "grid a\n~ 1 1")
     == "8: '~' isn't a number between -9e9 and 9e9, or '?' for a missing one"
+}
+
+test "a step's length is a whole number of hours from 1" {
+  length = each("", "3", "0 hours", "-3 hours", "1.5 hours", "3 days", "hours")
+  expect refusal("step {length}\n{head}")
+    == "1: expected a whole number of hours from 1, as in 'step 3 hours'"
+}
+
+test "every step line but the first has an 'after'" {
+  expect refusal("step 3 hours after 6\n{head}")
+    == "1: the first step line has just a length, with no 'after'"
+  rest = each("", "after", "after -3", "after 1.5", "from 6", "after 6 hours")
+  expect refusal("step 1 hour\nstep 3 hours {rest}\n{head}")
+    == "2: expected the hour that this step follows, as in 'step 3 hours after 36'"
+}
+
+const two_paces = "step 2 hours\nstep 3 hour after 4\n"
+
+test "an 'after' is a due hour, above 0 and above the previous one" {
+  message = "a step's 'after' has to be a due hour, above 0 and above the previous one"
+  expect refusal("step 2 hours\nstep 1 hour after {each(0, 3)}\n{head}") == "2: {message}"
+  expect refusal("{two_paces}step 1 hour after {each(2, 4, 6)}\n{head}") == "3: {message}"
+  expect refusal("{two_paces}step 1 hours after 7\n{head}hour 8") == "accepted"
+}
+
+test "an hour has to be due" {
+  expect refusal("{two_paces}{head}hour 10\nhour 0\nhour 4") == "accepted"
+  hour = each(1, 3, 6, 9)
+  expect refusal("{two_paces}{head}hour {hour}") == "9: hour {hour} isn't due, by the step lines"
+}
+
+test "a step line belongs in the header, and the word is still free below it" {
+  expect refusal(head + "step 1 hour") == "7: only grids and hours can come after the map"
+  expect refusal(head + "grid step\n1 1 1\n1 1 1\nstep 1 hour")
+    == "10: only grids and hours can come after the map"
+  expect read_row("step", "step 1 2") == [none, 1, 2]
 }

@@ -187,7 +187,7 @@ test "each kind of mistake has its message and exit code, and prints nothing els
     expect_refusal(
       "map f f t",
       1,
-      "f:1: expected cell, missing, district, map, grid or hour, but found 'big'",
+      "f:1: expected cell, missing, district, step, map, grid or hour, but found 'big'",
     )
 
     write_file("huge", "x = t * 10000000000")
