@@ -1,6 +1,7 @@
 // Reads a forecast file: a header, the map, the fixed grids, and then each hour's grids.
 import big
 import decimal { Unbounded }
+import ./calendar { Calendar, Period }
 import ./number { Number }
 import ./schedule { Schedule, StepLength }
 import ./terrain { District, Ground, Terrain }
@@ -10,8 +11,13 @@ pub type Grid = List<Number?>
 
 pub data Hour { number: Size, grids: Map<Text, Grid> }
 
-// The hours are in rising order, and there's at least one.
-pub data Forecast { terrain: Terrain, fixed: Map<Text, Grid>, hours: List<Hour> }
+// The hours are in rising order, and there's at least one. The calendar has a period for each.
+pub data Forecast {
+  terrain: Terrain,
+  fixed: Map<Text, Grid>,
+  hours: List<Hour>,
+  calendar: Calendar = Calendar { periods: [], has_steps: false },
+}
 
 // The grids that are fixed, or are supplied for at least one hour.
 pub fn Forecast.grid_names(self) -> List<Text> {
@@ -263,6 +269,15 @@ fn Forecast.add_hour(edit self, section: Section, header: Header) {
   }
 }
 
+fn Header.calendar(self, hours: [Hour]) -> Calendar {
+  periods = hours.map(hour => {
+    length = if @schedule is some(steps) { steps.length_up_to(hour.number) } else { 0 }
+    Period { start: hour.number - length, hour: hour.number }
+  })
+
+  Calendar { periods, has_steps: @schedule is not none }
+}
+
 fn Forecast.add_grid(edit self, section: Section, header: Header) {
   line = section.heading
   [name] = section.arguments else fail line.mistake("expected a name, as in 'grid rain'")
@@ -303,5 +318,6 @@ pub fn parse(text: Str) -> Forecast {
   }
 
   forecast.hours.sort_by(hour => hour.number)
+  forecast.calendar = header.calendar(forecast.hours)
   forecast
 }
