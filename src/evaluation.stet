@@ -50,15 +50,16 @@ pub type Overflows { by_step: Map<StepId, Overflow> }
 
 pub fn Overflows.new() -> Overflows { Overflows { by_step: Map() } }
 
-// The hours have to be added in rising order.
 pub fn Overflows.add(edit self, found: [Overflow]) {
   for overflow in found {
-    if not @by_step.has(overflow.step) { @by_step[overflow.step] = overflow }
+    if @by_step.get(overflow.step) is some(known) and known.hour <= overflow.hour { continue }
+    @by_step[overflow.step] = overflow
   }
 }
 
 pub fn Overflows.messages(self) -> List<Text> {
-  @by_step.map((_, first) => "hour {first.hour}, {first.place}: {first.wording} is too large")
+  in_order = @by_step.values().sorted_by(first => (first.hour, first.step))
+  in_order.map(first => "hour {first.hour}, {first.place}: {first.wording} is too large")
 }
 
 // For each step, the last one that needs its layer, or none if nothing that's wanted depends on it.

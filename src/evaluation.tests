@@ -94,6 +94,19 @@ test "each piece is reported at its own earliest hour, even if another is writte
   ]
 }
 
+test "overflows can be added in any order" {
+  var overflows = Overflows.new()
+  for (step, hour) in [(1, 6), (2, 3), (1, 3), (3, 0), (3, 9)] {
+    overflows.add([Overflow { step, wording: "s{step}", hour, place: Place { row: 0, column: 0 } }])
+  }
+
+  expect overflows.messages() == [
+    "hour 0, row 1, column 1: s3 is too large",
+    "hour 3, row 1, column 1: s1 is too large",
+    "hour 3, row 1, column 1: s2 is too large",
+  ]
+}
+
 const shore = "cell 2.5 km\nmap\n. . . . . ~ . .\nhour 0\ngrid r\n9 0 3 ? 5 100 0 1"
 
 test "smoothing reads the unchanged input, and leaves out missing cells and the far shore" {
