@@ -31,6 +31,15 @@ pub data Taken { hour: Size, is_split: Bool }
 // The file's hours that a window takes, in rising order, and whether it lacks any of that time.
 pub data Selection { taken: List<Taken>, lacks_time: Bool }
 
+// An amount can't be split, so to a sum, a step that's partly outside is like one that the file
+// lacks.
+pub fn Selection.without_splits(self) -> Selection {
+  Selection {
+    taken: @taken.filter(one => not one.is_split),
+    lacks_time: @lacks_time or @taken.any(one => one.is_split),
+  }
+}
+
 // Where the hour is among the file's hours.
 pub fn Calendar.position(self, hour: Int) -> Size? {
   at = @periods.partition_point(period => period.hour < hour)

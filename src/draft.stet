@@ -7,6 +7,7 @@ import ./formulas { Formulas, Warning }
 import ./maps
 import ./number
 import ./terrain { District, Terrain }
+import ./timeline { Timeline }
 import ./truth { Truth }
 
 // A district's verdict, and the counts behind it.
@@ -105,10 +106,10 @@ fn Summary.text(self) -> Text {
 }
 
 // Names the grids that the warnings use and this hour doesn't have.
-fn absence_notes(compiled: Formulas, supplied: Forecast, hour: Hour) -> List<Text> {
+fn absence_notes(used: [Text], supplied: Forecast, hour: Hour) -> List<Text> {
   var notes = List<Text>()
-  for id in evaluation.needed_steps(compiled, compiled.warnings.map(warning => warning.mask)) {
-    if compiled.steps[id].operation is :grid(name) and supplied.grid(name, hour) is none {
+  for name in used {
+    if supplied.grid(name, hour) is none {
       notes.push("Hour {hour.number} has no grid {name}, so it's missing in every cell.\n")
     }
   }
@@ -135,10 +136,12 @@ pub fn write(
   land = supplied.terrain
   masks = compiled.warnings.map(warning => warning.mask)
   var paragraphs = List<Text>(), summaries = compiled.warnings.map(_ => Summary.new(land))
+  var hourly = Timeline.new(compiled, supplied, masks)
+  grids = hourly.needed_grids()
   for hour in hours {
-    paragraphs.append(absence_notes(compiled, supplied, hour))
-    layers = evaluation.evaluate(compiled, supplied, hour, masks)
-    overflows.add(layers.overflows)
+    paragraphs.append(absence_notes(grids, supplied, hour))
+    hourly.advance_to(hour.number)
+    layers = hourly.layers_at(hour, masks, edit overflows)
     for index, warning in compiled.warnings {
       mask = layers.mask(warning.mask)
       findings = land.districts.map(district => judge(compiled, warning, mask, district))

@@ -2,14 +2,30 @@
 // so a cell can't see a result from a cell that was scanned before it.
 import ./districts
 import ./forecast { Forecast, Grid, Hour }
-import ./formulas { Formulas, StepId }
+import ./formulas { Formulas, Step, StepId, TimeFunction }
 import ./nearby
 import ./number
 import ./patches { Patches }
+import ./series
 import ./terrain { Place }
 import ./truth { Truth }
 
 pub type Layer = numbers(Grid) | mask(List<Truth>) | patches(Patches)
+
+fn Layer.as_numbers(self) -> [number.Number?] {
+  :numbers(values) = self else panic("the parser checks kinds")
+  values
+}
+
+fn Layer.as_mask(self) -> [Truth] {
+  :mask(values) = self else panic("the parser checks kinds")
+  values
+}
+
+pub data Slot { step: StepId, hour: Size }
+
+// Layers that have been worked out already, for this hour or for others.
+pub type Kept = Map<Slot, Frozen<Layer>>
 
 // A step's layer is none unless it was asked for, or a step that's still to come reads it.
 pub type Layers { by_step: List<Frozen<Layer>?>, pub readonly overflows: List<Overflow> = [] }
@@ -19,15 +35,13 @@ pub fn Layers.get(self, id: StepId) -> read Layer {
   layer.value
 }
 
-pub fn Layers.numbers(self, id: StepId) -> [number.Number?] {
-  :numbers(values) = @get(id) else panic("the parser checks kinds")
-  values
+pub fn Layers.shared(self, id: StepId) -> Frozen<Layer> {
+  @by_step[id] else panic("a wanted layer is kept")
 }
 
-pub fn Layers.mask(self, id: StepId) -> [Truth] {
-  :mask(values) = @get(id) else panic("the parser checks kinds")
-  values
-}
+pub fn Layers.numbers(self, id: StepId) -> [number.Number?] { @get(id).as_numbers() }
+
+pub fn Layers.mask(self, id: StepId) -> [Truth] { @get(id).as_mask() }
 
 pub fn Layers.patches(self, id: StepId) -> read Patches {
   :patches(found) = @get(id) else panic("the parser checks kinds")
@@ -62,43 +76,53 @@ pub fn Overflows.messages(self) -> List<Text> {
   in_order.map(first => "hour {first.hour}, {first.place}: {first.wording} is too large")
 }
 
-// For each step, the last one that needs its layer, or none if nothing that's wanted depends on it.
-// A wanted layer is needed beyond the last step.
-fn last_readers(compiled: Formulas, wanted: [StepId]) -> List<StepId?> {
+// For each step, the last one that needs its layer, or none if nothing that's wanted depends on it
+// at this hour. A wanted layer is needed beyond the last step.
+fn last_readers(compiled: Formulas, hour: Size, wanted: [StepId], kept: Kept) -> List<StepId?> {
   var readers = List<StepId?>.filled(compiled.steps.size, none)
   for id in wanted { readers[id] = compiled.steps.size }
   for id, step in reverse compiled.steps {
-    if readers[id] is none { continue }
-    for input in step.inputs { readers[input] = readers[input] else id }
+    if readers[id] is none or kept.has(Slot { step: id, hour }) { continue }
+    for input in step.same_hour_inputs() { readers[input] = readers[input] else id }
   }
 
   readers
 }
 
-// The wanted steps and those behind them, in order.
-pub fn needed_steps(compiled: Formulas, wanted: [StepId]) -> List<StepId> {
+// The wanted steps and those behind them at the same hour, as far as any that are kept, in order.
+pub fn needed_steps(compiled: Formulas, hour: Size, wanted: [StepId], kept: Kept) -> List<StepId> {
   var needed = List<StepId>()
-  for id, reader in last_readers(compiled, wanted) {
+  for id, reader in last_readers(compiled, hour, wanted, kept) {
     if reader is not none { needed.push(id) }
   }
 
   needed
 }
 
-// Only the wanted layers are kept, so that memory doesn't grow with the number of steps.
-pub fn evaluate(compiled: Formulas, supplied: Forecast, hour: Hour, wanted: [StepId]) -> Layers {
+// Only the wanted layers are returned, so that memory doesn't grow with the number of steps. `kept`
+// has to have each window's operand, at the hours that it takes.
+pub fn evaluate(
+  compiled: Formulas,
+  supplied: Forecast,
+  hour: Hour,
+  wanted: [StepId],
+  kept: Kept,
+) -> Layers {
   // The file's `need N% valid` holds for every district function.
   claim before districts.summarize(_, _, _, need_valid) { need_valid == compiled.need_valid }
 
   var layers = Layers { by_step: List.filled_by(compiled.steps.size, _ => none) }
-  readers = last_readers(compiled, wanted)
+  readers = last_readers(compiled, hour.number, wanted, kept)
   for id, step in compiled.steps {
     if readers[id] is none { continue }
-    if step.operation is :named(_) {
+    if kept.get(Slot { step: id, hour: hour.number }) is some(known) {
+      layers.by_step[id] = known
+    } else if step.operation is :named(_) {
       layers.by_step[id] = layers.by_step[step.inputs[0]]
     } else {
       var too_large: Size? = none
-      layers.by_step[id] = Frozen.of(layers.work_out(compiled, id, supplied, hour, edit too_large))
+      layer = layers.work_out(compiled, id, supplied, hour, kept, edit too_large)
+      layers.by_step[id] = Frozen.of(layer)
       if too_large is some(cell) {
         (wording, place) = (compiled.wording(id), supplied.terrain.places[cell])
         layers.overflows.push(Overflow { step: id, wording, hour: hour.number, place })
@@ -113,16 +137,24 @@ pub fn evaluate(compiled: Formulas, supplied: Forecast, hour: Hour, wanted: [Ste
   layers
 }
 
-// An hour's layers are the same whatever the forecast's other hours hold.
+// What the forecast's other hours hold can only affect an hour's layers by way of those that are
+// kept.
 pub proof fn other_hours_are_ignored(
   compiled: Formulas,
   supplied: Forecast,
   hour: Hour,
   wanted: [StepId],
+  kept: Kept,
   others: List<Hour>,
 ) {
-  claim if evaluate(compiled, supplied, hour, wanted) returns first
-      and evaluate(compiled, Forecast { ..supplied, hours: others }, hour, wanted) returns second {
+  claim if evaluate(compiled, supplied, hour, wanted, kept) returns first
+      and evaluate(
+        compiled,
+        Forecast { ..supplied, hours: others },
+        hour,
+        wanted,
+        kept,
+      ) returns second {
     identical(first, second)
   }
 }
@@ -139,12 +171,66 @@ fn calculated(
   }))
 }
 
+// Gives each cell what `summarize` makes of its values in these layers. If there's a gap, `missing`
+// is one of those too.
+fn over_hours<T: Plain, R: Plain>(
+  count: Size,
+  layers: [[T]],
+  has_gap: Bool,
+  missing: T,
+  summarize: fn(Size, [T]) -> R,
+) -> List<R> {
+  var values = List.filled(layers.size + Int(has_gap), missing)
+  List.filled_by(count, cell => {
+    for at, layer in layers { values[at] = layer[cell] }
+    summarize(cell, values)
+  })
+}
+
+// A window's operand, at each hour that counts. `has_gap` says that those leave some of it out.
+type Operand { count: Size, layers: List<Frozen<Layer>>, has_gap: Bool }
+
+fn Operand.over_numbers<R: Plain>(self, summarize: fn(Size, [number.Number?]) -> R) -> List<R> {
+  missing: number.Number? = none
+  over_hours(@count, @layers.map(layer => layer.as_numbers()), @has_gap, missing, summarize)
+}
+
+fn Operand.over_masks(self, summarize: fn(Size, [Truth]) -> Truth) -> List<Truth> {
+  over_hours(@count, @layers.map(layer => layer.as_mask()), @has_gap, Truth.unknown, summarize)
+}
+
+fn Layers.across(
+  self,
+  step: Step,
+  function: TimeFunction,
+  operand: Operand,
+  edit too_large: Size?,
+) -> Layer {
+  match function {
+    :total => :numbers(operand.over_numbers((cell, values) => series.total(values) catch _ {
+      too_large = too_large else cell
+      none
+    }))
+    :peak => :numbers(operand.over_numbers((_, values) => series.extreme(:highest, values)))
+    :trough => :numbers(operand.over_numbers((_, values) => series.extreme(:lowest, values)))
+    :reaches => {
+      targets = @numbers(step.inputs[1])
+      :mask(operand.over_numbers((cell, values) => series.reaches(values, targets[cell])))
+    }
+    :ever => :mask(operand.over_masks((_, values) => series.ever(values)))
+    :always => :mask(operand.over_masks((_, values) => series.always(values)))
+    :earlier if step.kind is :mask => :mask(operand.over_masks((_, values) => values[0]))
+    :earlier => :numbers(operand.over_numbers((_, values) => values[0]))
+  }
+}
+
 fn Layers.work_out(
   self,
   compiled: Formulas,
   id: StepId,
   supplied: Forecast,
   hour: Hour,
+  kept: Kept,
   edit too_large: Size?,
 ) -> Layer {
   inputs = compiled.steps[id].inputs
@@ -206,6 +292,13 @@ fn Layers.work_out(
     :district_percent => {
       percents = @mask(inputs[0]).map(districts.as_percent)
       :numbers(districts.summarize(land, percents, :mean, compiled.need_valid))
+    }
+    :across(function, window) => {
+      selection = supplied.calendar.select(window, hour.number)
+      counted = if function.adds_up() { selection.without_splits() } else { selection }
+      layers = counted.taken.map(taken => kept[Slot { step: inputs[0], hour: taken.hour }])
+      operand = Operand { count, layers, has_gap: counted.lacks_time }
+      @across(compiled.steps[id], function, operand, edit too_large)
     }
   }
 }

@@ -23,7 +23,7 @@ fn values(source: Str, text: Str = strip, hour_index: Size = 0) -> Text {
   supplied = forecast.parse(text)
   compiled = parser.parse(source, supplied)
   id = compiled.names["x"]
-  match evaluate(compiled, supplied, supplied.hours[hour_index], [id]).get(id) {
+  match evaluate(compiled, supplied, supplied.hours[hour_index], [id], Map()).get(id) {
     :numbers(grid) => grid.map(value => value.map(number.text) else "?").join(" ")
     :mask(mask) => mask.map(value => value.symbol).join("")
     :patches(found) =>
@@ -61,7 +61,7 @@ fn messages(source: Str, text: Str = strip) -> List<Text> {
   compiled = parser.parse(source, supplied)
   var overflows = Overflows.new()
   for hour in supplied.hours {
-    overflows.add(evaluate(compiled, supplied, hour, [compiled.names["x"]]).overflows)
+    overflows.add(evaluate(compiled, supplied, hour, [compiled.names["x"]], Map()).overflows)
   }
 
   overflows.messages()
@@ -192,7 +192,7 @@ test "a long chain of formulas doesn't keep a grid for every step" {
   supplied = forecast.parse(strip)
   chain = List.filled_by(100, index => "t{index + 1} = t{index} * 0.5 + 1").join("\n")
   compiled = parser.parse("t0 = t\n{chain}", supplied)
-  layers = evaluate(compiled, supplied, supplied.hours[0], [compiled.names["t100"]])
+  layers = evaluate(compiled, supplied, supplied.hours[0], [compiled.names["t100"]], Map())
   expect layers.by_step.count(layer => layer is not none) == 1
 }
 
@@ -205,8 +205,8 @@ test "just the wanted layers are kept, and each is as if all were" (
   compiled = parser.parse(sample.source, supplied)
   every_step = List<StepId>.filled_by(compiled.steps.size, id => id)
   wanted = picks.map(pick => every_step[Int(pick) % every_step.size])
-  all = evaluate(compiled, supplied, supplied.hours[0], every_step)
-  few = evaluate(compiled, supplied, supplied.hours[0], wanted)
+  all = evaluate(compiled, supplied, supplied.hours[0], every_step, Map())
+  few = evaluate(compiled, supplied, supplied.hours[0], wanted, Map())
   for id, layer in few.by_step { expect (layer is not none) == wanted.has(id) }
   for id in wanted {
     expect maps.of_layer(supplied.terrain, few.get(id), 9)

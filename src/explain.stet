@@ -10,6 +10,7 @@ import ./neighborhood { Reach }
 import ./number { Number, Statistic, cells_text }
 import ./patches { Bounds, Patches }
 import ./terrain { District, Place, Terrain }
+import ./timeline { Timeline }
 import ./truth { Truth }
 
 // A neighborhood that reaches further than this is described but not drawn.
@@ -182,7 +183,7 @@ fn Explainer.account(self, id: StepId, cell: Size) -> Account {
       has_gap = inputs.any(input => @layers.get(input).is_missing(cell))
       if has_gap { [] } else { @size_notes(id, cell) }
     }
-    :constant(_) | :grid(_) | :named(_) | :choose => []
+    :constant(_) | :grid(_) | :named(_) | :choose | :across(_, _) => []
     :compare(_) | :is_missing | :opposite | :both | :either => []
   }
 
@@ -233,7 +234,7 @@ fn Explainer.tree(self, root: StepId, cell: Size) -> Text {
     text.add("\n")
     account = @account(id, branch.cell)
     for note in account.notes { text.add("{indent}  | {note}\n") }
-    for input in reverse inputs {
+    for input in reverse @compiled.steps[id].same_hour_inputs() {
       if @compiled.steps[input].operation is :constant(_) { continue }
       is_elsewhere = account.source != branch.cell
       pending.push(Branch {
@@ -252,18 +253,20 @@ fn Explainer.has_name(self, id: StepId) -> Bool {
   @compiled.steps[id].operation is :named(_) | :grid(_)
 }
 
-pub fn write(
+fn write_hour(
   compiled: Formulas,
   supplied: Forecast,
   hour: Hour,
   id: StepId,
   place: Place,
+  edit hourly: Timeline,
   edit overflows: Overflows,
 ) -> Text {
   heading = "Hour {hour.number}, {place}"
   cell = supplied.terrain.cell_at(place) else return "{heading} is at sea, and has no values.\n"
-  layers = evaluation.evaluate(compiled, supplied, hour, evaluation.needed_steps(compiled, [id]))
-  overflows.add(layers.overflows)
+  hourly.advance_to(hour.number)
+  steps = evaluation.needed_steps(compiled, hour.number, [id], Map())
+  layers = hourly.layers_at(hour, steps, edit overflows)
   explainer = Explainer { compiled, land: supplied.terrain, layers }
   tree = explainer.tree(id, cell)
   district = explainer.district_of(cell) else return "{heading}, in no district\n{tree}"
@@ -277,4 +280,18 @@ pub fn write(
   }
 
   text
+}
+
+pub fn write(
+  compiled: Formulas,
+  supplied: Forecast,
+  hours: [read Hour],
+  id: StepId,
+  place: Place,
+  edit overflows: Overflows,
+) -> Text {
+  var hourly = Timeline.new(compiled, supplied, [id])
+  hours
+    .map(hour => write_hour(compiled, supplied, hour, id, place, edit hourly, edit overflows))
+    .join("\n")
 }

@@ -18,7 +18,7 @@ fn explained(source: Str, row: Int, column: Int, text: Str = inlet) -> Text {
   compiled = parser.parse(source, supplied)
   place = Place { row: row - 1, column: column - 1 }
   var overflows = Overflows.new()
-  write(compiled, supplied, supplied.hours[0], compiled.names["x"], place, edit overflows)
+  write(compiled, supplied, [supplied.hours[0]], compiled.names["x"], place, edit overflows)
     .lines()[1..]
     .join("\n")
 }

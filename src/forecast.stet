@@ -26,6 +26,10 @@ pub fn Forecast.grid_names(self) -> List<Text> {
   names.keys()
 }
 
+pub fn Forecast.hour(self, hour: Size) -> read Hour {
+  @hours[@calendar.position(hour) else panic("only the file's hours are asked for")]
+}
+
 // Returns none if the grid wasn't supplied for this hour.
 pub fn Forecast.grid(self, name: Str, hour: Hour) -> read Grid? {
   hour.grids.get(name) else @fixed.get(name)

@@ -1,5 +1,6 @@
 // What a file of formulas is compiled to: a list of steps, each of which makes a new layer from the
 // layers of earlier steps.
+import ./calendar { Window }
 import ./districts { Coverage, Percent }
 import ./neighborhood { Reach }
 import ./number { Number, Operator, Statistic }
@@ -10,6 +11,11 @@ pub table Kind | description: Str {
   mask         | "a condition"
   patches      | "a set of patches"
 }
+
+// What a function makes of its first operand's values at the hours that a window takes.
+pub type TimeFunction = total | peak | trough | reaches | ever | always | earlier
+
+pub fn TimeFunction.adds_up(self) -> Bool { self is :total | :reaches }
 
 pub type Operation =
   | constant(Number)
@@ -32,12 +38,18 @@ pub type Operation =
   | containing
   | by_district(Statistic)
   | district_percent
+  | across(TimeFunction, Window)
 
 // A position in the list of steps.
 pub type StepId = Size
 
 // `start` and `end` say where in the source the step was written.
 pub data Step { operation: Operation, inputs: List<StepId>, kind: Kind, start: Size, end: Size }
+
+// The inputs that are read at the step's own hour, and not through a window.
+pub fn Step.same_hour_inputs(self) -> [StepId] {
+  if @operation is :across(_, _) { @inputs[1..] } else { @inputs[..] }
+}
 
 pub data Warning { title: Text, name: Text, mask: StepId, coverage: Coverage }
 

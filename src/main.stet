@@ -12,6 +12,7 @@ import ./maps
 import ./number { Places }
 import ./parser
 import ./terrain { Place }
+import ./timeline { Timeline }
 
 // Turns forecast grids into draft warning areas, by formulas.
 type Command =
@@ -114,10 +115,10 @@ fn Inputs.write_draft(self, options: DraftOptions, edit overflows: Overflows) ->
 
 fn Inputs.draw_maps(self, names: [Text], options: MapOptions, edit overflows: Overflows) -> Text {
   ids = names.map(name => @step_named(name))
-  var drawn = List<Text>()
+  var drawn = List<Text>(), hourly = Timeline.new(@compiled, @supplied, ids)
   for hour in @chosen_hours(options.hour) {
-    layers = evaluation.evaluate(@compiled, @supplied, hour, ids)
-    overflows.add(layers.overflows)
+    hourly.advance_to(hour.number)
+    layers = hourly.layers_at(hour, ids, edit overflows)
     for id in ids {
       map = maps.of_layer(@supplied.terrain, layers.get(id), options.places)
       drawn.push("Hour {hour.number}: {@compiled.wording(id)}\n{map}")
@@ -141,8 +142,7 @@ fn Inputs.explain_cell(
   }
 
   place = Place { row: options.row - 1, column: options.column - 1 }
-  hours = @chosen_hours(options.hour)
-  hours.map(hour => explain.write(@compiled, @supplied, hour, id, place, edit overflows)).join("\n")
+  explain.write(@compiled, @supplied, @chosen_hours(options.hour), id, place, edit overflows)
 }
 
 fn answer(command: Command, edit overflows: Overflows) -> Text {

@@ -1,8 +1,9 @@
 // Compiles formulas to steps, and checks their names and kinds on the way.
 import scan
+import ./calendar { Length, Window }
 import ./districts { Coverage, Percent }
 import ./forecast { Forecast, name_bytes }
-import ./formulas { Formulas, Kind, Operation, Step, StepId, Warning }
+import ./formulas { Formulas, Kind, Operation, Step, StepId, TimeFunction, Warning }
 import ./neighborhood { Reach }
 import ./number { Number, Operator, Statistic }
 import ./patches
@@ -29,8 +30,21 @@ type Function =
   | district_lowest
   | district_highest
   | district_percent
+  | total
+  | peak
+  | trough
+  | reaches
+  | ever
+  | always
+  | earlier
 
-type Parser { input: scan.Scanner, land: read Terrain, output: Formulas, has_need: Bool = false }
+type Parser {
+  input: scan.Scanner,
+  land: read Terrain,
+  has_steps: Bool,
+  output: Formulas,
+  has_need: Bool = false,
+}
 
 // Fails with a scan.ParseError.
 pub fn parse(text: Str, supplied: Forecast) -> Formulas {
@@ -38,6 +52,7 @@ pub fn parse(text: Str, supplied: Forecast) -> Formulas {
   var parser = Parser {
     input: scan.new(source, scan.Comments { line: "#" }),
     land: supplied.terrain,
+    has_steps: supplied.calendar.has_steps,
     output: Formulas { source },
   }
 
@@ -319,6 +334,16 @@ fn Parser.arguments(edit self, function: Function) -> Call {
     :district_lowest => @unary(:by_district(:lowest), :numbers, :numbers)
     :district_highest => @unary(:by_district(:highest), :numbers, :numbers)
     :district_percent => @unary(:district_percent, :mask, :numbers)
+    :total => @windowed(:total, :numbers)
+    :peak => @windowed(:peak, :numbers)
+    :trough => @windowed(:trough, :numbers)
+    :reaches => {
+      inputs = [@expression_of(:numbers), @next_argument(:numbers)]
+      Call { operation: :across(:reaches, @next_window()), inputs, gives: :mask }
+    }
+    :ever => @windowed(:ever, :mask)
+    :always => @windowed(:always, :mask)
+    :earlier => @earlier()
   }
 }
 
@@ -355,6 +380,56 @@ fn Parser.next_area(edit self) -> i128 {
   if @eat_keyword("km2") { return patches.cells_to_cover(area, @land.cell_km) }
   if @eat_cells() { return patches.cells_to_cover(area, 1) }
   fail @input.error("expected 'km2' or 'cells'")
+}
+
+// This isn't read as a Number, since a forecast's hours can be beyond that range.
+fn Parser.length(edit self) -> Length {
+  start = @next_offset()
+  @input.skip_while(number_bytes)
+  (whole, fraction) = @input.text_since(start).cut('.')
+  var hours = 0
+  for digit in whole.bytes { hours = min(10 * hours + Int(digit - '0'), calendar.endless) }
+  if hours == 0 or (fraction is some(places) and places.bytes.any(digit => digit != '0')) {
+    fail @input.error_at(start, "expected a whole number of hours from 1")
+  }
+
+  if not (@eat_keyword("hours") or @eat_keyword("hour")) { fail @input.error("expected 'hours'") }
+  hours
+}
+
+fn Parser.next_window(edit self) -> Window {
+  @expect_symbol(",")
+  start = @next_offset()
+  window: Window = if @eat_keyword("last") {
+    :last(@length())
+  } else if @eat_keyword("next") {
+    :next(@length())
+  } else {
+    fail @input.error("expected a window, as in 'last 6 hours' or 'next 6 hours'")
+  }
+
+  if not @has_steps {
+    fail @input.error_at(start, "a window needs a line such as 'step 3 hours' in the forecast")
+  }
+
+  window
+}
+
+fn Parser.windowed(edit self, function: TimeFunction, kind: Kind) -> Call {
+  values = @expression_of(kind)
+  Call { operation: :across(function, @next_window()), inputs: [values], gives: kind }
+}
+
+fn Parser.earlier(edit self) -> Call {
+  start = @next_offset()
+  values = @expression(:disjunction)
+  kind = @output.steps[values].kind
+  if kind is :patches {
+    fail @input.error_at(start, "expected a number or a condition, but this is {kind.description}")
+  }
+
+  @expect_symbol(",")
+  Call { operation: :across(:earlier, :earlier(@length())), inputs: [values], gives: kind }
 }
 
 fn Parser.pair(edit self, operator: Operator) -> Call {

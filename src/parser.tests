@@ -1,5 +1,8 @@
 fn compile(text: Str) -> Formulas {
-  parse(text, forecast.parse("cell 2 km\nmap\n.\ngrid a\n1\nhour 0\nhour 1\ngrid b\n2"))
+  parse(
+    text,
+    forecast.parse("cell 2 km\nstep 1 hour\nmap\n.\ngrid a\n1\nhour 0\nhour 1\ngrid b\n2"),
+  )
 }
 
 // Shows how a step's operands were grouped.
@@ -104,4 +107,34 @@ test "a share, a count, a distance or an area is never rounded" {
   expect refusal(source).ends_with(": this has to be exact, so it can have up to nine places")
   expect compile("need 66.666666666000% valid").need_valid == 66.666666666
   expect compile("x = 0.6666666666").steps.any(step => step.operation == :constant(0.666666667))
+}
+
+test "a length is a whole number of hours from 1, of any size" {
+  for length in ["0", "0.0", "-1", "1.5", ".5", "1.0000000001", "1.0.0", "a", ""] {
+    expect refusal("x = peak(a, last {length} hours)")
+      .ends_with(": expected a whole number of hours from 1")
+  }
+
+  for length in ["1 hours", "2 hour", "3hours", "6.0 hours", "{"9".repeat(40)} hours"] {
+    expect refusal("x = earlier(total(a, next {length}), {length})") == "accepted"
+  }
+}
+
+test "mistakes in the functions that reach across hours" {
+  expect refusal("x = total(a, 6 hours)")
+    == "1:14: expected a window, as in 'last 6 hours' or 'next 6 hours'"
+  expect refusal("x = total(a, last 6)") == "1:20: expected 'hours'"
+  expect refusal("x = earlier(a, last 6 hours)") == "1:16: expected a whole number of hours from 1"
+  expect refusal("x = ever(a, last 1 hour)") == "1:10: expected a condition, but this is a number"
+  expect refusal("x = reaches(a, b > 1, last 1 hour)")
+    == "1:16: expected a number, but this is a condition"
+  for function in TimeFunction.all {
+    expect refusal("x = {function.name}(patches(a > 0),").ends_with("but this is a set of patches")
+  }
+}
+
+test "the words of a window can still be names" {
+  names = ["total", "last", "next", "step", "hour", "hours", "after", "earlier"]
+  source = names.map(name => "{name} = a\n").join("")
+  expect refusal("{source}x = reaches(last, total(total, next 1 hour), last 2 hours)") == "accepted"
 }

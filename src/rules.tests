@@ -75,7 +75,8 @@ fn Scene.run(self, squares: Squares) -> Outcome {
   grid = rows_text(squares, square => square.value.map(value => "{value}") else "?")
   supplied = forecast.parse("cell 2 km\ndistrict A Ash\nmap\n{map}\nhour 0\ngrid r\n{grid}")
   compiled = parser.parse(@source(), supplied)
-  layers = evaluation.evaluate(compiled, supplied, supplied.hours[0], compiled.names.values())
+  layers =
+    evaluation.evaluate(compiled, supplied, supplied.hours[0], compiled.names.values(), Map())
   Outcome { supplied, compiled, layers }
 }
 
@@ -245,7 +246,7 @@ test "an explanation has the map's value" (scene: Scene, chosen: u8) {
     text = explain.write(
       outcome.compiled,
       outcome.supplied,
-      outcome.supplied.hours[0],
+      [outcome.supplied.hours[0]],
       id,
       place,
       edit overflows,

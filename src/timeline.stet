@@ -1,0 +1,110 @@
+// Works out the formulas from hour to hour. A layer that a window reads is worked out when it's
+// first needed, whether or not its hour is printed, and is kept for as long as a later hour could
+// need it.
+import ./evaluation { Kept, Layers, Overflows, Slot }
+import ./forecast { Forecast, Hour }
+import ./formulas { Formulas, StepId }
+
+// How a step is needed by the ones that a command wants.
+data Need {
+  // The kept step that it's worked out for, which is itself if its own layers are kept. It's none
+  // for a step that's just worked out for each printed hour.
+  owner: StepId?,
+  hours_back: i128,  // how long before a printed hour its layer may be read
+}
+
+// A step with two owners is kept too, or each would work it out again.
+fn add_need(edit needs: [Need?], id: StepId, need: Need) {
+  known = needs[id] else need
+  owner = if known.owner == need.owner { need.owner } else { some(id) }
+  needs[id] = Need { owner, hours_back: max(known.hours_back, need.hours_back) }
+}
+
+fn find_needs(compiled: Formulas, wanted: [StepId]) -> List<Need?> {
+  var needs = List<Need?>.filled(compiled.steps.size, none)
+  for id in wanted { needs[id] = Need { owner: none, hours_back: 0 } }
+  for id, step in reverse compiled.steps {
+    need = needs[id] else continue
+    for input in step.same_hour_inputs() { add_need(edit needs, input, need) }
+    if step.operation is :across(_, window) {
+      (operand, hours_back) = (step.inputs[0], need.hours_back + window.hours_back())
+      add_need(edit needs, operand, Need { owner: operand, hours_back })
+    }
+  }
+
+  needs
+}
+
+pub type Timeline {
+  compiled: read Formulas,
+  supplied: read Forecast,
+  needs: List<Need?>,
+  pub readonly kept: Kept,
+}
+
+pub fn Timeline.new(compiled: Formulas, supplied: Forecast, wanted: [StepId]) -> Timeline {
+  Timeline { compiled, supplied, needs: find_needs(compiled, wanted), kept: Map() }
+}
+
+// The names of the grids that the wanted steps depend on, at any hour.
+pub fn Timeline.needed_grids(self) -> List<Text> {
+  var names = List<Text>()
+  for id, step in @compiled.steps {
+    if @needs[id] is not none and step.operation is :grid(name) { names.push(name) }
+  }
+
+  names
+}
+
+// The layers that have yet to be kept, before these steps can be worked out. That includes their
+// own, if they're kept. A step's comes before those that it reads.
+fn Timeline.awaited(self, hour: Size, wanted: [StepId]) -> List<Slot> {
+  var slots = List<Slot>()
+  for id in reverse evaluation.needed_steps(@compiled, hour, wanted, @kept) {
+    if @needs[id]?.owner == id {
+      if @kept.has(Slot { step: id, hour }) { continue }
+      slots.push(Slot { step: id, hour })
+    }
+
+    :across(_, window) = @compiled.steps[id].operation else continue
+    for taken in @supplied.calendar.select(window, hour).taken {
+      operand = Slot { step: @compiled.steps[id].inputs[0], hour: taken.hour }
+      if not @kept.has(operand) { slots.push(operand) }
+    }
+  }
+
+  slots
+}
+
+// The layers of some of the needed steps, at any hour.
+pub fn Timeline.layers_at(
+  edit self,
+  hour: Hour,
+  wanted: [StepId],
+  edit overflows: Overflows,
+) -> Layers {
+  // Windows can be nested to any depth through names, so this keeps a stack of its own.
+  var pending = @awaited(hour.number, wanted)
+  while pending.pop() is some(slot) {
+    if @kept.has(slot) { continue }
+    awaited = @awaited(slot.hour, [slot.step])
+    if awaited != [slot] {
+      pending.append(awaited)  // This one comes up again after the others.
+      continue
+    }
+
+    found = evaluation.evaluate(@compiled, @supplied, @supplied.hour(slot.hour), [slot.step], @kept)
+    overflows.add(found.overflows)
+    @kept[slot] = found.shared(slot.step)
+  }
+
+  layers = evaluation.evaluate(@compiled, @supplied, hour, wanted, @kept)
+  overflows.add(layers.overflows)
+  layers
+}
+
+// Drops the layers that can't be reached from this printed hour, or from a later one.
+pub fn Timeline.advance_to(edit self, hour: Size) {
+  needs = @needs
+  @kept.retain((slot, _) => needs[slot.step] is some(need) and hour - slot.hour <= need.hours_back)
+}
