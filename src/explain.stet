@@ -2,7 +2,7 @@
 // the maps are drawn from.
 import ./districts
 import ./draft
-import ./evaluation { Layer, Layers, Overflows }
+import ./evaluation { Layer, Layers, Overflows, Slot }
 import ./forecast { Forecast, Hour }
 import ./formulas { Formulas, StepId }
 import ./maps
@@ -183,7 +183,8 @@ fn Explainer.account(self, id: StepId, cell: Size) -> Account {
       has_gap = inputs.any(input => @layers.get(input).is_missing(cell))
       if has_gap { [] } else { @size_notes(id, cell) }
     }
-    :constant(_) | :grid(_) | :named(_) | :choose | :across(_, _) => []
+    :across(_, _) => []  // These come from window_account, which can see the other hours.
+    :constant(_) | :grid(_) | :named(_) | :choose => []
     :compare(_) | :is_missing | :opposite | :both | :either => []
   }
 
@@ -202,52 +203,112 @@ fn Explainer.percent_account(self, id: StepId, cell: Size) -> Account {
   Account { notes: ["district {district.code}: {counts}"], source: cell }
 }
 
-data Branch { id: StepId, cell: Size, depth: Size, is_elsewhere: Bool }
+// `hour` is the one at which a window's operand is worth following, if the window takes any.
+data WindowAccount { notes: List<Text>, hour: Size? }
+
+fn is_same_value(first: Layer, second: Layer, cell: Size) -> Bool {
+  if first.is_missing(cell) { return second.is_missing(cell) }
+  value_text(first, cell) == value_text(second, cell)
+}
+
+fn window_account(hourly: Timeline, id: StepId, branch: Branch) -> WindowAccount? {
+  step = hourly.compiled.steps[id]
+  :across(function, window) = step.operation else return none
+  selection = hourly.supplied.calendar.select(window, branch.hour)
+  answer = branch.layers.get(id)
+  var notes = List<Text>(), matching: Size? = none, has_gap = selection.lacks_time
+  for taken in selection.taken {
+    operand = hourly.kept[Slot { step: step.inputs[0], hour: taken.hour }]
+    remark = if taken.is_split and function.adds_up() { ", partly outside" } else { "" }
+    notes.push("hour {taken.hour}: {value_text(operand.value, branch.cell)}{remark}")
+    if is_same_value(operand.value, answer, branch.cell) { matching = matching else taken.hour }
+    if taken.is_split or operand.is_missing(branch.cell) { has_gap = true }
+  }
+
+  if function is :total and answer.is_missing(branch.cell) and not has_gap {
+    notes.insert(0, "too large")
+  }
+
+  if selection.lacks_time { notes.push("the forecast lacks some of this time") }
+  WindowAccount { notes, hour: matching else selection.taken.last()?.hour }
+}
+
+// `lead` says where or when the step is, if that has changed. `layers` are those of its hour.
+data Branch {
+  id: StepId,
+  cell: Size,
+  hour: Size,
+  layers: Frozen<Layers>,
+  depth: Size = 0,
+  lead: Text = "",
+}
+
+// Works out the step, and each one that's behind it at the same hour.
+fn Branch.new(
+  id: StepId,
+  cell: Size,
+  hour: Size,
+  edit hourly: Timeline,
+  edit overflows: Overflows,
+) -> Branch {
+  steps = evaluation.needed_steps(hourly.compiled, hour, [id], Map())
+  Branch { id, cell, hour, layers: Frozen.of(hourly.layers_at(hour, steps, edit overflows)) }
+}
 
 // A long formula makes a deep tree, so this keeps a stack of its own.
-fn Explainer.tree(self, root: StepId, cell: Size) -> Text {
-  var text = "", shown = Set<(StepId, Size)>()
-  var pending: List<Branch> = [Branch { id: root, cell, depth: 0, is_elsewhere: false }]
+fn tree(
+  compiled: Formulas,
+  land: Terrain,
+  root: Branch,
+  edit hourly: Timeline,
+  edit overflows: Overflows,
+) -> Text {
+  var text = "", shown = Set<(StepId, Size, Size)>()
+  var pending: List<Branch> = [root]
   while pending.pop() is some(branch) {
+    explainer = Explainer { compiled, land, layers: branch.layers.value }
     indent = "  ".repeat(branch.depth)
-    text.add(indent)
-    if branch.is_elsewhere { text.add("at {@land.places[branch.cell]}: ") }
-    text.add(
-      "{@compiled.wording(branch.id)}  ->  {value_text(@layers.get(branch.id), branch.cell)}"
-    )
+    value = value_text(branch.layers.get(branch.id), branch.cell)
+    text.add("{indent}{branch.lead}{compiled.wording(branch.id)}  ->  {value}")
 
     // A formula's name shares a line with its outermost step.
-    step = @compiled.steps[branch.id]
-    id = if step.operation is :named(_) and not @has_name(step.inputs[0]) {
+    step = compiled.steps[branch.id]
+    id = if step.operation is :named(_) and not explainer.has_name(step.inputs[0]) {
       step.inputs[0]
     } else {
       branch.id
     }
 
-    inputs = @compiled.steps[id].inputs
-    if not inputs.is_empty() and shown.has((id, branch.cell)) {
+    inputs = compiled.steps[id].inputs
+    if not inputs.is_empty() and shown.has((id, branch.cell, branch.hour)) {
       text.add("  (as above)\n")
       continue
     }
 
-    shown.add((id, branch.cell))
+    shown.add((id, branch.cell, branch.hour))
     text.add("\n")
-    account = @account(id, branch.cell)
-    for note in account.notes { text.add("{indent}  | {note}\n") }
-    for input in reverse @compiled.steps[id].same_hour_inputs() {
-      if @compiled.steps[input].operation is :constant(_) { continue }
-      is_elsewhere = account.source != branch.cell
-      pending.push(Branch {
-        id: input,
-        cell: account.source,
-        depth: branch.depth + 1,
-        is_elsewhere,
-      })
+    account = explainer.account(id, branch.cell)
+    window = window_account(hourly, id, branch)
+    for note in window?.notes else account.notes { text.add("{indent}  | {note}\n") }
+
+    depth = branch.depth + 1
+    lead = if account.source == branch.cell { "" } else { "at {land.places[account.source]}: " }
+    for input in reverse compiled.steps[id].same_hour_inputs() {
+      if explainer.is_constant(input) { continue }
+      pending.push(Branch { ..branch, id: input, cell: account.source, depth, lead })
+    }
+
+    if window?.hour is some(hour) and not explainer.is_constant(inputs[0]) {
+      operand = Branch.new(inputs[0], branch.cell, hour, edit hourly, edit overflows)
+      when = if hour == branch.hour { "" } else { "at hour {hour}: " }
+      pending.push(Branch { ..operand, depth, lead: when })
     }
   }
 
   text
 }
+
+fn Explainer.is_constant(self, id: StepId) -> Bool { @compiled.steps[id].operation is :constant(_) }
 
 fn Explainer.has_name(self, id: StepId) -> Bool {
   @compiled.steps[id].operation is :named(_) | :grid(_)
@@ -265,15 +326,14 @@ fn write_hour(
   heading = "Hour {hour.number}, {place}"
   cell = supplied.terrain.cell_at(place) else return "{heading} is at sea, and has no values.\n"
   hourly.advance_to(hour.number)
-  steps = evaluation.needed_steps(compiled, hour.number, [id], Map())
-  layers = hourly.layers_at(hour, steps, edit overflows)
-  explainer = Explainer { compiled, land: supplied.terrain, layers }
-  tree = explainer.tree(id, cell)
-  district = explainer.district_of(cell) else return "{heading}, in no district\n{tree}"
+  root = Branch.new(id, cell, hour.number, edit hourly, edit overflows)
+  steps = tree(compiled, supplied.terrain, root, edit hourly, edit overflows)
+  explainer = Explainer { compiled, land: supplied.terrain, layers: root.layers.value }
+  district = explainer.district_of(cell) else return "{heading}, in no district\n{steps}"
 
-  var text = "{heading}, in district {district.code}\n{tree}"
+  var text = "{heading}, in district {district.code}\n{steps}"
   for warning in compiled.warnings.filter(warning => warning.mask == id) {
-    finding = draft.judge(compiled, warning, layers.mask(id), district)
+    finding = draft.judge(compiled, warning, root.layers.mask(id), district)
     text.add(
       "{draft.heading(warning)}: {district.code} {finding.verdict.word} ({finding.reason})\n"
     )

@@ -12,13 +12,14 @@ const inlet = """
   0 4 9 ~ 50
   """
 
-// Explains the formula named x, and leaves out the heading.
+// Explains the formula named x at the last hour, and leaves out the heading.
 fn explained(source: Str, row: Int, column: Int, text: Str = inlet) -> Text {
   supplied = forecast.parse(text)
   compiled = parser.parse(source, supplied)
   place = Place { row: row - 1, column: column - 1 }
+  last = supplied.hours[supplied.hours.size - 1]
   var overflows = Overflows.new()
-  write(compiled, supplied, [supplied.hours[0]], compiled.names["x"], place, edit overflows)
+  write(compiled, supplied, [last], compiled.names["x"], place, edit overflows)
     .lines()[1..]
     .join("\n")
 }
@@ -126,4 +127,69 @@ test "a neighborhood is drawn with the map's own rows and columns" {
 test "an area gives the size of a cell" {
   expect explained("x = area(patches(r > 20))", 1, 5)
     .contains("| in km2, with cells of 2 km a side")
+}
+
+// Explains x at the last hour, for one cell that has these values of r at hours 0, 2, 4 and so on.
+fn explained_after(values: Str, source: Str) -> Text {
+  var text = "cell 1 km\nstep 2 hours\nmap\n.\n"
+  for index, value in values.words().list() { text.add("hour {2 * index}\ngrid r\n{value}\n") }
+  explained(source, 1, 1, text)
+}
+
+test "a window is followed to the earliest hour that has its answer, or else to the latest" {
+  expect explained_after("1 5 5 2", "x = peak(r, last 7 hours)") == """
+    x = peak(r, last 7 hours)  ->  5
+      | hour 0: 1
+      | hour 2: 5
+      | hour 4: 5
+      | hour 6: 2
+      at hour 2: r  ->  5
+    """
+  expect explained_after("0 5 0", "x = total(r, last 6 hours)").ends_with("  at hour 2: r  ->  5")
+  expect explained_after("1 5 2", "x = total(r, last 6 hours)").ends_with("\n  r  ->  2")
+  expect explained_after("1 ? ?", "x = always(r > 0, last 6 hours)")
+    .contains("\n  at hour 2: r > 0  ->  unknown\n")
+}
+
+test "a window that takes no hour follows none, and nor is a plain number followed" {
+  expect explained_after("1 5", "x = reaches(-r, r, next 2 hours)") == """
+    x = reaches(-r, r, next 2 hours)  ->  unknown
+      | the forecast lacks some of this time
+      r  ->  5
+    """
+  expect explained_after("1 5", "x = total(3, last 3 hours)") == """
+    x = total(3, last 3 hours)  ->  missing
+      | hour 0: 3, partly outside
+      | hour 2: 3
+    """
+}
+
+test "a formula is only a repeat at the same hour" {
+  expect explained_after("1 5", "y = -r  x = y + earlier(y, 2 hours) + peak(y, last 4 hours)")
+    == """
+      x = y + earlier(y, 2 hours) + peak(y, last 4 hours)  ->  -7
+        y + earlier(y, 2 hours)  ->  -6
+          y = -r  ->  -5
+            r  ->  5
+          earlier(y, 2 hours)  ->  -1
+            | hour 0: -1
+            at hour 0: y = -r  ->  -1
+              r  ->  1
+        peak(y, last 4 hours)  ->  -1
+          | hour 0: -1
+          | hour 2: -5
+          at hour 0: y = -r  ->  -1  (as above)
+      """
+}
+
+test "a total that's too large says so, but not if it's missing for another reason" {
+  expect explained_after("5e9 6e9", "x = total(r, last 4 hours)") == """
+    x = total(r, last 4 hours)  ->  missing
+      | too large
+      | hour 0: 5000000000
+      | hour 2: 6000000000
+      r  ->  6000000000
+    """
+  expect not explained_after("5e9 6e9", "x = total(r, last {each(3, 5)} hours)").contains("large")
+  expect not explained_after("5e9 6e9 ?", "x = total(r, last 6 hours)").contains("large")
 }

@@ -2,7 +2,7 @@
 // first needed, whether or not its hour is printed, and is kept for as long as a later hour could
 // need it.
 import ./evaluation { Kept, Layers, Overflows, Slot }
-import ./forecast { Forecast, Hour }
+import ./forecast { Forecast }
 import ./formulas { Formulas, StepId }
 
 // How a step is needed by the ones that a command wants.
@@ -36,8 +36,8 @@ fn find_needs(compiled: Formulas, wanted: [StepId]) -> List<Need?> {
 }
 
 pub type Timeline {
-  compiled: read Formulas,
-  supplied: read Forecast,
+  pub readonly compiled: read Formulas,
+  pub readonly supplied: read Forecast,
   needs: List<Need?>,
   pub readonly kept: Kept,
 }
@@ -79,12 +79,12 @@ fn Timeline.awaited(self, hour: Size, wanted: [StepId]) -> List<Slot> {
 // The layers of some of the needed steps, at any hour.
 pub fn Timeline.layers_at(
   edit self,
-  hour: Hour,
+  hour: Size,
   wanted: [StepId],
   edit overflows: Overflows,
 ) -> Layers {
   // Windows can be nested to any depth through names, so this keeps a stack of its own.
-  var pending = @awaited(hour.number, wanted)
+  var pending = @awaited(hour, wanted)
   while pending.pop() is some(slot) {
     if @kept.has(slot) { continue }
     awaited = @awaited(slot.hour, [slot.step])
@@ -98,7 +98,7 @@ pub fn Timeline.layers_at(
     @kept[slot] = found.shared(slot.step)
   }
 
-  layers = evaluation.evaluate(@compiled, @supplied, hour, wanted, @kept)
+  layers = evaluation.evaluate(@compiled, @supplied, @supplied.hour(hour), wanted, @kept)
   overflows.add(layers.overflows)
   layers
 }
