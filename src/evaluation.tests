@@ -1,6 +1,7 @@
 import ./maps
 import ./parser
 import ./samples { Recipe }
+import ./timeline { Timeline }
 
 const strip = """
   cell 1 km
@@ -196,6 +197,11 @@ test "a long chain of formulas doesn't keep a grid for every step" {
   expect layers.by_step.count(layer => layer is not none) == 1
 }
 
+fn first_hour(compiled: Formulas, supplied: Forecast, wanted: [StepId]) -> Layers {
+  var hourly = Timeline.new(compiled, supplied, wanted), overflows = Overflows.new()
+  hourly.layers_at(supplied.hours[0].number, wanted, edit overflows)
+}
+
 test "just the wanted layers are kept, and each is as if all were" (
   recipe: Recipe,
   picks: [u8; 3],
@@ -205,8 +211,8 @@ test "just the wanted layers are kept, and each is as if all were" (
   compiled = parser.parse(sample.source, supplied)
   every_step = List<StepId>.filled_by(compiled.steps.size, id => id)
   wanted = picks.map(pick => every_step[Int(pick) % every_step.size])
-  all = evaluate(compiled, supplied, supplied.hours[0], every_step, Map())
-  few = evaluate(compiled, supplied, supplied.hours[0], wanted, Map())
+  all = first_hour(compiled, supplied, every_step)
+  few = first_hour(compiled, supplied, wanted)
   for id, layer in few.by_step { expect (layer is not none) == wanted.has(id) }
   for id in wanted {
     expect maps.of_layer(supplied.terrain, few.get(id), 9)

@@ -428,8 +428,6 @@ fn with_sample(sample: Sample, scene: fn()) {
   )
 }
 
-fn Sample.all_hours(self) -> List<Size> { List<Size>.filled_by(@hours.size, index => index) }
-
 fn expect_lines(arguments: Str, expected: [Text], complaints: Str) {
   outcome = run_command(arguments)
   expect outcome.exit_code == 0
@@ -495,11 +493,10 @@ test "every step of an explanation has the plain model's value" (recipe: Recipe,
     for formula in sample.formulas {
       outcome = run_command("explain f g {formula.name} {options}")
       expect outcome.stderr == plain_output.complaints(sample, [formula], [hour_index])
-      steps = plain_output.steps_in(outcome.stdout, start)
+      steps = plain_output.steps_in(outcome.stdout, start, sample.hours[hour_index])
       expect steps.first()?.wording == formula.wording()
       for step in steps {
-        expect (step.wording, step.value)
-          == (step.wording, plain_output.step_value(sample, hour_index, step))
+        expect (step.wording, step.value) == (step.wording, plain_output.step_value(sample, step))
       }
     }
   })

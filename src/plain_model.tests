@@ -1,6 +1,7 @@
 // The formula language as README.md describes it, written the slow and obvious way for tests to
 // compare with. It uses none of the program's code.
 import ./plain_geometry
+import ./plain_time { Taking }
 
 // A number is a count of billionths. A condition is 1 for yes and 0 for no, and a set of patches is
 // the condition that it was made from. None is missing or unknown.
@@ -19,7 +20,8 @@ pub data World {
 
 pub type Kind = number | condition | patches
 
-// In a form, N is a number, G a grid, C a condition, P patches, D a distance and A an area.
+// In a form, N is a number, G a grid, C a condition, P patches, D a distance, A an area, W a window
+// and L a length of time.
 pub table Operation | gives: Kind | form: Str {
   add               | :number     | "N + N"
   subtract          | :number     | "N - N"
@@ -54,6 +56,14 @@ pub table Operation | gives: Kind | form: Str {
   district_lowest   | :number     | "district_lowest(N)"
   district_highest  | :number     | "district_highest(N)"
   district_percent  | :number     | "district_percent(C)"
+  total             | :number     | "total(N, W)"
+  peak              | :number     | "peak(N, W)"
+  trough            | :number     | "trough(N, W)"
+  reaches           | :condition  | "reaches(N, N, W)"
+  ever              | :condition  | "ever(C, W)"
+  always            | :condition  | "always(C, W)"
+  earlier_number    | :number     | "earlier(N, L)"
+  earlier_condition | :condition  | "earlier(C, L)"
 }
 
 // Rounds to the nearest whole number, and a half to the even one.
@@ -174,5 +184,31 @@ pub fn World.value_at(
     :district_highest =>
       (try @district_values(cell, inputs[0])).sorted().last().map(high => i128(high))
     :district_percent => mean((try @district_values(cell, inputs[0])).map(yes => yes * 100 * one))
+    :total | :peak | :trough | :reaches | :ever | :always | :earlier_number | :earlier_condition =>
+      panic("these read other hours")
+  }
+}
+
+// `by_hour` is the first operand's value at a cell in each of the file's hours, and `target` is the
+// second's in this one.
+pub fn value_across(operation: Operation, taking: Taking, by_hour: Values, target: Int?) -> i128? {
+  var values: Values = taking.taken.map(step => {
+    if step.is_split and operation is :total | :reaches { none } else { by_hour[step.index] }
+  })
+
+  if taking.is_lacking { values.push(none) }
+  valid = values.filter_map(value => value).map(value => i128(value)).sorted()
+  match operation {
+    :ever => agreed(Int(values.any(value => value == 1)), Int(values.any(value => value != 0)))
+    :always => agreed(Int(values.all(value => value == 1)), Int(values.all(value => value != 0)))
+    :reaches => {
+      if valid.filter(value => value > 0).sum() >= (try target) { return 1 }
+      if values.has(none) { none } else { 0 }
+    }
+    _ if values.has(none) => none
+    :total => valid.sum()
+    :peak => valid[valid.size - 1]
+    :trough | :earlier_number | :earlier_condition => valid[0]
+    else => panic("the others read just one hour")
   }
 }

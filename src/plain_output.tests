@@ -1,6 +1,6 @@
 // What the commands should print for a sample, with one space between words and no blank lines.
 import ./plain_model { Kind, Values }
-import ./samples { Formula, Sample, Warning, decimal_text }
+import ./samples { Formula, Sample, Use, Warning, decimal_text }
 
 pub fn squeezed(printed: Str) -> List<Text> {
   printed.lines().map(line => line.words().list().join(" ")).filter(line => not line.is_empty())
@@ -52,13 +52,20 @@ pub fn maps(sample: Sample) -> List<Text> {
 
 // What goes to standard error when these formulas are worked out, for these of the sample's hours.
 pub fn complaints(sample: Sample, wanted: [Formula], hour_indexes: [Size]) -> Text {
-  pieces = sample.formulas
-    .filter(formula => wanted.any(top => top.name == formula.name or top.behind.has(formula.name)))
-    .flat_map(formula => formula.pieces)
-  var text = ""
-  for index in hour_indexes {
-    for piece in pieces {
-      if hour_indexes.first_where(hour => piece.too_large[hour].has(true)) != index { continue }
+  var uses = Set<Use>()
+  for formula in wanted {
+    for index in hour_indexes { uses.add_all(formula.uses[index]) }
+  }
+
+  var by_hour = List<Text>.filled(sample.hours.size, "")
+  for formula in sample.formulas {
+    for position, piece in formula.pieces {
+      index = sample.all_hours().first_where(hour_index => {
+        piece.too_large[hour_index].has(true)
+          and uses.has(Use { formula: formula.name, piece: position, hour_index })
+      }) else continue
+
+      edit text = by_hour[index]
       cell = piece.too_large[index].find(true) else panic("it's too large in this hour")
       (row, column) = sample.world.land[cell].place
       text.add("warnmap: hour {sample.hours[index]}, row {row + 1}, column {column + 1}: ")
@@ -66,7 +73,7 @@ pub fn complaints(sample: Sample, wanted: [Formula], hour_indexes: [Size]) -> Te
     }
   }
 
-  text
+  by_hour.join("")
 }
 
 type Verdict = qualifies | clear | unknown
@@ -183,32 +190,39 @@ pub fn explanation(sample: Sample, warning: Warning, cell: Size) -> List<Text> {
 
 // A step that's a repeat has no notes. Otherwise `value` ends with the note "too large", if it has
 // it.
-pub data Step { wording: Text, place: (Int, Int), value: Text, is_repeat: Bool }
+pub data Step { wording: Text, place: (Int, Int), hour: Int, value: Text, is_repeat: Bool }
 
-// Reads an explanation's steps. Each is at its parent's place, unless it names another.
-pub fn steps_in(printed: Str, start: (Int, Int)) -> List<Step> {
-  var steps = List<Step>(), places: List<(Int, Int)> = [start]
+// Reads an explanation's steps. Each is at its parent's place and hour, unless it names another.
+pub fn steps_in(printed: Str, start: (Int, Int), start_hour: Int) -> List<Step> {
+  var steps = List<Step>(), parents: List<((Int, Int), Int)> = [(start, start_hour)]
   for line in printed.lines() {
     if line.trim() == "| too large" { steps[steps.size - 1].value.add(", too large") }
     (left, some(value)) = line.cut_text("  ->  ") else continue
     var wording = left.trim_start()
-    places.truncate((left.size - wording.size) / 2 + 1)
-    var place = places[places.size - 1]
+    parents.truncate((left.size - wording.size) / 2 + 1)
+    parent = parents[parents.size - 1]
+    var place = parent.0, hour = parent.1
     if wording.cut_text(": ") is (elsewhere, some(rest)) {
       numbers = elsewhere.replace(",", "").words().filter_map(word => word.to_int())
-      place = (numbers[0] - 1, numbers[1] - 1)
+      if elsewhere.starts_with("at hour") {
+        hour = numbers[0]
+      } else {
+        place = (numbers[0] - 1, numbers[1] - 1)
+      }
+
       wording = rest
     }
 
-    places.push(place)
+    parents.push((place, hour))
     is_repeat = value.ends_with("  (as above)")
-    steps.push(Step { wording, place, value: value.trim_suffix("  (as above)"), is_repeat })
+    steps.push(Step { wording, place, hour, value: value.trim_suffix("  (as above)"), is_repeat })
   }
 
   steps
 }
 
-pub fn step_value(sample: Sample, hour_index: Size, step: Step) -> Text {
+pub fn step_value(sample: Sample, step: Step) -> Text {
+  hour_index = sample.hours.find(step.hour) else return "no such hour"
   formula = sample.formulas.first_where(
     one => step.wording == one.wording() or step.wording == one.text
   ) else return "no such formula"

@@ -2,6 +2,7 @@
 // that every formula comes to in every hour.
 import random { Rng }
 import ./plain_model { Cell, Kind, Operation, Values, World, one }
+import ./plain_time { Direction, Taking, Times, Window }
 
 type Side = Int where 1 <= it <= 6
 
@@ -11,11 +12,15 @@ pub data Recipe { height: Side, width: Side, seed: u64 }
 // One operation in a formula. `too_large` has, for each hour, whether it's too large at each cell.
 pub data Piece { wording: Text, too_large: List<List<Bool>> }
 
+// One of a formula's pieces, at the hour in this position in the sample's list.
+pub data Use { formula: Text, piece: Size, hour_index: Size }
+
 pub data Formula {
   name: Text,
   kind: Kind,
   text: Text,
   values: List<Values>,      // for each hour
+  uses: List<Set<Use>>,      // for each hour, all that has to be worked out
   behind: List<Text> = [],   // the grids and the formulas that it needs
   pieces: List<Piece> = [],  // those in its own text, each after its operands
 }
@@ -38,12 +43,15 @@ pub data Sample {
   world: World,
   district_count: Size,
   hours: List<Int>,             // in rising order
+  due: List<Int> = [],          // as in Times, or empty if there are no step lines
   short_hours: List<Int> = [],  // those that lack the grid named patchy
   forecast: Text = "",
   source: Text = "",
   formulas: List<Formula> = [],  // The grids come first.
   warnings: List<Warning> = [],
 }
+
+pub fn Sample.all_hours(self) -> List<Size> { List<Size>.filled_by(@hours.size, index => index) }
 
 const grid_names: List<Text> = ["fixed", "usual", "patchy"]
 
@@ -59,6 +67,26 @@ pub fn Sample.rows(self, word: fn(Size) -> Text) -> List<Text> {
   var rows = List.filled(@height, List<Text>.filled(@width, "~"))
   for cell, Cell { place, .. } in @world.land { rows[place.0][place.1] = word(cell) }
   rows.map(row => row.join(" "))
+}
+
+// Writes up to three step lines, and replaces the hours with some of the first six that are due.
+fn Sample.add_steps(edit self, edit rng: Rng) {
+  var length = 1 + rng.below(3), changes = 0
+  @forecast.add("step {length} hours\n")
+  @due = [-length, 0, length]
+  while @due.size < 7 {
+    latest = @due[@due.size - 1]
+    if changes < 2 and rng.below(4) == 0 {
+      length = 1 + rng.below(4)
+      changes += 1
+      @forecast.add("step {length} hours after {latest}\n")
+    }
+
+    @due.push(latest + length)
+  }
+
+  @hours = copy @due[1..]
+  for _ in 0..rng.below(4) { @hours.remove(rng.below(@hours.size)) }
 }
 
 fn Sample.with_map(edit rng: Rng, height: Side, width: Side) -> Sample {
@@ -95,6 +123,7 @@ fn Sample.with_map(edit rng: Rng, height: Side, width: Side) -> Sample {
   }
 
   sample.forecast.add("cell {decimal_text(world.cell_meters, 3)} km\nmissing -99\n")
+  if rng.below(4) > 0 { sample.add_steps(edit rng) }
   for district in 0..used.size {
     sample.forecast.add("district D{district} Shire {district}\n")
   }
@@ -127,7 +156,13 @@ fn Sample.add_grids(edit self, edit rng: Rng) {
   absent: Values = @world.land.map(_ => none)
   for name in grid_names {
     values = @hours.map(_ => if name == grid_names[0] { fixed } else { absent })
-    @formulas.push(Formula { name, kind: :number, text: name, values })
+    @formulas.push(Formula {
+      name,
+      kind: :number,
+      text: name,
+      values,
+      uses: @hours.map(_ => Set<Use>()),
+    })
   }
 
   var order = List.filled_by(@hours.size, index => index)
@@ -157,15 +192,61 @@ fn Sample.amount(self, edit rng: Rng, is_area: Bool) -> (Text, Int) {
   ("{decimal_text(5 * halves, 1)} {unit}", halves * length.pow(power) / 2)
 }
 
+// A window or a length, and how it's written. It often ends where a step does.
+fn Sample.window(self, edit rng: Rng, is_length: Bool) -> (Text, Window) {
+  at = rng.below(@hours.size)
+  apart = @hours[at] - @hours[max(at - 1 - rng.below(3), 0)]
+  length = if apart > 0 and rng.below(4) > 0 { apart } else { pick(edit rng, [1, 2, 3, 5, 6, 30]) }
+  if is_length {
+    return ("{length} hours", Window { direction: :earlier, length })
+  }
+
+  direction = pick(edit rng, [Direction.last, :next])
+  ("{direction.name} {length} hours", Window { direction, length })
+}
+
+// The formula as it's spelled out in another's text, where its pieces start at `first_piece`.
+fn Formula.spelled_out(self, name: Str, first_piece: Size) -> Formula {
+  uses = @uses.map(used => Set.of(used.map(use => {
+    if use.formula == @name {
+      Use { ..use, formula: name, piece: first_piece + use.piece }
+    } else {
+      use
+    }
+  })))
+
+  Formula { ..self, uses }
+}
+
+// What the operands need for one hour. If there's a window, the first is read at the hours it
+// takes.
+fn operand_uses(operands: [Formula], hour_index: Size, taking: Taking?) -> Set<Use> {
+  var uses = Set<Use>()
+  for position, operand in operands {
+    if position == 0 and taking is some(window) {
+      for taken in window.taken { uses.add_all(operand.uses[taken.index]) }
+    } else {
+      uses.add_all(operand.uses[hour_index])
+    }
+  }
+
+  uses
+}
+
 // Its operands are earlier formulas, which it either names or spells out again.
 fn Sample.add_formula(edit self, edit rng: Rng, operation: Operation) {
+  name = "f{@formulas.size}"
   var text = "", operands = List<Formula>(), amount = 0
-  var behind = List<Text>(), pieces = List<Piece>()
+  var behind = List<Text>(), pieces = List<Piece>(), takings = List<Taking>()
   for letter in operation.form.bytes {
     if letter is 'D' | 'A' {
       drawn = @amount(edit rng, letter == 'A')
       text.add(drawn.0)
       amount = drawn.1
+    } else if letter is 'W' | 'L' {
+      (written, window) = @window(edit rng, letter == 'L')
+      text.add(written)
+      takings = @hours.map(hour => Times { hours: @hours, due: @due }.taking(window, hour))
     } else if letter is 'N' | 'G' | 'C' | 'P' {
       kind: Kind = if letter == 'C' {
         :condition
@@ -180,10 +261,10 @@ fn Sample.add_formula(edit self, edit rng: Rng, operation: Operation) {
       operand = pick(edit rng, earlier.filter(formula => formula.kind == kind))
       is_spelled_out = rng.below(3) == 0
       text.add(if is_spelled_out { "({operand.text})" } else { operand.name })
+      operands.push(if is_spelled_out { operand.spelled_out(name, pieces.size) } else { operand })
       if is_spelled_out { pieces.extend(operand.pieces) }
       if not is_spelled_out or operand.pieces.is_empty() { behind.push_unique(operand.name) }
-      for name in operand.behind { behind.push_unique(name) }
-      operands.push(operand)
+      for other in operand.behind { behind.push_unique(other) }
     } else {
       text.push_char(Char(letter))
     }
@@ -191,7 +272,11 @@ fn Sample.add_formula(edit self, edit rng: Rng, operation: Operation) {
 
   answers = List.filled_by(@hours.size, hour => {
     inputs = operands.map(operand => operand.values[hour])
-    List.filled_by(@world.land.size, cell => @world.value_at(cell, operation, inputs, amount))
+    List.filled_by(@world.land.size, cell => {
+      taking = takings.get(hour) else return @world.value_at(cell, operation, inputs, amount)
+      by_hour = operands[0].values.map(values => values[cell])
+      plain_model.value_across(operation, taking, by_hour, inputs[inputs.size - 1][cell])
+    })
   })
 
   // An answer whose billionths don't fit in an Int is too large, and so it's missing.
@@ -199,9 +284,13 @@ fn Sample.add_formula(edit self, edit rng: Rng, operation: Operation) {
   too_large = answers.map(hour => hour.map(answer => answer is some(n) and Int.of(n) is none))
   pieces.push(Piece { wording: text, too_large })
 
-  name = "f{@formulas.size}"
+  var uses = List.filled_by(@hours.size, hour => operand_uses(operands, hour, takings.get(hour)))
+  for hour_index, edit used in uses {
+    used.add(Use { formula: name, piece: pieces.size - 1, hour_index })
+  }
+
   @source.add("{name} = {text}\n")
-  @formulas.push(Formula { name, kind: operation.gives, text, values, behind, pieces })
+  @formulas.push(Formula { name, kind: operation.gives, text, values, uses, behind, pieces })
 }
 
 fn Sample.add_warning(edit self, edit rng: Rng) {
@@ -213,7 +302,7 @@ fn Sample.add_warning(edit self, edit rng: Rng) {
   @warnings.push(warning)
 }
 
-// Each sample uses every operation.
+// Each sample uses every operation, apart from the windows if it has no step lines.
 pub fn Recipe.sample(self) -> Sample {
   var rng = random.new(@seed)
   var sample = Sample.with_map(edit rng, @height, @width)
@@ -221,7 +310,8 @@ pub fn Recipe.sample(self) -> Sample {
   need = pick(edit rng, [none, some(0), some(50), some(60), some(90), some(100)])
   sample.world.need_valid = need else 75
 
-  var operations = copy Operation.all[..]
+  var operations =
+    Operation.all.filter(operation => not (operation.form.has('W') and sample.due.is_empty()))
   rng.shuffle(edit operations)
   for operation in [Operation.above, :patches] + operations {
     sample.add_formula(edit rng, operation)
