@@ -1,4 +1,5 @@
 // These tests run the real main on a simulated machine.
+import random
 import server/scenarios { CommandResult, run_command, start_command, write_file }
 import ./plain_output
 import ./samples { Recipe, Sample }
@@ -440,7 +441,29 @@ test "every formula's map matches the plain model, in every hour" (recipe: Recip
   names = sample.formulas.map(formula => formula.name).join(" ")
   complaints = plain_output.complaints(sample, sample.formulas, sample.all_hours())
   with_sample(sample, () => {
-    expect_lines("map f g {names} --places 9", plain_output.maps(sample), complaints)
+    expect_lines(
+      "map f g {names} --places 9",
+      plain_output.maps(sample, sample.formulas, sample.all_hours()),
+      complaints,
+    )
+  })
+}
+
+test "a map is the same whichever hours and formulas are printed" (recipe: Recipe) with scenarios {
+  sample = recipe.sample()
+  var rng = random.new(~recipe.seed)
+  with_sample(sample, () => {
+    for wanted in sample.formulas.chunks(8) {
+      hour_indexes = sample.all_hours().filter(_ => rng.below(2) == 0)
+      if hour_indexes.is_empty() { continue }
+      names = wanted.map(formula => formula.name).join(" ")
+      options = hour_indexes.map(index => "--hour {sample.hours[index]}").join(" ")
+      expect_lines(
+        "map f g {names} --places 9 {options}",
+        plain_output.maps(sample, wanted, hour_indexes),
+        plain_output.complaints(sample, wanted, hour_indexes),
+      )
+    }
   })
 }
 

@@ -37,12 +37,12 @@ fn layer_lines(sample: Sample, kind: Kind, values: Values) -> List<Text> {
   map + [legend]
 }
 
-// For `map` with every name, and nine places.
-pub fn maps(sample: Sample) -> List<Text> {
+// For `map` with nine places, and the hours at these positions in the sample's list.
+pub fn maps(sample: Sample, wanted: [Formula], hour_indexes: [Size]) -> List<Text> {
   var lines = List<Text>()
-  for index, hour in sample.hours {
-    for formula in sample.formulas {
-      lines.push("Hour {hour}: {formula.wording()}")
+  for index in hour_indexes {
+    for formula in wanted {
+      lines.push("Hour {sample.hours[index]}: {formula.wording()}")
       lines.append(layer_lines(sample, formula.kind, formula.values[index]))
     }
   }
@@ -189,14 +189,18 @@ pub fn explanation(sample: Sample, warning: Warning, cell: Size) -> List<Text> {
 }
 
 // A step that's a repeat has no notes. Otherwise `value` ends with the note "too large", if it has
-// it.
+// it, and then with a window's notes and the hour that it follows.
 pub data Step { wording: Text, place: (Int, Int), hour: Int, value: Text, is_repeat: Bool }
 
 // Reads an explanation's steps. Each is at its parent's place and hour, unless it names another.
 pub fn steps_in(printed: Str, start: (Int, Int), start_hour: Int) -> List<Step> {
   var steps = List<Step>(), parents: List<((Int, Int), Int)> = [(start, start_hour)]
   for line in printed.lines() {
-    if line.trim() == "| too large" { steps[steps.size - 1].value.add(", too large") }
+    if line.trim().strip_prefix("| ") is some(note)
+        and ["too large", "hour ", "the forecast"].any(opening => note.starts_with(opening)) {
+      steps[steps.size - 1].value.add(", {note}")
+    }
+
     (left, some(value)) = line.cut_text("  ->  ") else continue
     var wording = left.trim_start()
     parents.truncate((left.size - wording.size) / 2 + 1)
@@ -213,6 +217,10 @@ pub fn steps_in(printed: Str, start: (Int, Int), start_hour: Int) -> List<Step> 
       wording = rest
     }
 
+    if edit steps.last() is some(above) and above.value.contains(", hour ") {
+      above.value.add(", follows hour {hour}")
+    }
+
     parents.push((place, hour))
     is_repeat = value.ends_with("  (as above)")
     steps.push(Step { wording, place, hour, value: value.trim_suffix("  (as above)"), is_repeat })
@@ -221,21 +229,46 @@ pub fn steps_in(printed: Str, start: (Int, Int), start_hour: Int) -> List<Step> 
   steps
 }
 
+fn value_text(sample: Sample, kind: Kind, values: Values, cell: Size) -> Text {
+  value = values[cell] else return if kind is :number { "missing" } else { "unknown" }
+  match kind {
+    :number => decimal_text(value, 9).without_trailing_zeros()
+    :condition => ["no", "yes"][value]
+    :patches => if value == 0 { "no patch" } else { "patch {patch_number(sample, values, cell)}" }
+  }
+}
+
+// A window's notes, and then the hour that it follows.
+fn window_notes(sample: Sample, formula: Formula, hour_index: Size, cell: Size) -> List<Text> {
+  across = formula.across else return []
+  taking = across.takings[hour_index]
+  var notes = taking.taken.map(step => {
+    value = value_text(sample, across.kind, across.values[step.index], cell)
+    remark = if across.is_sum and step.is_split { ", partly outside" } else { "" }
+    "hour {sample.hours[step.index]}: {value}{remark}"
+  })
+
+  if taking.is_lacking { notes.push("the forecast lacks some of this time") }
+  answer = formula.values[hour_index][cell]
+  equal = taking.taken.filter(step => {
+    across.values[step.index][cell] == answer and (across.kind == formula.kind or answer is none)
+  })
+
+  followed = equal.first() else taking.taken.last() else return notes
+  notes + ["follows hour {sample.hours[followed.index]}"]
+}
+
 pub fn step_value(sample: Sample, step: Step) -> Text {
   hour_index = sample.hours.find(step.hour) else return "no such hour"
   formula = sample.formulas.first_where(
     one => step.wording == one.wording() or step.wording == one.text
   ) else return "no such formula"
   cell = sample.world.land.find_where(cell => cell.place == step.place) else return "no such cell"
+  var value = value_text(sample, formula.kind, formula.values[hour_index], cell)
+  if step.is_repeat { return value }
   if formula.pieces.last() is some(piece) and piece.too_large[hour_index][cell] {
-    return if step.is_repeat { "missing" } else { "missing, too large" }
+    value.add(", too large")
   }
 
-  values = formula.values[hour_index]
-  value = values[cell] else return if formula.kind is :number { "missing" } else { "unknown" }
-  match formula.kind {
-    :number => decimal_text(value, 9).without_trailing_zeros()
-    :condition => ["no", "yes"][value]
-    :patches => if value == 0 { "no patch" } else { "patch {patch_number(sample, values, cell)}" }
-  }
+  ([value] + window_notes(sample, formula, hour_index, cell)).join(", ")
 }

@@ -15,6 +15,9 @@ pub data Piece { wording: Text, too_large: List<List<Bool>> }
 // One of a formula's pieces, at the hour in this position in the sample's list.
 pub data Use { formula: Text, piece: Size, hour_index: Size }
 
+// What a function that reaches across hours takes in each hour, and its first operand.
+pub data Across { is_sum: Bool, takings: List<Taking>, kind: Kind, values: List<Values> }
+
 pub data Formula {
   name: Text,
   kind: Kind,
@@ -23,6 +26,7 @@ pub data Formula {
   uses: List<Set<Use>>,      // for each hour, all that has to be worked out
   behind: List<Text> = [],   // the grids and the formulas that it needs
   pieces: List<Piece> = [],  // those in its own text, each after its operands
+  across: Across? = none,
 }
 
 pub fn Formula.wording(self) -> Text {
@@ -290,7 +294,13 @@ fn Sample.add_formula(edit self, edit rng: Rng, operation: Operation) {
   }
 
   @source.add("{name} = {text}\n")
-  @formulas.push(Formula { name, kind: operation.gives, text, values, uses, behind, pieces })
+  var formula = Formula { name, kind: operation.gives, text, values, uses, behind, pieces }
+  if not takings.is_empty() {
+    is_sum = operation is :total | :reaches
+    formula.across = Across { is_sum, takings, kind: operands[0].kind, values: operands[0].values }
+  }
+
+  @formulas.push(formula)
 }
 
 fn Sample.add_warning(edit self, edit rng: Rng) {
