@@ -141,7 +141,7 @@ pub fn write(
   for hour in hours {
     paragraphs.append(absence_notes(grids, supplied, hour))
     hourly.advance_to(hour.number)
-    layers = hourly.layers_at(hour.number, masks, edit overflows)
+    layers = hourly.layers_at(hour, masks, edit overflows)
     for index, warning in compiled.warnings {
       mask = layers.mask(warning.mask)
       findings = land.districts.map(district => judge(compiled, warning, mask, district))

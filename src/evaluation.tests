@@ -199,7 +199,7 @@ test "a long chain of formulas doesn't keep a grid for every step" {
 
 fn first_hour(compiled: Formulas, supplied: Forecast, wanted: [StepId]) -> Layers {
   var hourly = Timeline.new(compiled, supplied, wanted), overflows = Overflows.new()
-  hourly.layers_at(supplied.hours[0].number, wanted, edit overflows)
+  hourly.layers_at(supplied.hours[0], wanted, edit overflows)
 }
 
 test "just the wanted layers are kept, and each is as if all were" (

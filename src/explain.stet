@@ -247,22 +247,28 @@ data Branch {
 fn Branch.new(
   id: StepId,
   cell: Size,
-  hour: Size,
+  hour: Hour,
   edit hourly: Timeline,
   edit overflows: Overflows,
 ) -> Branch {
-  steps = evaluation.needed_steps(hourly.compiled, hour, [id], Map())
-  Branch { id, cell, hour, layers: Frozen.of(hourly.layers_at(hour, steps, edit overflows)) }
+  steps = evaluation.needed_steps(hourly.compiled, hour.number, [id], Map())
+  Branch {
+    id,
+    cell,
+    hour: hour.number,
+    layers: Frozen.of(hourly.layers_at(hour, steps, edit overflows)),
+  }
 }
 
 // A long formula makes a deep tree, so this keeps a stack of its own.
 fn tree(
   compiled: Formulas,
-  land: Terrain,
+  supplied: Forecast,
   root: Branch,
   edit hourly: Timeline,
   edit overflows: Overflows,
 ) -> Text {
+  land = supplied.terrain
   var text = "", shown = Set<(StepId, Size, Size)>()
   var pending: List<Branch> = [root]
   while pending.pop() is some(branch) {
@@ -299,7 +305,7 @@ fn tree(
     }
 
     if window?.hour is some(hour) and not explainer.is_constant(inputs[0]) {
-      operand = Branch.new(inputs[0], branch.cell, hour, edit hourly, edit overflows)
+      operand = Branch.new(inputs[0], branch.cell, supplied.hour(hour), edit hourly, edit overflows)
       when = if hour == branch.hour { "" } else { "at hour {hour}: " }
       pending.push(Branch { ..operand, depth, lead: when })
     }
@@ -326,8 +332,8 @@ fn write_hour(
   heading = "Hour {hour.number}, {place}"
   cell = supplied.terrain.cell_at(place) else return "{heading} is at sea, and has no values.\n"
   hourly.advance_to(hour.number)
-  root = Branch.new(id, cell, hour.number, edit hourly, edit overflows)
-  steps = tree(compiled, supplied.terrain, root, edit hourly, edit overflows)
+  root = Branch.new(id, cell, hour, edit hourly, edit overflows)
+  steps = tree(compiled, supplied, root, edit hourly, edit overflows)
   explainer = Explainer { compiled, land: supplied.terrain, layers: root.layers.value }
   district = explainer.district_of(cell) else return "{heading}, in no district\n{steps}"
 

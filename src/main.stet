@@ -118,7 +118,7 @@ fn Inputs.draw_maps(self, names: [Text], options: MapOptions, edit overflows: Ov
   var drawn = List<Text>(), hourly = Timeline.new(@compiled, @supplied, ids)
   for hour in @chosen_hours(options.hour) {
     hourly.advance_to(hour.number)
-    layers = hourly.layers_at(hour.number, ids, edit overflows)
+    layers = hourly.layers_at(hour, ids, edit overflows)
     for id in ids {
       map = maps.of_layer(@supplied.terrain, layers.get(id), options.places)
       drawn.push("Hour {hour.number}: {@compiled.wording(id)}\n{map}")

@@ -2,7 +2,7 @@
 // first needed, whether or not its hour is printed, and is kept for as long as a later hour could
 // need it.
 import ./evaluation { Kept, Layers, Overflows, Slot }
-import ./forecast { Forecast }
+import ./forecast { Forecast, Hour }
 import ./formulas { Formulas, StepId }
 
 // How a step is needed by the ones that a command wants.
@@ -79,12 +79,16 @@ fn Timeline.awaited(self, hour: Size, wanted: [StepId]) -> List<Slot> {
 // The layers of some of the needed steps, at any hour.
 pub fn Timeline.layers_at(
   edit self,
-  hour: Size,
+  hour: Hour,
   wanted: [StepId],
   edit overflows: Overflows,
 ) -> Layers {
+  claim after evaluation.evaluate returned worked_out {
+    Overflows.add(_, worked_out.overflows) called
+  }
+
   // Windows can be nested to any depth through names, so this keeps a stack of its own.
-  var pending = @awaited(hour, wanted)
+  var pending = @awaited(hour.number, wanted)
   while pending.pop() is some(slot) {
     if @kept.has(slot) { continue }
     awaited = @awaited(slot.hour, [slot.step])
@@ -98,7 +102,7 @@ pub fn Timeline.layers_at(
     @kept[slot] = found.shared(slot.step)
   }
 
-  layers = evaluation.evaluate(@compiled, @supplied, @supplied.hour(hour), wanted, @kept)
+  layers = evaluation.evaluate(@compiled, @supplied, hour, wanted, @kept)
   overflows.add(layers.overflows)
   layers
 }

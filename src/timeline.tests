@@ -37,7 +37,7 @@ fn run(source: Str, printed: List<Size> = []) -> Run {
   for hour in supplied.hours {
     if not printed.is_empty() and not printed.has(hour.number) { continue }
     hourly.advance_to(hour.number)
-    layers = hourly.layers_at(hour.number, [id], edit overflows)
+    layers = hourly.layers_at(hour, [id], edit overflows)
     values.push(maps.symbol(layers.get(id), 0, 0))
     most_kept = max(most_kept, hourly.kept.size)
   }
