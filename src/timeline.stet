@@ -39,11 +39,17 @@ pub type Timeline {
   pub readonly compiled: read Formulas,
   pub readonly supplied: read Forecast,
   needs: List<Need?>,
+  pub readonly has_windows: Bool,
   pub readonly kept: Kept,
 }
+  // Without a window, nothing is carried from one hour to another.
+  claim @has_windows or @kept.is_empty()
 
 pub fn Timeline.new(compiled: Formulas, supplied: Forecast, wanted: [StepId]) -> Timeline {
-  Timeline { compiled, supplied, needs: find_needs(compiled, wanted), kept: Map() }
+  claim result.has_windows == any step in compiled.steps { step.operation is :across(_, _) }
+
+  has_windows = compiled.steps.any(step => step.operation is :across(_, _))
+  Timeline { compiled, supplied, needs: find_needs(compiled, wanted), has_windows, kept: Map() }
 }
 
 // The names of the grids that the wanted steps depend on, at any hour.
@@ -59,6 +65,7 @@ pub fn Timeline.needed_grids(self) -> List<Text> {
 // The layers that have yet to be kept, before these steps can be worked out. That includes their
 // own, if they're kept. A step's comes before those that it reads.
 fn Timeline.awaited(self, hour: Size, wanted: [StepId]) -> List<Slot> {
+  if not @has_windows { return [] }
   var slots = List<Slot>()
   for id in reverse evaluation.needed_steps(@compiled, hour, wanted, @kept) {
     if @needs[id]?.owner == id {
@@ -83,6 +90,7 @@ pub fn Timeline.layers_at(
   wanted: [StepId],
   edit overflows: Overflows,
 ) -> Layers {
+  claim last evaluation.evaluate returned worked_out and identical(worked_out, result)
   claim after evaluation.evaluate returned worked_out {
     Overflows.add(_, worked_out.overflows) called
   }
