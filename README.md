@@ -40,7 +40,7 @@ all that `--summary` prints:
 `map` draws any grid or formula, with numbers rounded to `--places` (1 by default). `explain` shows
 each step's value at a cell, and follows a spread or an extreme to the cell that it came from. Rows
 and columns count from 1 at the top left. `--hour` can be repeated, and every hour is shown without
-it.
+it. It only chooses what's printed, and formulas still read the other hours.
 
 The exit code is 1 for a mistake in a file, 2 for a wrong command line or a file that can't be read
 as text, 3 if the output was lost, and 141 if its reader went away, as after `| head`.
@@ -48,6 +48,8 @@ as text, 3 if the output was lost, and 141 if its reader went away, as after `| 
 ## The forecast file
 
     cell 2.5 km            # the side of a square cell
+    step 1 hour            # optional: hours are due at 0, 1, 2 and so on
+    step 3 hours after 36  # optional: and then at 39, 42 and so on
     missing -9999          # optional: another marker for a missing value, besides ?
     district N North Vale  # a code, which starts with a capital or a digit, and a name
 
@@ -65,6 +67,12 @@ as text, 3 if the output was lost, and 141 if its reader went away, as after `| 
     0.1 0   -9999
 
 A grid that some hours have and another lacks is missing in every cell of that hour.
+
+Each hour stands for the whole step that ends at it, so hour 39's rain fell from 36 to 39. Hour 0
+ends a step of the first length. Every `step` line but the first has an `after`, which is a due
+hour, above 0 and above the previous one. An `hour` that isn't due is a mistake, but one that's due
+can be left out. Time that the file has no hour for, before, after or between its steps, is missing
+in every cell, whatever the formula, and isn't printed.
 
 There can be several `missing` lines. A marker that's a number also covers every value that differs
 from it by at most one millionth of the marker's own size, however large or small that is. So -999.9
@@ -127,15 +135,44 @@ rain grid, `district_percent(valley and rain > 0) >= 15` can be no, by the hills
 warning that's built on it is then clear. Instead, write `wet = valley and rain > 0`, and warn
 `where wet covers 15%`, which is unknown there.
 
+| Time | |
+|-|-|
+| `total(x, W)`, `peak(x, W)`, `trough(x, W)` | The cell's sum, highest and lowest. Missing if any value is |
+| `reaches(x, y, W)` | Whether `x` adds up to at least this hour's `y`, with an `x` below 0 counted as 0. Yes if the valid values are enough, no if they aren't and none is missing, and otherwise unknown, as it is if `y` is missing |
+| `ever(c, W)` | Yes if any is yes, no if all are no, and otherwise unknown |
+| `always(c, W)` | No if any is no, yes if all are yes, and otherwise unknown |
+| `earlier(x, 3 hours)` | The number or the condition 3 hours before. Missing if the file lacks exactly that hour |
+
+At hour H, a window `W` is `last 6 hours`, from H−6 to H, or `next 6 hours`, from H to H+6. It takes
+each step that overlaps it by more than an instant, so the forecast has to have a `step` line, which
+`earlier` doesn't need. A length is a whole number from 1, with `hour` or `hours`. An amount can't
+be split, so for `total` and `reaches`, a step that's partly outside the window counts as missing.
+These nest freely with all the other operations, but can't be given patches.
+
+**Prefer `reaches` to a threshold on `total`.** `total(rain, last 24 hours) >= 50` is unknown if one
+hour is missing, even when 80 mm fell in the others. `reaches(rain, 50, last 24 hours)` is yes.
+
+At these functions, `explain` notes the value at each hour that's taken. It then follows the first
+operand at the earliest of those whose value equals the answer, or else at the latest:
+
+    flood = reaches(rain, limit, last 10 hours)  ->  unknown
+      | hour 3: 40, partly outside
+      | hour 9: missing
+      | hour 12: 12
+      | the forecast lacks some of this time
+      at hour 9: rain  ->  missing
+      limit  ->  30
+
 Numbers are decimals with nine places, up to about nine billion either way. Sums and comparisons are
 exact, and inputs, products, quotients and means are rounded to nine places. A share, a count, a
 distance or an area in the formulas is never rounded, so it's refused if it needs more places.
 
 A number that's written out of range is a mistake. But a result that's too large is missing at that
 cell, as a division by zero is, and the run goes on and exits with 0. That goes for every operation,
-`area` included. `explain` notes `too large` at such a step. Standard error gets one line for each
-piece of a formula where it happened, even on the side of an `if` that wasn't chosen. The line names
-the earliest hour, and that hour's first such cell in reading order:
+`area` included. A `total` is too large only if its exact sum is, and `reaches` never is. `explain`
+notes `too large` at such a step. Standard error gets one line for each piece of a formula where it
+happened, even on the side of an `if` that wasn't chosen. The line names the earliest hour, printed
+or not, and that hour's first such cell in reading order:
 
     warnmap: hour 0, row 1, column 2: snow / liquid is too large
 
@@ -144,6 +181,10 @@ grows with a distance and with the number of lakes and inlets in reach. On that 
 spread of 200 cells takes 4 seconds with no lakes, and 80 among 2,000 small ones. `explain` keeps
 every step in memory, at about 16 MB for a million numbers, while `draft` and `map` keep only those
 that they still need.
+
+A window's operand is worked out once for each hour, and is kept while a later hour can reach it. On
+300 by 300 cells for 48 hours, `ever(reaches(smooth(rain, 10 km), 25, last 24 hours), next 24 hours)`
+takes under 2 seconds and about 100 MB, and so it does with windows of a billion hours.
 
 ## What's proved and what's tested
 
@@ -180,16 +221,27 @@ None says that a run finishes without a crash.
   unknown. It's clear exactly when it has enough, and no values in its missing cells would make it
   qualify. Those cells are judged able to tip a verdict exactly when some values in them would. The
   draft judges each warning by its own condition.
-- **Hours.** Once the forecast has been read, an hour's answers are the same whatever the other
-  hours hold.
+- **Windows.** Given when each of the file's steps starts and ends, a window takes exactly those
+  that overlap it, each once and in order. It knows which are partly outside, and lacks time exactly
+  when some of it is in no step. `earlier` takes exactly its hour, if the file has it.
+- **Functions of time.** Given a cell's values in a window, `total` is their exact sum, and is too
+  large exactly when that's out of range. `peak` and `trough` are their extremes. All three are
+  otherwise missing exactly when a value is. `reaches`, `ever` and `always` follow the table above,
+  and never give an answer that the missing values could contradict. Gathering those values, with a
+  missing one for a split step or for time that's lacking, is only tested.
+- **Hours.** Once the forecast has been read, other hours can only affect an hour's answers through
+  the grids that are kept for functions of time. If the formulas have no such function, none is
+  kept. That the right ones are kept and read, whichever hours are printed, is only tested.
 
 Only tested:
 - The way from the files to what's printed: reading both files, giving each operation the right
   grids, distance and area, and putting each answer in the right place in a map, a table or an
   explanation. The commands are compared with a slow, plain model of the language, on generated
-  forecasts of up to 6 by 6 cells, three hours, three districts and four warnings, whose formulas
+  forecasts of up to 6 by 6 cells, six hours, three districts and four warnings, whose formulas
   use every operation. That covers each map, the whole draft, and each value in an explanation. It
   also covers results that are too large: that they're missing, their note, and standard error.
+  The forecasts have uneven steps and absent hours, and it covers any choice of `--hour`, a
+  window's notes and the hour that's followed.
 - On generated forecasts, that turning the map turns the answers, and that filling in missing cells
   never changes a known spread, patch test or area in a formula of several steps, or warns a
   district that such a formula had cleared.
@@ -197,7 +249,7 @@ Only tested:
   to 1e500 and values on both sides of their limits.
 - By examples: how operators bind, mistakes in the files, the other notes in an explanation and the
   cell that it follows, and the spacing of the output. One test shares a map among several cores,
-  and one script runs each command on a million cells.
+  one script runs each command on a million cells, and another runs nested windows over 48 hours.
 
 Checked on every call, where a bug would stop the run: that a step's grids are of the right kind,
 that those of a neighborhood, patch or district operation have a value for each land cell, and that
