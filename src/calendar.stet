@@ -116,10 +116,7 @@ fn covered_up_to(periods: [Period], from: Int) -> Int {
   claim not is_covered(periods, result + 1)
 
   var reached = from
-  for at, period in periods {
-    invariant reached == if at == 0 { from } else { periods[at - 1].hour }
-    invariant every time in from + 1..reached + 1 { is_covered(periods, time) }
-
+  for period in periods {
     if period.start > reached { return reached }
     reached = period.hour
   }

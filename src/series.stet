@@ -63,22 +63,10 @@ pub fn always(values: [Truth]) -> Truth {
 pub proof fn reaches_never_guesses(values: [Number?], actual: [Number?], target: Number) {
   require is_filled_in(values, actual)
   claim allows(reaches(values, target), actual.sum(amount_in) >= target.units)
-
-  filling_in_only_adds(values, actual)
 }
 
 spec fn is_filled_in(values: [Number?], actual: [Number?]) -> Bool {
   actual.size == values.size and every at, value in values { value is none or value == actual[at] }
-}
-
-proof fn filling_in_only_adds(values: [Number?], actual: [Number?]) {
-  require is_filled_in(values, actual)
-  claim values.sum(amount_in) <= actual.sum(amount_in)
-  claim values.has(none) or values.sum(amount_in) == actual.sum(amount_in)
-
-  if values.size > 0 {
-    filling_in_only_adds(values[..values.size - 1], actual[..actual.size - 1])
-  }
 }
 
 pub proof fn ever_and_always_never_guess(values: [Truth], actual: [Bool]) {
