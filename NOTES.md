@@ -1,7 +1,14 @@
 # Notes
 
 ## Open questions about the spec
-None.
+1. **Is an `Unknown:` line right for `draft --periods`?** The ticket puts every district with no
+   period after `All clear: `. For one that's `?` at some hour, that would break rules 1 and 5. So
+   its code goes on a line such as `Unknown: H`, above `All clear: `.
+2. **Should a due hour that's left out count as `?` there?** The summary has no column for it, but
+   it's missing in every cell. So if it lies between two of the file's hours, it ends a period, and
+   no district is all clear. Time before the first hour and after the last doesn't count.
+3. **Should a district's line show its unknown hours too?** It has only its periods, as the ticket
+   says. So a period can begin or end beside a `?`, and only the summary shows that.
 
 ## Rules that must always hold
 1. A missing hour or cell is never treated as zero, or as "no".
@@ -18,6 +25,8 @@ None.
 9. A result that's too large is never shown or used as a number, and never passes without a word on
    standard error.
 10. Formulas that don't reach across hours pay nothing, in time or memory, for those that could.
+11. Every WARN in the summary lies in exactly one period of its district, and every period begins and
+    ends at one.
 
 ## Other rules that a user would notice
 - Values at sea are dropped, so rain offshore isn't beside a coastal valley, and there are no marine
@@ -37,7 +46,8 @@ None.
   be written as 6.0, as a count of cells can.
 - A window with no `step` line is a mistake even in a formula that the command doesn't need.
 - `reaches` is yes for a `y` of 0 or less, even if every `x` is missing.
-- The draft's line "Hour 9 has no grid t" is only given for the hours that it prints.
+- The draft's line "Hour 9 has no grid t" is only given for the hours that it prints. With
+  `--periods`, that's every hour, and those lines come above the lists.
 - At a `total` that's too large, `explain` notes that first, and then the hours. It doesn't follow an
   operand that's a plain number, there or anywhere.
 - Besides what's within a millionth of it, a `missing` marker covers any number that's equal to it
