@@ -83,26 +83,32 @@ table summary_mark(verdict: Verdict) -> Str {
   :unknown   => "?"
 }
 
-// A table with a row for each district, to which each hour adds a column.
-type Summary { rows: List<List<Text>> }
+// A warning's verdicts, with a row for each district, to which each hour adds a column.
+type Summary { hours: List<Size>, rows: List<List<Verdict>> }
 
 fn Summary.new(land: Terrain) -> Summary {
-  var rows: List<List<Text>> = [["", "Hour"]]
-  for district in land.districts { rows.push([district.code, district.name]) }
-  Summary { rows }
+  Summary { hours: [], rows: List.filled(land.districts.size, List<Verdict>()) }
 }
 
 fn Summary.add_hour(edit self, hour: Size, findings: [Finding]) {
-  @rows[0].push("{hour}")
-  for index, finding in findings { @rows[index + 1].push(summary_mark(finding.verdict)) }
+  @hours.push(hour)
+  for index, finding in findings { @rows[index].push(finding.verdict) }
 }
 
-fn Summary.text(self) -> Text {
-  alignments = List.filled_by(@rows[0].size, column => {
+fn Summary.text(self, land: Terrain) -> Text {
+  var lines: List<List<Text>> = [["", "Hour"]]
+  for hour in @hours { lines[0].push("{hour}") }
+  for index, district in land.districts {
+    var line: List<Text> = [district.code, district.name]
+    for verdict in @rows[index] { line.push(summary_mark(verdict)) }
+    lines.push(line)
+  }
+
+  alignments = List.filled_by(lines[0].size, column => {
     if column < 2 { unicode.Align.left } else { unicode.Align.right }
   })
 
-  unicode.format_table(@rows, alignments)
+  unicode.format_table(lines, alignments)
 }
 
 // Names the grids that the warnings use and this hour doesn't have.
@@ -153,7 +159,7 @@ pub fn write(
   }
 
   for index, warning in compiled.warnings {
-    paragraphs.push("Summary: {heading(warning)}\n{summaries[index].text()}")
+    paragraphs.push("Summary: {heading(warning)}\n{summaries[index].text(land)}")
   }
 
   paragraphs.join("\n")
