@@ -63,6 +63,14 @@ pub fn Calendar.position(self, hour: Int) -> Size? {
   if @periods.get(at)?.hour == hour { at } else { none }
 }
 
+// Whether the file leaves out a due hour between the one at this position and the one before it.
+// With no `step` line, no hour is due.
+pub fn Calendar.has_gap_before(self, at: Size) -> Bool {
+  require at < @periods.size
+
+  @has_steps and at > 0 and @periods[at - 1].hour < @periods[at].start
+}
+
 // Whether the period has the sixty minutes that end at `time`.
 pub spec fn Period.has(self, time: Int) -> Bool { @start < time <= @hour }
 
