@@ -1,4 +1,5 @@
 // The draft warnings: a map and the districts' verdicts for each hour, and a summary of them all.
+// Or else, just the summary, or the periods that it comes to.
 import unicode
 import ./districts { Tally, Verdict }
 import ./evaluation { Overflows }
@@ -6,6 +7,7 @@ import ./forecast { Forecast, Hour }
 import ./formulas { Formulas, Warning }
 import ./maps
 import ./number
+import ./periods
 import ./terrain { District, Terrain }
 import ./timeline { Timeline }
 import ./truth { Truth }
@@ -123,11 +125,14 @@ fn absence_notes(used: [Text], supplied: Forecast, hour: Hour) -> List<Text> {
   notes
 }
 
+// What a draft prints. `periods` needs all of the forecast's hours.
+pub type Form = full | summary | periods
+
 pub fn write(
   compiled: Formulas,
   supplied: Forecast,
   hours: [read Hour],
-  is_summary_only: Bool,
+  form: Form,
   edit overflows: Overflows,
 ) -> Text {
   // Each warning is judged by its own condition, in the hour that the summary gives.
@@ -152,14 +157,20 @@ pub fn write(
       mask = layers.mask(warning.mask)
       findings = land.districts.map(district => judge(compiled, warning, mask, district))
       summaries[index].add_hour(hour.number, findings)
-      if is_summary_only { continue }
+      if form is not :full { continue }
       paragraphs.push("Hour {hour.number}: {heading(warning)}\n{warning_map(land, mask, findings)}")
       if not findings.is_empty() { paragraphs.push(findings_table(land, findings)) }
     }
   }
 
   for index, warning in compiled.warnings {
-    paragraphs.push("Summary: {heading(warning)}\n{summaries[index].text(land)}")
+    summary = summaries[index]
+    if form is :periods {
+      list = periods.list(land.districts, summary.rows, supplied.calendar)
+      paragraphs.push("Periods: {heading(warning)}\n{list}")
+    } else {
+      paragraphs.push("Summary: {heading(warning)}\n{summary.text(land)}")
+    }
   }
 
   paragraphs.join("\n")

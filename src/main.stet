@@ -28,7 +28,10 @@ type Names = List<Text> where it.size > 0
 data DraftOptions {
   hour: List<Size>,  // only this forecast hour
   summary: Bool,     // only the table of districts and hours
+  periods: Bool,     // only a list of when each district is warned
 }
+  where not periods or (not summary and hour.is_empty()),
+    "--periods can't be used with --summary or --hour"
 
 data MapOptions {
   hour: List<Size>,    // only this forecast hour
@@ -110,7 +113,15 @@ fn Inputs.write_draft(self, options: DraftOptions, edit overflows: Overflows) ->
     fail Stop { problem: :bad_input, message }
   }
 
-  draft.write(@compiled, @supplied, @chosen_hours(options.hour), options.summary, edit overflows)
+  form: draft.Form = if options.periods {
+    :periods
+  } else if options.summary {
+    :summary
+  } else {
+    :full
+  }
+
+  draft.write(@compiled, @supplied, @chosen_hours(options.hour), form, edit overflows)
 }
 
 fn Inputs.draw_maps(self, names: [Text], options: MapOptions, edit overflows: Overflows) -> Text {

@@ -548,11 +548,15 @@ test "each warning goes by its own condition" with scenarios {
   })
 }
 
-// A forecast with one row and one grid. `header` has any lines besides the cell's and the first
-// district's.
-fn vale_by_hour(header: Str, map: Str, grid: Str, rows: [(Int, Str)]) -> Text {
+// A forecast with one row and one grid. `header` has any steps, and the districts.
+fn by_hour(header: [Str], map: Str, grid: Str, rows: [(Int, Str)]) -> Text {
   hours = rows.map(((hour, row)) => "hour {hour}\ngrid {grid}\n{row}\n").join("")
-  "cell 5 km\ndistrict A Vale\n{header}\nmap\n{map}\n{hours}"
+  "cell 5 km\n{header.join("\n")}\nmap\n{map}\n{hours}"
+}
+
+// `header` has any lines besides the cell's and the first district's.
+fn vale_by_hour(header: Str, map: Str, grid: Str, rows: [(Int, Str)]) -> Text {
+  by_hour(["district A Vale", header], map, grid, rows)
 }
 
 test "a total adds up the steps in its window" with scenarios {
@@ -812,5 +816,132 @@ test "a window needs a step line" with scenarios {
       1,
       "f:1:19: a window needs a line such as 'step 3 hours' in the forecast",
     )
+  })
+}
+
+const frost = `cold = t <= 0  warn "Frost" where cold covers 50%`
+
+fn expect_periods(source: Str, supplied: Str, lines: Str) {
+  with_formulas(source, () => {
+    write_file("g", supplied)
+    expect_output("draft f g --periods", lines)
+  })
+}
+
+test "--periods lists when each district is warned, and which are all clear" with scenarios {
+  header = [
+    "step 3 hours",
+    "district N North Shore",
+    "district S South Shore",
+    "district V Vale",
+    "district E East Moor",
+  ]
+  rows = [
+    (0, "1 2 3 3 -1 2 4 4 ~"),
+    (3, "0 2 3 3 -2 -1 4 4 ~"),
+    (6, "1 1 2 2 1 1 3 3 ~"),
+    (9, "1 1 2 2 -1 0 3 3 ~"),
+    (12, "2 2 1 1 1 -3 2 2 ~"),
+  ]
+  expect_periods(frost, by_hour(header, "N N S S V V E E ~", "t", rows), """
+    Periods: Frost, where cold covers 50%
+    N  North Shore  hour 3
+    V  Vale         hours 0 to 3, hours 9 to 12
+    All clear: S, E
+    """)
+}
+
+test "each warning has its own list of periods, with its own widths" with scenarios {
+  header = ["step 1 hour", "district Z12 Fell", "district A Long Valley"]
+  rows = [(0, "-1 2 -1 -1"), (1, "1 2 -6 -4"), (2, "-5 0 -5 -5"), (3, "3 3 -6 -7"), (4, "0 1 2 2")]
+  expect_periods(
+    "{frost}  hard = t <= -5  warn \"Hard frost\" where hard covers 2 cells",
+    by_hour(header, "A A Z12 Z12", "t", rows),
+    """
+      Periods: Frost, where cold covers 50%
+      Z12  Fell         hours 0 to 3
+      A    Long Valley  hour 0, hour 2, hour 4
+
+      Periods: Hard frost, where hard covers 2 cells
+      Z12  Fell  hours 2 to 3
+      All clear: A
+      """,
+  )
+}
+
+test "with no periods, the districts are all clear in the order declared" with scenarios {
+  header = ["step 6 hours", "district B Moor", "district A Vale"]
+  expect_periods(
+    frost,
+    by_hour(header, "A A . B B", "t", [(0, "1 2 -4 3 4"), (6, "0.1 2 -4 1 1")]),
+    "Periods: Frost, where cold covers 50%\nAll clear: B, A",
+  )
+}
+
+test "a listed period goes on through a change of step" with scenarios {
+  header = ["step 1 hour", "step 3 hours after 3", "district A Vale", "district B Moor"]
+  rows = [(0, "25 20"), (1, "0 0"), (2, "0 0"), (3, "22 0"), (6, "30 5"), (9, "2 21"), (12, "0 20")]
+  expect_periods(
+    `flood = reaches(rain, 20, last 3 hours)  warn "Flood" where flood covers 100%`,
+    by_hour(header, "A B", "rain", rows),
+    """
+      Periods: Flood, where flood covers 100%
+      A  Vale  hours 0 to 6
+      B  Moor  hours 0 to 2, hours 9 to 12
+      """,
+  )
+}
+
+test "periods need no step line, and the file's hours can be in any order" with scenarios {
+  rows = [(12, "-1 -1"), (0, "2 -1"), (18, "-3 4"), (6, "-1 2")]
+  expect_periods(frost, by_hour(["district A Vale", "district B Moor"], "A B", "t", rows), """
+    Periods: Frost, where cold covers 50%
+    A  Vale  hours 6 to 18
+    B  Moor  hour 0, hour 12
+    """)
+}
+
+const three_districts: List<Str> = [
+  "step 3 hours", "district A Vale", "district B Moor", "district C Fell",
+]
+
+test "a district that's unknown at some hour isn't listed as all clear" with scenarios {
+  expect_periods(
+    frost,
+    by_hour(three_districts, "A B C", "t", [(0, "1 1 -1"), (3, "1 ? ?"), (6, "1 1 -1")]),
+    """
+      Periods: Frost, where cold covers 50%
+      C  Fell  hour 0, hour 6
+      Unknown: B
+      All clear: A
+      """,
+  )
+}
+
+test "an hour that's left out, or lacks its grid, is neither warned nor clear" with scenarios {
+  supplied = by_hour(three_districts, "A B C", "t", [(0, "1 1 -1"), (6, "1 1 -1")])
+  list = "Periods: Frost, where cold covers 50%\nC  Fell  hour 0, hour 6\nUnknown: A, B"
+  expect_periods(frost, supplied, list)
+
+  note = "Hour 3 has no grid t, so it's missing in every cell."
+  expect_periods(frost, "{supplied}hour 3", "{note}\n\n{list}")
+}
+
+test "with no districts, a list of periods is just its heading" with scenarios {
+  expect_periods(frost, by_hour([], ".", "t", [(0, "-1")]), "Periods: Frost, where cold covers 50%")
+}
+
+test "--periods is in the help, and can't be used with --summary or --hour" with scenarios {
+  header = ["step 3 hours", "district A Vale", "district B Moor"]
+  with_formulas(frost, () => {
+    write_file("g", by_hour(header, "A B", "t", [(0, "-1 2"), (3, "-2 1")]))
+    expect run_command("draft --help").stdout.contains("\n  --periods ")
+    for other in ["--hour 3", "--summary"] {
+      expect_refusal(
+        "draft f g --periods {other}",
+        2,
+        "--periods can't be used with --summary or --hour (see --help)",
+      )
+    }
   })
 }

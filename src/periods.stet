@@ -1,6 +1,8 @@
 // The periods in which each district is warned.
+import unicode
 import ./calendar { Calendar }
 import ./districts { Verdict }
+import ./terrain { District }
 
 // A period of warning, by the positions of its first and last hours among the file's hours.
 data Run { first: Size, last: Size }
@@ -35,4 +37,29 @@ fn outlook(verdicts: [Verdict], times: Calendar) -> Outlook {
   }
 
   :clear
+}
+
+fn Run.text(self, times: Calendar) -> Text {
+  (first, last) = (times.periods[@first].hour, times.periods[@last].hour)
+  if first == last { "hour {first}" } else { "hours {first} to {last}" }
+}
+
+fn codes_line(label: Str, codes: [Text]) -> Text {
+  if codes.is_empty() { "" } else { "{label}: {codes.join(", ")}\n" }
+}
+
+// One warning's list, without its heading. `verdicts` has a row for each district.
+pub fn list(declared: [District], verdicts: [List<Verdict>], times: Calendar) -> Text {
+  var warned = List<List<Text>>(), unknown = List<Text>(), clear = List<Text>()
+  for index, district in declared {
+    match outlook(verdicts[index], times) {
+      :warned(runs) => {
+        warned.push([district.code, district.name, runs.map(run => run.text(times)).join(", ")])
+      }
+      :unknown => unknown.push(district.code)
+      :clear => clear.push(district.code)
+    }
+  }
+
+  unicode.format_table(warned, []) + codes_line("Unknown", unknown) + codes_line("All clear", clear)
 }
