@@ -488,6 +488,18 @@ test "a draft matches the plain model, for all hours or for each alone" (recipe:
   })
 }
 
+test "the periods match the plain model" (recipe: Recipe) with scenarios {
+  sample = recipe.sample()
+  conditions = sample.warnings.map(warning => warning.condition)
+  with_sample(sample, () => {
+    expect_lines(
+      "draft f g --periods",
+      plain_output.periods(sample),
+      plain_output.complaints(sample, conditions, sample.all_hours()),
+    )
+  })
+}
+
 test "explain gives the plain model's value and verdicts" (recipe: Recipe, chosen: u8)
     with scenarios {
   sample = recipe.sample()

@@ -138,15 +138,17 @@ fn hour_lines(sample: Sample, warning: Warning, hour_index: Size) -> List<Text> 
   lines
 }
 
+fn absence_notes(sample: Sample, hour: Int) -> List<Text> {
+  is_used = sample.warnings.any(warning => warning.condition.behind.has("patchy"))
+  if not is_used or not sample.short_hours.has(hour) { return [] }
+  ["Hour {hour} has no grid patchy, so it's missing in every cell."]
+}
+
 // For `draft`, with the hours at these positions in the sample's list.
 pub fn draft(sample: Sample, hour_indexes: [Size], is_summary_only: Bool) -> List<Text> {
   var lines = List<Text>()
   for index in hour_indexes {
-    if sample.short_hours.has(sample.hours[index])
-        and sample.warnings.any(warning => warning.condition.behind.has("patchy")) {
-      lines.push("Hour {sample.hours[index]} has no grid patchy, so it's missing in every cell.")
-    }
-
+    lines.append(absence_notes(sample, sample.hours[index]))
     if is_summary_only { continue }
     for warning in sample.warnings { lines.append(hour_lines(sample, warning, index)) }
   }
@@ -166,6 +168,47 @@ pub fn draft(sample: Sample, hour_indexes: [Size], is_summary_only: Bool) -> Lis
   }
 
   lines
+}
+
+// A district's verdict at each hour from the file's first to its last. One that's due but left out
+// is unknown.
+fn verdicts_by_hour(sample: Sample, warning: Warning, district: Size) -> List<(Int, Verdict)> {
+  (first, last) = (sample.hours[0], sample.hours[sample.hours.size - 1])
+  due = if sample.due.is_empty() { sample.hours } else { sample.due }
+  due.filter(hour => first <= hour <= last).map(hour => {
+    index = sample.hours.find(hour) else return (hour, Verdict.unknown)
+    (hour, finding(sample, warning, index, district).verdict)
+  })
+}
+
+fn period_lines(sample: Sample, warning: Warning) -> List<Text> {
+  var lines: List<Text> = ["Periods: {warning.title}, {warning.wording()}"]
+  var unknown = List<Text>(), clear = List<Text>()
+  for district in 0..sample.district_count {
+    verdicts = verdicts_by_hour(sample, warning, district)
+    periods = verdicts.split_where(one => one.1 is not :qualifies).filter_map(run => {
+      (first, last) = ((try run.first()).0, (try run.last()).0)
+      if run.size == 1 { "hour {first}" } else { "hours {first} to {last}" }
+    })
+
+    if not periods.is_empty() {
+      lines.push("D{district} Shire {district} {periods.join(", ")}")
+    } else if verdicts.all(one => one.1 is :clear) {
+      clear.push("D{district}")
+    } else {
+      unknown.push("D{district}")
+    }
+  }
+
+  if not unknown.is_empty() { lines.push("Unknown: {unknown.join(", ")}") }
+  if not clear.is_empty() { lines.push("All clear: {clear.join(", ")}") }
+  lines
+}
+
+// For `draft --periods`.
+pub fn periods(sample: Sample) -> List<Text> {
+  sample.hours.flat_map(hour => absence_notes(sample, hour))
+    + sample.warnings.flat_map(warning => period_lines(sample, warning))
 }
 
 // For `explain` of a warning's condition, without the indented steps below its first line.
