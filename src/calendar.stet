@@ -67,6 +67,10 @@ pub fn Calendar.position(self, hour: Int) -> Size? {
 // With no `step` line, no hour is due.
 pub fn Calendar.has_gap_before(self, at: Size) -> Bool {
   require at < @periods.size
+  claim result
+    == (@has_steps and at > 0 and any time in @periods[at - 1].hour + 1..@periods[at].hour + 1 {
+      not is_covered(@periods, time)
+    })
 
   @has_steps and at > 0 and @periods[at - 1].hour < @periods[at].start
 }
