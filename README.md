@@ -21,6 +21,7 @@ These formulas, in examples/ice.formulas, find cold valleys beside a large area 
 
     stet build -o warnmap
     ./warnmap draft examples/ice.formulas examples/fjord.forecast
+    ./warnmap draft examples/ice.formulas examples/fjord.forecast --periods
     ./warnmap map examples/ice.formulas examples/fjord.forecast showers rain --hour 3
     ./warnmap explain examples/ice.formulas examples/fjord.forecast ice --row 7 --column 13 --hour 3
     ./warnmap districts examples/fjord.forecast
@@ -36,6 +37,21 @@ all that `--summary` prints:
     V  Long Valley  -  WARN  WARN
     H  High Fell    -     -     ?
     E  East Moor    -     -     -
+
+`draft --periods` prints a short list for each warning, in place of the maps, the verdicts and the
+summary. It can't be used with `--summary` or `--hour`.
+
+    Periods: Freezing rain, where ice covers 15%
+    V  Long Valley  hours 3 to 6
+    Unknown: H
+    All clear: N, S, I, E
+
+A period is a run of hours in a row at which the district qualifies, written by its first and last
+hour. It goes on through a change of step, and needs no `step` line. A district with no period is
+all clear only if it's clear at every hour, and is otherwise `Unknown`. A due hour that's left out
+between two of the file's hours is unknown in every district, though the summary has no column for
+it. An unknown hour ends a period just as a clear one does, so look at the summary before you take
+the end of a period as an all clear.
 
 `map` draws any grid or formula, with numbers rounded to `--places` (1 by default). `explain` shows
 each step's value at a cell, and follows a spread or an extreme to the cell that it came from. Rows
@@ -221,6 +237,11 @@ None says that a run finishes without a crash.
   unknown. It's clear exactly when it has enough, and no values in its missing cells would make it
   qualify. Those cells are judged able to tip a verdict exactly when some values in them would. The
   draft judges each warning by its own condition.
+- **Periods.** Given a district's verdict at each hour, every hour at which it qualifies is in
+  exactly one period, and no other hour is in any. The periods are in rising order and as long as
+  they can be, and none crosses time that the file lacks between its steps. The district is all
+  clear exactly when it's clear at every hour and no such time is lacking. Gathering the verdicts,
+  and writing the list, is only tested.
 - **Windows.** Given when each of the file's steps starts and ends, a window takes exactly those
   that overlap it, each once and in order. It knows which are partly outside, and lacks time exactly
   when some of it is in no step. `earlier` takes exactly its hour, if the file has it.
@@ -238,10 +259,10 @@ Only tested:
   grids, distance and area, and putting each answer in the right place in a map, a table or an
   explanation. The commands are compared with a slow, plain model of the language, on generated
   forecasts of up to 6 by 6 cells, six hours, three districts and four warnings, whose formulas
-  use every operation. That covers each map, the whole draft, and each value in an explanation. It
-  also covers results that are too large: that they're missing, their note, and standard error.
-  The forecasts have uneven steps and absent hours, and it covers any choice of `--hour`, a
-  window's notes and the hour that's followed.
+  use every operation. That covers each map, the whole draft, its periods, and each value in an
+  explanation. It also covers results that are too large: that they're missing, their note, and
+  standard error. The forecasts have uneven steps and absent hours, and it covers any choice of
+  `--hour`, a window's notes and the hour that's followed.
 - On generated forecasts, that turning the map turns the answers, and that filling in missing cells
   never changes a known spread, patch test or area in a formula of several steps, or warns a
   district that such a formula had cleared.
@@ -250,6 +271,7 @@ Only tested:
 - By examples: how operators bind, mistakes in the files, the other notes in an explanation and the
   cell that it follows, and the spacing of the output. One test shares a map among several cores,
   one script runs each command on a million cells, and another runs nested windows over 48 hours.
+  A third checks the periods of 192 districts against their summary.
 
 Checked on every call, where a bug would stop the run: that a step's grids are of the right kind,
 that those of a neighborhood, patch or district operation have a value for each land cell, and that

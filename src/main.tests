@@ -207,7 +207,7 @@ test "a reader that goes away ends the tool with 141" with scenarios {
 const example_formulas: [u8] = embed "../examples/ice.formulas"
 const example_forecast: [u8] = embed "../examples/fjord.forecast"
 
-test "the example gives the summary that README.md shows" with scenarios {
+test "the example gives the summary and the periods that README.md shows" with scenarios {
   with_formulas("", () => {
     write_file("ice", example_formulas)
     write_file("fjord", example_forecast)
@@ -222,6 +222,15 @@ test "the example gives the summary that README.md shows" with scenarios {
         V  Long Valley  -  WARN  WARN
         H  High Fell    -     -     ?
         E  East Moor    -     -     -
+        """,
+    )
+    expect_output(
+      "draft ice fjord --periods",
+      """
+        Periods: Freezing rain, where ice covers 15%
+        V  Long Valley  hours 3 to 6
+        Unknown: H
+        All clear: N, S, I, E
         """,
     )
   })
