@@ -204,19 +204,19 @@ takes under 2 seconds and about 100 MB, and so it does with windows of a billion
 
 ## What's proved and what's tested
 
-Proved, for every input. Each proof is about one step's answer, given the grids that it's handed.
-None says that a run finishes without a crash.
+Proved, for every input. Each proof is about one operation's answer, given the grids that it's
+handed. None says that a run finishes without a crash. Some exceptions apply to several rules, and
+are given once, under "Only tested" below.
 
 - **The map.** Once its symbols have been read, each square of land is one cell, in the district
   that the map gives it and no other.
 - **Cells.** Arithmetic on a missing number is missing, and a comparison with one is unknown. `not`,
   `and`, `or` and `if` never give an answer that the missing data could contradict, and only
   withhold one if their operands leave it open. Arithmetic on valid numbers is exact, or gives the
-  nearest number with nine places. Comparing valid numbers, dividing by a negative one, and which
-  way a tie goes are only tested.
+  nearest number with nine places. Comparing valid numbers is only tested.
 - **Too large.** Arithmetic and `area` never call a result too large if its exact value is within
-  range, and never give a wrong number in its place. Again, a negative divisor is only tested, and
-  so is making that cell missing and printing its line.
+  range, and never give a wrong number in its place. Making that cell missing, and printing its
+  line, are only tested.
 - **Neighbors.** A cell's neighbors are exactly the land cells within the distance whose line from
   it touches no sea, each counted once. So nothing crosses a row or a column of sea.
 - **Neighborhoods.** At every cell of a map of any size, `spread` is yes exactly when a neighbor is,
@@ -225,36 +225,44 @@ None says that a run finishes without a crash.
 - **Patches.** Two yes cells have the same number exactly when a chain of joined yes cells connects
   them. `large` and `containing` are yes exactly when they would be if every unknown cell were no,
   and no exactly when they would be if every one were yes. So no values in the unknown cells could
-  contradict them. Given those two sizes of a patch, `area` is missing exactly when they differ,
-  unless it's too large.
+  contradict them. `area` is missing exactly when the patch's size differs between those two cases,
+  or the area is too large.
 - **District functions.** Each cell of a district gets the mean or the extreme of that district's
   valid values, or the percentage of its valid cells that are yes. That's missing exactly when too
   few are valid by the file's `need N% valid`, and it's missing outside any district.
 - **Gaps aren't zeros.** A mean or an extreme is never outside the range of the valid values. A mean
-  is the nearest number with nine places, though which way a tie goes is only tested.
-- **Verdicts.** Given a condition's map and a district's cells, the district qualifies exactly when
-  it has enough valid cells and enough of those are yes, with no rounding. With too few, it's
-  unknown. It's clear exactly when it has enough, and no values in its missing cells would make it
-  qualify. Those cells are judged able to tip a verdict exactly when some values in them would. The
-  draft judges each warning by its own condition.
-- **Periods.** Given a district's verdict at each hour, every hour at which it qualifies is in
-  exactly one period, and no other hour is in any. The periods are in rising order and as long as
-  they can be, and none crosses time that the file lacks between its steps. The district is all
-  clear exactly when it's clear at every hour and no such time is lacking. Gathering the verdicts,
-  and writing the list, is only tested.
-- **Windows.** Given when each of the file's steps starts and ends, a window takes exactly those
-  that overlap it, each once and in order. It knows which are partly outside, and lacks time exactly
-  when some of it is in no step. `earlier` takes exactly its hour, if the file has it.
+  is the nearest number with nine places.
+- **Verdicts.** The draft judges each warning by its own condition. A district qualifies exactly
+  when it has enough valid cells and enough of those are yes, with no rounding. With too few, it's
+  unknown. It's clear exactly when it has enough, and wouldn't qualify with yes in every cell where
+  the condition is unknown. Those cells "could tip it" exactly when they decide whether the
+  condition covers enough of the whole district.
+
+  This is about gaps in the condition, and not in the forecast's grids. `smooth`, `lowest`,
+  `highest` and the district functions leave gaps out. So a warning that's built on them can be
+  clear when the missing values would have made it qualify.
+- **Periods.** Every hour at which a district qualifies is in exactly one period, and no other hour
+  is in any. The periods are in rising order and as long as they can be, and none crosses a due hour
+  that's left out. The district is all clear exactly when it's clear at each of the file's hours,
+  and no due hour is left out between them. Gathering its verdicts, and writing the list, are only
+  tested.
+- **Windows.** A window takes exactly those of the file's steps that overlap it, each once and in
+  order. It knows which are partly outside, and whether the file lacks any of its time. `earlier`
+  takes exactly its hour, if the file has it.
 - **Functions of time.** Given a cell's values in a window, `total` is their exact sum, and is too
   large exactly when that's out of range. `peak` and `trough` are their extremes. All three are
   otherwise missing exactly when a value is. `reaches`, `ever` and `always` follow the table above,
   and never give an answer that the missing values could contradict. Gathering those values, with a
   missing one for a split step or for time that's lacking, is only tested.
-- **Hours.** Once the forecast has been read, other hours can only affect an hour's answers through
-  the grids that are kept for functions of time. If the formulas have no such function, none is
-  kept. That the right ones are kept and read, whichever hours are printed, is only tested.
+- **Hours.** Once the forecast has been read, the values at other hours can only affect an hour's
+  answers through the grids that are kept for functions of time. If the formulas have no such
+  function, none is kept. That the right ones are kept and read, whichever hours are printed, is
+  only tested.
 
 Only tested:
+- Dividing by a negative number, and which way a number that lies halfway is rounded.
+- Working out from the `step` lines which hours are due, and when each step starts. The proofs about
+  periods and windows take that as given, so noticing that an hour is left out depends on it.
 - The way from the files to what's printed: reading both files, giving each operation the right
   grids, distance and area, and putting each answer in the right place in a map, a table or an
   explanation. The commands are compared with a slow, plain model of the language, on generated
@@ -273,8 +281,8 @@ Only tested:
   one script runs each command on a million cells, and another runs nested windows over 48 hours.
   A third checks the periods of 192 districts against their summary.
 
-Checked on every call, where a bug would stop the run: that a step's grids are of the right kind,
-that those of a neighborhood, patch or district operation have a value for each land cell, and that
-no index or sum is out of range.
+Checked on every call, where a bug would stop the run: that an operation's grids are of the right
+kind, that those of a neighborhood, patch or district operation have a value for each land cell, and
+that no index or sum inside the program is out of range.
 
 The claims are beside the code in src/, and the longer proofs are in src/proofs/.
