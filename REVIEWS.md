@@ -86,3 +86,95 @@ These follow the program's own rules, but could hurt a user. I saw each one.
 
 I didn't raise again what the owner has settled: values at sea, `district_percent`, and the time
 that one long distance takes among lakes.
+
+## 2027-01-09, a second review, at 08b4388
+
+Two more bugs, both slow runs with right answers. I saw no panic and no wrong answer. The code
+hasn't changed since the review above, so its bugs and questions still stand. The first two questions
+below matter more to a forecaster than either bug.
+
+### What I tried
+- About 1,200 generated maps of up to 12 by 105 cells, against a separate model. It checked the parts
+  that the first review doesn't list: a neighborhood's notes and drawing in `explain`, the cell that
+  it follows, the draft's symbols and reasons, the column numbers, and how operators bind.
+- 600 generated files with up to 14 nested formulas, three step lengths and absent hours. `explain`
+  and `map` gave the same text for an hour whichever hours were chosen.
+- Links, a loop of links, a folder, two pipes, a name that isn't UTF-8, closed streams, odd spellings
+  of `--hour` and of zero, and an `else if` chain of 331 branches. One of 340 is refused.
+- A forecast of 4.8 GB, 36,000 districts, maps of one row or one column with a million cells, patches
+  shaped as spirals and combs, and grids that are all markers. None was slow for its size.
+- Long windows over long forecasts, and `explain` over many hours, which gave the two bugs.
+
+### Bugs
+For both, this Python prints the forecast. It has a million cells and no sea, and takes the number of
+hours as its argument:
+
+    import random, sys
+    R = random.Random(1)
+    rows = [" ".join(R.choices("000123", k=1000)) for _ in range(997)]
+    print("cell 1 km\nstep 1 hour\ndistrict A Vale\nmap\n" + ("A " * 1000 + "\n") * 1000)
+    for h in range(int(sys.argv[1])):
+        print(f"hour {h + 1}\ngrid rain", *R.choices(rows, k=1000), sep="\n")
+
+**1. Explaining one cell takes nine times as long as drawing the whole map, if the formula looks back
+several times.** With 48 hours, run `explain c --row 500 --column 500` on these, with all 11 `earlier`
+terms written out:
+
+    wet = smooth(rain, 20 km)
+    c = wet + earlier(wet, 1 hour) + earlier(wet, 2 hours) + ... + earlier(wet, 11 hours) > 12
+
+- Right: about 15 s, which is what `map c` takes for every cell at every hour. README.md says that
+  "a window's operand is worked out once for each hour".
+- Seen: 138 s on four cores, and 9 minutes of processor time.
+- It grows with the number of terms. With five, at 10 km, `explain` takes 42 s and `draft` 7 s.
+  `ever(wet, last 6 hours) and always(wet, next 3 hours)`, for a smoothed condition, takes 20 s and
+  7 s. With one `--hour`, the five terms take only 2 s.
+
+**2. A long window over a long forecast takes minutes for seconds.** With 240 hours, run
+`draft --summary` on five days' rain:
+
+    c = total(rain, last 120 hours) >= 120
+    warn "W" where c covers 50%
+
+- Right: about 10 s. With `c = rain > 2`, a draft takes 6 s. The same sum, written by hand with
+  `earlier` as sums of 2, 4, 8, 24 and then 120 hours, prints the same summary in 13 s.
+- Seen: 92 s, on one core of the four. `reaches` takes as long, and 45 s for `last 72 hours`.
+- On 300 by 300 cells for 720 hours, `reaches` takes 4 s for `last 24 hours`, 42 s for 168 and 123 s
+  for 720. README.md's timing suggests that a window's length costs nothing, but it's for 48 hours.
+  At that size, the ticket's limit is met.
+
+### For the owner to decide
+These follow the program's own rules, but could hurt a user. I saw each one. The first two use the
+form that README.md recommends, on the map `A A A A B B B B`:
+
+    flood = reaches(rain, 50, last 24 hours)
+    warn "Flood" where flood covers 30%
+
+1. **One absent hour withholds a warning that's already certain.** Take hours 1 to 48 with
+   `step 1 hour`, all dry but for 80 mm in two of A's cells at hour 30. A is warned for
+   `hours 30 to 48`. Leave out hour 29, and it's never warned, though half of it is still known to
+   flood: `unknown  only 2 of 4 cells valid, needs 3`. When a window lacks any time, no cell can be
+   "no", so only the yes cells are valid, and `covers 30%` acts as `covers 75%`. That needs no gap in
+   the file, since a `last` window lacks time at the first hours, and a `next` window at the last.
+   Should a district qualify whenever its yes cells cover enough of all its cells, whatever `need`
+   says? That would change rule 5 in NOTES.md.
+2. **With such a window, `--periods` never says `All clear`** (NOTES.md, question 1). The same 48
+   hours, complete and wholly dry, give `Unknown: A, B`, even with `last 2 hours`. The first hour's
+   window reaches before the file, and `--hour` can't be used to skip it. So every dry district is
+   listed as unknown every day, and the line stops meaning anything. The flooded forecast above,
+   without hour 29, prints exactly the same list as the dry one. Should hours whose window runs off
+   the file's ends be left out of that choice, or should the line give the unknown hours?
+3. **The map's edge counts as dry, though time beyond the file is unknown.** With `cell 10 km` and
+   rain `9 9 0 0`, `large(patches(rain >= 2), 300 km2)` covering 50% is `All clear`. Add a column on
+   the left, in no district, and it's `Unknown` with `?` there, and warned with 9. So a rain band
+   that's just coming onto the map is "small". Should a patch that touches the edge be open-ended?
+4. **Some formulas can never warn, and say `All clear` without a remark.** A district of three cells,
+   all at -9, is clear under `cold covers 5 cells`. A distance that's less than a cell reaches only
+   the cell itself, so with `cell 11 km`, README.md's example finds no valley on any map. Should a
+   count that a district can't reach, or a distance that reaches no neighbor, get a note?
+5. **A small constant in a formula is silently rounded, even to 0.** `p * 0.0000000004` is 0 where `p`
+   is 100000, and not 0.00004. `v > 0.0000000001` is all clear where `v` is 4e-10, since both are
+   read as 0. Should a constant that needs more than nine places be refused, as a distance is?
+6. **A file that's cut inside its last value is read as whole.** Under `missing -9999`, the last row
+   `5 -9999`, cut to `5 -99`, turns `Unknown` into a frost warning. Should a forecast have to end
+   with a line break?
