@@ -966,3 +966,51 @@ test "--periods is in the help, and can't be used with --summary or --hour" with
     }
   })
 }
+
+test "a flood that's certain is warned, though an hour of its window is left out" with scenarios {
+  source = `flood = reaches(rain, 50, last 2 hours)  warn "Flood" where flood covers 30%`
+  header = ["step 1 hour", "district A Vale", "district B Moor"]
+  rows = [(1, "0 0 0 0 0 0 0 0"), (2, "0 0 0 0 0 0 0 0"), (4, "80 80 0 0 80 0 0 0")]
+  with_formulas(source, () => {
+    write_file("g", by_hour(header, "A A A A B B B B", "rain", rows))
+    expect_output(
+      "draft f g --hour 4",
+      """
+        Hour 4: Flood, where flood covers 30%
+          1 2 3 4 5 6 7 8
+        1 # # ? ? o ? ? ?
+        # met, warned  + rest of a warned district  o met, not warned
+        : rest of an unknown district  ? missing  . not met  ~ sea
+
+        A  Vale  qualifies  2 of all 4 cells, needs 2; 2 missing
+        B  Moor  unknown    only 1 of 4 cells valid, needs 3
+
+        Summary: Flood, where flood covers 30%
+           Hour     4
+        A  Vale  WARN
+        B  Moor     ?
+        """,
+    )
+  })
+}
+
+test "with few valid cells, a count or a share of all the cells still warns" with scenarios {
+  source = """
+    cold = t <= 0
+    warn "Frost" where cold covers 2 cells
+    warn "Wide frost" where cold covers 41%
+    """
+  with_formulas(source, () => {
+    write_file("g", vale_by_hour("", "A A A A A", "t", [(0, "-1 -2 3 ? ?")]))
+    expect_output(
+      "explain f g cold --row 1 --column 1",
+      """
+        Hour 0, row 1, column 1, in district A
+        cold = t <= 0  ->  yes
+          t  ->  -1
+        Frost, where cold covers 2 cells: A qualifies (2 of all 5 cells, needs 2; 2 missing)
+        Wide frost, where cold covers 41%: A unknown (only 3 of 5 cells valid, needs 4)
+        """,
+    )
+  })
+}
