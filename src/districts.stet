@@ -76,6 +76,13 @@ pub fn Tally.verdict(self, coverage: Coverage, need_valid: Percent) -> Verdict {
   claim if @yes == 0 { result is not :qualifies }
   claim if @yes == @valid and coverage is :percent(_) { result is not :clear }
 
+  // A warning is never withheld if it would be due whatever the missing cells really are.
+  claim if every really_yes in @yes..=@yes + @total - @valid {
+    covers(really_yes, @total, coverage)
+  } {
+    result is :qualifies
+  }
+
   // A district that's told it's clear wouldn't qualify, whatever its missing cells really are.
   claim if result is :clear {
     every really_yes in @yes..=@yes + @total - @valid { not covers(really_yes, @total, coverage) }
