@@ -16,8 +16,9 @@
    turn or mirror with it.
 3. Nothing is smoothed, spread or joined into a patch across the sea.
 4. A district qualifies by its exact count of valid cells, with no rounding.
-5. A district with too few valid cells is unknown. It's never cleared, and never warned. Nor is a
-   district cleared if its missing cells could make it qualify.
+5. A district qualifies whenever its yes cells cover enough of the whole district. Otherwise, one
+   with fewer valid cells than `need` asks is unknown. A district is never cleared if its missing
+   cells could make it qualify.
 6. An answer depends only on the hours that its formula reaches, and is the same whichever hours are
    printed.
 7. The explanation of a cell shows the same value as the map does.

@@ -138,12 +138,16 @@ unknown only if that could change the answer, while `area` is then always missin
 | `district_percent(c)` | The percentage of its valid cells that are yes, in the same way |
 | `warn "Title" where name covers 30%` | A district qualifies if at least that share of its valid cells is yes |
 | `warn "Title" where name covers 5 cells` | It qualifies if at least that many are yes |
-| `need 75% valid` | A district with a smaller share of valid cells, or none, is unknown. 75% is the default, and it holds for the whole file |
+| `need 75% valid` | A district with a smaller share of valid cells, or none, is unknown, unless they settle the warning alone. 75% is the default, and it holds for the whole file |
 
 A valid cell is one whose condition is yes or no. A district that doesn't qualify is only clear if
 it still wouldn't with yes in all of its missing cells, and otherwise it's unknown. The draft says
 "which could tip it" of such a district, and of one that qualifies but mightn't if its missing cells
 were known. The summary leaves that remark out, and still says WARN of the second.
+
+However few of its cells are valid, a district qualifies if its yes cells reach the count, or the
+share of all its cells. With fewer than `need` asks, its reason is then such as
+`2 of all 4 cells, needs 2; 2 missing`. The district functions have no such exception.
 
 **`covers` is the safe way to warn.** `district_percent` and the other district functions go by the
 valid cells alone, so a threshold on one can be "no" when the deciding cells are missing. With no
@@ -233,10 +237,11 @@ are given once, under "Only tested" below.
 - **Gaps aren't zeros.** A mean or an extreme is never outside the range of the valid values. A mean
   is the nearest number with nine places.
 - **Verdicts.** The draft judges each warning by its own condition. A district qualifies exactly
-  when it has enough valid cells and enough of those are yes, with no rounding. With too few, it's
-  unknown. It's clear exactly when it has enough, and wouldn't qualify with yes in every cell where
-  the condition is unknown. Those cells "could tip it" exactly when they decide whether the
-  condition covers enough of the whole district.
+  when enough of all its cells are yes, or it has enough valid cells and enough of those are yes,
+  with no rounding. So a warning that's certain is never withheld. Otherwise, with too few valid
+  cells, it's unknown. It's clear exactly when it has enough, and wouldn't qualify with yes in every
+  cell where the condition is unknown. Those cells "could tip it" exactly when they decide whether
+  the condition covers enough of the whole district.
 
   This is about gaps in the condition, and not in the forecast's grids. `smooth`, `lowest`,
   `highest` and the district functions leave gaps out. So a warning that's built on them can be

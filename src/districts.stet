@@ -69,7 +69,8 @@ pub fn Tally.has_enough(self, need_valid: Percent) -> Bool {
 pub fn Tally.verdict(self, coverage: Coverage, need_valid: Percent) -> Verdict {
   spec enough = @valid >= 1 and is_share(@valid, @total, need_valid)
   spec is_open = covers(@yes + @total - @valid, @total, coverage)
-  claim (result is :qualifies) == (enough and covers(@yes, @valid, coverage))
+  spec is_settled = covers(@yes, @total, coverage)
+  claim (result is :qualifies) == (is_settled or (enough and covers(@yes, @valid, coverage)))
   claim (result is :clear) == (enough and not covers(@yes, @valid, coverage) and not is_open)
 
   // Nobody is warned without a cause, or told that it's clear when every valid cell says otherwise.
@@ -94,6 +95,7 @@ pub fn Tally.verdict(self, coverage: Coverage, need_valid: Percent) -> Verdict {
     every really_yes in @yes..=@yes + @total - @valid { covers(really_yes, @total, coverage) }
   }
 
+  if @yes >= coverage.cells_needed(@total) { return :qualifies }
   if not @has_enough(need_valid) { return :unknown }
   if @yes >= coverage.cells_needed(@valid) { return :qualifies }
 

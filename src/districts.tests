@@ -14,9 +14,12 @@ test "a share is of the valid cells, and isn't rounded" {
   expect judge(0, 3, 3, :percent(0)) is :clear
 }
 
-test "too few valid cells leave a district unknown, whatever they say" {
+test "too few valid cells leave a district unknown, unless they settle the warning alone" {
   expect judge(3, 3, 4, :percent(50)) is :qualifies
-  expect judge(each(0, 74), 74, 100, each(Coverage.percent(50), :cells(1))) is :unknown
+  expect judge(each(0, 49), 74, 100, each(Coverage.percent(50), :cells(50))) is :unknown
+  expect judge(each(50, 74), 74, 100, each(Coverage.percent(50), :cells(50))) is :qualifies
+  expect judge(0, 74, 100, :cells(1)) is :unknown
+  expect judge(1, 1, 100, :cells(1)) is :qualifies
   expect Tally { yes: 0, valid: 0, total: 4 }.verdict(:percent(50), 0) is :unknown
 }
 

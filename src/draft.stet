@@ -22,7 +22,14 @@ pub fn judge(compiled: Formulas, warning: Warning, mask: [Truth], district: Dist
   tally = Tally.new(mask, district.cells)
   verdict = tally.verdict(warning.coverage, compiled.need_valid)
   if not tally.has_enough(compiled.need_valid) {
-    return Finding { tally, verdict, reason: too_few(tally.valid, tally.total, compiled) }
+    reason = if verdict is :qualifies {
+      needed = warning.coverage.cells_needed(tally.total)
+      "{tally.yes} of all {tally.total} cells, needs {needed}; {tally.missing()} missing"
+    } else {
+      too_few(tally.valid, tally.total, compiled)
+    }
+
+    return Finding { tally, verdict, reason }
   }
 
   needed = warning.coverage.cells_needed(tally.valid)

@@ -129,7 +129,7 @@ test "an hour that lacks a grid is unknown, and the draft says why" with scenari
 
         Summary: Frost, where cold covers 1 cell
            Hour      0  9
-        N  North     ?  ?
+        N  North  WARN  ?
         S  South  WARN  ?
         """,
     )
@@ -557,13 +557,13 @@ test "each warning goes by its own condition" with scenarios {
       """
         Summary: Frost, where cold covers 1 cell
            Hour      0  6
-        N  North     ?  -
+        N  North  WARN  -
         S  South  WARN  -
 
         Summary: Thaw, where mild covers 1 cell
-           Hour   0     6
-        N  North  ?  WARN
-        S  South  -  WARN
+           Hour      0     6
+        N  North  WARN  WARN
+        S  South     -  WARN
         """,
     )
   })

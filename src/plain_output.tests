@@ -95,6 +95,14 @@ fn finding(sample: Sample, warning: Warning, hour_index: Size, district: Size) -
   values = sample.world.in_district(district, warning.condition.values[hour_index])
   (yes, missing) = (values.count(value => value == 1), values.count(value => value is none))
   (valid, total) = (values.size - missing, values.size)
+  if not sample.world.is_enough(valid, total) and is_covered(warning, yes, total) {
+    needed = fewest(count => is_covered(warning, count, total))
+    return Finding {
+      verdict: :qualifies,
+      reason: "{yes} of all {total} cells, needs {needed}; {missing} missing",
+    }
+  }
+
   if not sample.world.is_enough(valid, total) {
     needed = fewest(count => sample.world.is_enough(count, total))
     return Finding {
