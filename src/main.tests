@@ -1014,3 +1014,35 @@ test "with few valid cells, a count or a share of all the cells still warns" wit
     )
   })
 }
+
+test "--periods tells a warning that's over from one whose data ended" with scenarios {
+  header = three_districts + ["district D Dale", "district E Shore", "district F Isle"]
+  rows = [(0, "-1 -1 ? 5 5 ?"), (3, "? 5 5 ? 5 5"), (6, "? 5 ? 5 5 ?")]
+  expect_periods(frost, by_hour(header, "A B C D E F", "t", rows), """
+    Periods: Frost, where cold covers 50%
+    A  Vale  hour 0; unknown at hours 3 to 6
+    B  Moor  hour 0
+    Unknown at hour 0, hour 6: C, F
+    Unknown at hour 3: D
+    All clear: E
+    """)
+}
+
+test "--periods names the due hours that are left out, among the other unknown ones"
+    with scenarios {
+  header = [
+    "step 1 hour",
+    "step 3 hours after 3",
+    "district A Vale",
+    "district B Moor",
+    "district C Fell",
+    "district D Dale",
+  ]
+  rows = [(1, "-1 5 5 5"), (2, "-1 5 ? 5"), (9, "-1 5 ? 5"), (12, "5 5 5 5"), (18, "5 5 ? 5")]
+  expect_periods(frost, by_hour(header, "A B C D", "t", rows), """
+    Periods: Frost, where cold covers 50%
+    A  Vale  hours 1 to 2, hour 9; unknown at hours 3 to 6, hour 15
+    Unknown at hours 3 to 6, hour 15: B, D
+    Unknown at hours 2 to 9, hours 15 to 18: C
+    """)
+}
