@@ -1,3 +1,4 @@
+import random
 import ./forecast
 
 // `marks` has the summary's mark for each of the hours.
@@ -40,4 +41,56 @@ test "a district is only all clear if it's known to be, from the first hour to t
   expect outlook_of(each("? - -", "- ? -", "- - ?", "? ? ?"), [2, 5, 8], uneven) is :unknown
   expect outlook_of("- -", [2, 8], uneven) is :unknown
   expect outlook_of("- -", [2, 8]) is :clear
+}
+
+// The due hours that a text such as "hour 0, hours 3 to 9" names.
+fn hours_in(text: Str, due: [Int]) -> List<Int> {
+  text.split(',').list().flat_map(run => {
+    ends = run.words().filter_map(word => word.to_int())
+    if ends.is_empty() { return List<Int>() }
+    expect ends.all(end => due.has(end))
+    due.filter(hour => ends[0] <= hour <= ends[ends.size - 1])
+  })
+}
+
+// What a reader of the list is told of a district's periods, and of its unknown hours.
+fn told(printed: Str, code: Str) -> (Text, Text) {
+  lines = printed.lines().filter(line => line.replace(",", "").words().has(code))
+  expect lines.size == 1
+  if lines[0].starts_with("All clear") { return ("", "") }
+  if lines[0].starts_with("Unknown") { return ("", lines[0].cut(':').0) }
+  (periods, unknown) = lines[0].cut(';')
+  (periods, unknown else "")
+}
+
+test "the list names just the hours at which a district is warned or unknown" (seed: u64) {
+  var rng = random.new(seed), length = 1 + rng.below(4)
+  var steps = "step {length} hours\n", due: List<Int> = [0]
+  for _ in 0..20 {
+    latest = due[due.size - 1] + length
+    due.push(latest)
+    if rng.below(4) > 0 { continue }
+    length = 1 + rng.below(4)
+    steps.add("step {length} hours after {latest}\n")
+  }
+
+  (sure, kept_percent) = (due[rng.below(due.size)], [20, 70, 100][rng.below(3)])
+  hours = due.filter(hour => hour == sure or rng.below(100) < kept_percent)
+  sections = hours.map(hour => "hour {hour}").join("\n")
+  declared = List.filled_by(8, at => District { code: "D{at}", name: "Shire", cells: [] })
+  rows = declared.map(_ => {
+    usual = Verdict.all[rng.below(3)]
+    hours.map(_ => if rng.below(4) > 0 { usual } else { Verdict.all[rng.below(3)] })
+  })
+
+  printed = list(declared, rows, forecast.parse("cell 1 km\n{steps}map\n.\n{sections}").calendar)
+  spanned = due.filter(hour => hours[0] <= hour <= hours[hours.size - 1])
+  for index, district in declared {
+    having = [Verdict.qualifies, :unknown].map(verdict => {
+      spanned.filter(hour => (hours.find(hour).map(at => rows[index][at]) else :unknown) == verdict)
+    })
+
+    (periods, unknown) = told(printed, district.code)
+    expect [hours_in(periods, due), hours_in(unknown, due)] == having
+  }
 }

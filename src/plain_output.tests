@@ -189,26 +189,36 @@ fn verdicts_by_hour(sample: Sample, warning: Warning, district: Size) -> List<(I
   })
 }
 
+fn runs_text(verdicts: [(Int, Verdict)], wanted: Verdict) -> Text {
+  runs = verdicts.split_where(one => one.1 != wanted).filter_map(run => {
+    (first, last) = ((try run.first()).0, (try run.last()).0)
+    if run.size == 1 { "hour {first}" } else { "hours {first} to {last}" }
+  })
+
+  runs.join(", ")
+}
+
 fn period_lines(sample: Sample, warning: Warning) -> List<Text> {
   var lines: List<Text> = ["Periods: {warning.title}, {warning.wording()}"]
-  var unknown = List<Text>(), clear = List<Text>()
+  var unknown = List<(Text, Text)>(), clear = List<Text>()
   for district in 0..sample.district_count {
     verdicts = verdicts_by_hour(sample, warning, district)
-    periods = verdicts.split_where(one => one.1 is not :qualifies).filter_map(run => {
-      (first, last) = ((try run.first()).0, (try run.last()).0)
-      if run.size == 1 { "hour {first}" } else { "hours {first} to {last}" }
-    })
-
+    (periods, gaps) = (runs_text(verdicts, :qualifies), runs_text(verdicts, :unknown))
     if not periods.is_empty() {
-      lines.push("D{district} Shire {district} {periods.join(", ")}")
+      remark = if gaps.is_empty() { "" } else { "; unknown at {gaps}" }
+      lines.push("D{district} Shire {district} {periods}{remark}")
     } else if verdicts.all(one => one.1 is :clear) {
       clear.push("D{district}")
     } else {
-      unknown.push("D{district}")
+      unknown.push((gaps, "D{district}"))
     }
   }
 
-  if not unknown.is_empty() { lines.push("Unknown: {unknown.join(", ")}") }
+  for (gaps, _) in unknown {
+    codes = unknown.filter(other => other.0 == gaps).map(other => other.1)
+    lines.push_unique("Unknown at {gaps}: {codes.join(", ")}")
+  }
+
   if not clear.is_empty() { lines.push("All clear: {clear.join(", ")}") }
   lines
 }
