@@ -1,14 +1,7 @@
 # Notes
 
 ## Open questions about the spec
-1. **Is an `Unknown:` line right for `draft --periods`?** The ticket puts every district with no
-   period after `All clear: `. For one that's `?` at some hour, that would break rules 1 and 5. So
-   its code goes on a line such as `Unknown: H`, above `All clear: `.
-2. **Should a due hour that's left out count as `?` there?** The summary has no column for it, but
-   it's missing in every cell. So if it lies between two of the file's hours, it ends a period, and
-   no district is all clear. Time before the first hour and after the last doesn't count.
-3. **Should a district's line show its unknown hours too?** It has only its periods, as the ticket
-   says. So a period can begin or end beside a `?`, and only the summary shows that.
+None.
 
 ## Rules that must always hold
 1. A missing hour or cell is never treated as zero, or as "no".
@@ -28,6 +21,7 @@
 10. Formulas that don't reach across hours pay nothing, in time or memory, for those that could.
 11. Every WARN in the summary lies in exactly one period of its district, and every period begins and
     ends at one.
+12. `--periods` names every hour at which a district is unknown, and calls no other hour unknown.
 
 ## Other rules that a user would notice
 - Values at sea are dropped, so rain offshore isn't beside a coastal valley, and there are no marine

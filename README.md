@@ -43,15 +43,16 @@ summary. It can't be used with `--summary` or `--hour`.
 
     Periods: Freezing rain, where ice covers 15%
     V  Long Valley  hours 3 to 6
-    Unknown: H
+    Unknown at hour 6: H
     All clear: N, S, I, E
 
 A period is a run of hours in a row at which the district qualifies, written by its first and last
-hour. It goes on through a change of step, and needs no `step` line. A district with no period is
-all clear only if it's clear at every hour, and is otherwise `Unknown`. A due hour that's left out
-between two of the file's hours is unknown in every district, though the summary has no column for
-it. An unknown hour ends a period just as a clear one does, so look at the summary before you take
-the end of a period as an all clear.
+hour. It goes on through a change of step, and needs no `step` line. An hour is unknown if the
+summary has `?`, or if it's due and left out between two of the file's hours, though the summary has
+no column for that. Runs of unknown hours are written as periods are, and follow a district's
+periods, as in `hour 0; unknown at hours 3 to 6`. Districts with no period share a line if their
+unknown hours are the same, and those lines go in the order of their first districts. A district
+with no period and no unknown hour is all clear.
 
 `map` draws any grid or formula, with numbers rounded to `--places` (1 by default). `explain` shows
 each step's value at a cell, and follows a spread or an extreme to the cell that it came from. Rows
@@ -248,9 +249,10 @@ are given once, under "Only tested" below.
   clear when the missing values would have made it qualify.
 - **Periods.** Every hour at which a district qualifies is in exactly one period, and no other hour
   is in any. The periods are in rising order and as long as they can be, and none crosses a due hour
-  that's left out. The district is all clear exactly when it's clear at each of the file's hours,
-  and no due hour is left out between them. Gathering its verdicts, and writing the list, are only
-  tested.
+  that's left out. The same goes for its runs of unknown hours, except that these take in every due
+  hour that's left out between the file's. The district is all clear exactly when it's clear at each
+  of the file's hours, and no due hour is left out between them. Gathering its verdicts, and writing
+  the list, are only tested.
 - **Windows.** A window takes exactly those of the file's steps that overlap it, each once and in
   order. It knows which are partly outside, and whether the file lacks any of its time. `earlier`
   takes exactly its hour, if the file has it.
@@ -267,7 +269,7 @@ are given once, under "Only tested" below.
 Only tested:
 - Dividing by a negative number, and which way a number that lies halfway is rounded.
 - Working out from the `step` lines which hours are due, and when each step starts. The proofs about
-  periods and windows take that as given, so noticing that an hour is left out depends on it.
+  periods and windows take that as given, so noticing which hours are left out depends on it.
 - The way from the files to what's printed: reading both files, giving each operation the right
   grids, distance and area, and putting each answer in the right place in a map, a table or an
   explanation. The commands are compared with a slow, plain model of the language, on generated

@@ -1,12 +1,17 @@
 // The time that a forecast's hours stand for, and which of them a formula reaches from each.
 
 // The step of time that ends at one of the file's hours. With no `step` line, it's just an instant.
-pub data Period { start: Int, hour: Size } where start <= hour
+// `next_due` is the hour that ends the following step, whether or not the file has it.
+pub data Period { start: Int, hour: Size, next_due: Int } where start <= hour
 
-// The periods are in order and don't overlap, but there may be time between them.
+// The periods are in order and don't overlap, but there may be whole steps between them.
 pub data Calendar { periods: List<Period>, has_steps: Bool }
   where every at in 1..periods.size {
-    periods[at - 1].hour <= periods[at].start and periods[at - 1].hour < periods[at].hour
+    periods[at - 1].hour <= periods[at].start
+      and periods[at - 1].hour < periods[at].hour
+      and if has_steps and periods[at - 1].hour < periods[at].start {
+        periods[at - 1].hour < periods[at - 1].next_due <= periods[at].start < periods[at].hour
+      }
   }
 
 spec fn are_in_order(periods: [Period]) -> Bool {

@@ -275,8 +275,9 @@ fn Forecast.add_hour(edit self, section: Section, header: Header) {
 
 fn Header.calendar(self, hours: [Hour]) -> Calendar {
   periods = hours.map(hour => {
-    length = if @schedule is some(steps) { steps.length_up_to(hour.number) } else { 0 }
-    Period { start: hour.number - length, hour: hour.number }
+    end = hour.number
+    steps = @schedule else return Period { start: end, hour: end, next_due: end }
+    Period { start: end - steps.length_up_to(end), hour: end, next_due: steps.next_due(end) }
   })
 
   Calendar { periods, has_steps: @schedule is not none }

@@ -229,7 +229,7 @@ test "the example gives the summary and the periods that README.md shows" with s
       """
         Periods: Freezing rain, where ice covers 15%
         V  Long Valley  hours 3 to 6
-        Unknown: H
+        Unknown at hour 6: H
         All clear: N, S, I, E
         """,
     )
@@ -932,8 +932,8 @@ test "a district that's unknown at some hour isn't listed as all clear" with sce
     by_hour(three_districts, "A B C", "t", [(0, "1 1 -1"), (3, "1 ? ?"), (6, "1 1 -1")]),
     """
       Periods: Frost, where cold covers 50%
-      C  Fell  hour 0, hour 6
-      Unknown: B
+      C  Fell  hour 0, hour 6; unknown at hour 3
+      Unknown at hour 3: B
       All clear: A
       """,
   )
@@ -941,7 +941,11 @@ test "a district that's unknown at some hour isn't listed as all clear" with sce
 
 test "an hour that's left out, or lacks its grid, is neither warned nor clear" with scenarios {
   supplied = by_hour(three_districts, "A B C", "t", [(0, "1 1 -1"), (6, "1 1 -1")])
-  list = "Periods: Frost, where cold covers 50%\nC  Fell  hour 0, hour 6\nUnknown: A, B"
+  list = """
+    Periods: Frost, where cold covers 50%
+    C  Fell  hour 0, hour 6; unknown at hour 3
+    Unknown at hour 3: A, B
+    """
   expect_periods(frost, supplied, list)
 
   note = "Hour 3 has no grid t, so it's missing in every cell."

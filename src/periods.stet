@@ -1,59 +1,86 @@
-// The periods in which each district is warned.
+// The periods in which each district is warned, and the hours at which it's unknown.
 import unicode
 import ./calendar { Calendar }
 import ./districts { Verdict }
 import ./terrain { District }
 
-// A period of warning, by the positions of its first and last hours among the file's hours.
-data Run { first: Size, last: Size }
+// Hours in a row at which a district has one verdict. Where it qualifies, that's a period.
+data Run { first: Int, last: Int, verdict: Verdict }
 
-// What a district's verdicts come to over the whole forecast.
-type Outlook = warned(List<Run>) | unknown | clear
+// What a district's verdicts come to over the whole forecast. A list has the runs of every verdict.
+type Outlook = warned(List<Run>) | unknown(List<Run>) | clear
 
-// Whether the district qualifies at this hour and at the one before it, with none left out between.
-spec fn goes_on(verdicts: [Verdict], times: Calendar, at: Int) -> Bool {
-  0 < at < verdicts.size
-    and at < times.periods.size
-    and verdicts[at - 1] is :qualifies
-    and verdicts[at] is :qualifies
-    and not times.has_gap_before(at)
+// Whether the hour is one of the file's and has this verdict, or else is unknown as the first or
+// the last of some due hours that are left out.
+spec fn is_verdict_at(verdict: Verdict, hour: Int, verdicts: [Verdict], times: Calendar) -> Bool {
+  any at in 0..min(verdicts.size, times.periods.size) {
+    (hour == times.periods[at].hour and verdict == verdicts[at])
+      or (verdict is :unknown
+        and times.has_gap_before(at)
+        and (hour == times.periods[at - 1].next_due or hour == times.periods[at].start))
+  }
 }
 
-// Whether the run has only hours in a row at which the district qualifies, and can't be longer.
-spec fn Run.is_period(self, verdicts: [Verdict], times: Calendar) -> Bool {
-  @first <= @last < verdicts.size
-    and (every at in @first..@last + 1 { verdicts[at] is :qualifies })
-    and (every at in @first + 1..@last + 1 { goes_on(verdicts, times, at) })
-    and not goes_on(verdicts, times, @first)
-    and not goes_on(verdicts, times, @last + 1)
-}
-
-// Whether these are periods in rising order, and each hour that qualifies is in exactly one.
-spec fn are_all_periods(runs: [Run], verdicts: [Verdict], times: Calendar) -> Bool {
-  (every run in runs { run.is_period(verdicts, times) })
+// Whether the runs are in rising order, don't overlap, and can't be joined, and each begins and
+// ends at an hour that has its verdict.
+spec fn are_sound(runs: [Run], verdicts: [Verdict], times: Calendar) -> Bool {
+  (every run in runs {
+    run.first <= run.last
+      and is_verdict_at(run.verdict, run.first, verdicts, times)
+      and is_verdict_at(run.verdict, run.last, verdicts, times)
+  })
     and (every later in 0..runs.size {
       every at in 0..later { runs[at].last < runs[later].first }
     })
-    and every at, verdict in verdicts {
-      if verdict is :qualifies {
-        any run in runs { run.first <= at <= run.last }
-      }
-    }
+    and every at in 1..runs.size { runs[at - 1].verdict != runs[at].verdict }
 }
 
-// An hour that's left out is missing in every cell, so a period can't go on through it.
+spec fn is_in_run(verdict: Verdict, first: Int, last: Int, runs: [Run]) -> Bool {
+  any run in runs {
+    run.verdict == verdict and run.first <= first and last <= run.last
+  }
+}
+
+// Whether each of the file's first `count` hours is in a run that has its verdict, and the due
+// hours that are left out between them are in one that's unknown.
+spec fn are_complete(runs: [Run], verdicts: [Verdict], times: Calendar, count: Int) -> Bool {
+  count <= min(verdicts.size, times.periods.size) and every at in 0..count {
+    is_in_run(verdicts[at], times.periods[at].hour, times.periods[at].hour, runs)
+      and if times.has_gap_before(at) {
+        is_in_run(:unknown, times.periods[at - 1].next_due, times.periods[at].start, runs)
+      }
+  }
+}
+
+spec fn are_all_runs(runs: [Run], verdicts: [Verdict], times: Calendar) -> Bool {
+  are_sound(runs, verdicts, times) and are_complete(runs, verdicts, times, verdicts.size)
+}
+
+fn add_run(edit runs: List<Run>, next: Run) {
+  if edit runs.last() is some(run) and run.verdict == next.verdict {
+    run.last = next.last
+  } else {
+    runs.push(next)
+  }
+}
+
+// A due hour that's left out is missing in every cell, so it's unknown.
 fn find_runs(verdicts: [Verdict], times: Calendar) -> List<Run> {
   require verdicts.size == times.periods.size
-  claim are_all_periods(result, verdicts, times)
+  claim are_all_runs(result, verdicts, times)
 
   var runs = List<Run>()
   for at, verdict in verdicts {
-    if verdict is not :qualifies { continue }
-    if edit runs.last() is some(run) and run.last + 1 == at and not times.has_gap_before(at) {
-      run.last = at
-    } else {
-      runs.push(Run { first: at, last: at })
+    invariant are_sound(runs, verdicts, times) and are_complete(runs, verdicts, times, at)
+    invariant every run in runs { at > 0 and run.last <= times.periods[at - 1].hour }
+
+    step = times.periods[at]
+    if times.has_gap_before(at) {
+      first = times.periods[at - 1].next_due
+      add_run(edit runs, Run { first, last: step.start, verdict: :unknown })
     }
+
+    add_run(edit runs, Run { first: step.hour, last: step.hour, verdict })
   }
 
   runs
@@ -64,7 +91,7 @@ fn find_runs(verdicts: [Verdict], times: Calendar) -> List<Run> {
 fn outlook(verdicts: [Verdict], times: Calendar) -> Outlook {
   require verdicts.size == times.periods.size
   claim (result is :warned(_)) == verdicts.has(:qualifies)
-  claim if result is :warned(found) { are_all_periods(found, verdicts, times) }
+  claim if result is :warned(found) | :unknown(found) { are_all_runs(found, verdicts, times) }
   claim (result is :clear)
     == every at, verdict in verdicts { verdict is :clear and not times.has_gap_before(at) }
 
@@ -76,35 +103,37 @@ fn outlook(verdicts: [Verdict], times: Calendar) -> Outlook {
   }
 
   runs = find_runs(verdicts, times)
-  if not runs.is_empty() { return :warned(runs) }
-  for at, verdict in verdicts {
-    if verdict is :unknown or times.has_gap_before(at) { return :unknown }
-  }
-
-  :clear
+  if runs.any(run => run.verdict is :qualifies) { return :warned(runs) }
+  if runs.any(run => run.verdict is :unknown) { :unknown(runs) } else { :clear }
 }
 
-fn Run.text(self, times: Calendar) -> Text {
-  (first, last) = (times.periods[@first].hour, times.periods[@last].hour)
-  if first == last { "hour {first}" } else { "hours {first} to {last}" }
+fn Run.text(self) -> Text {
+  if @first == @last { "hour {@first}" } else { "hours {@first} to {@last}" }
 }
 
-fn codes_line(label: Str, codes: [Text]) -> Text {
-  if codes.is_empty() { "" } else { "{label}: {codes.join(", ")}\n" }
+fn hours_text(runs: [Run], verdict: Verdict) -> Text {
+  runs.filter(run => run.verdict == verdict).map(run => run.text()).join(", ")
 }
 
 // One warning's list, without its heading. `verdicts` has a row for each district.
 pub fn list(declared: [District], verdicts: [List<Verdict>], times: Calendar) -> Text {
-  var warned = List<List<Text>>(), unknown = List<Text>(), clear = List<Text>()
+  var warned = List<List<Text>>(), codes_by_unknown = Map<Text, List<Text>>(), clear = List<Text>()
   for index, district in declared {
     match outlook(verdicts[index], times) {
       :warned(runs) => {
-        warned.push([district.code, district.name, runs.map(run => run.text(times)).join(", ")])
+        unknown = hours_text(runs, :unknown)
+        remark = if unknown.is_empty() { "" } else { "; unknown at {unknown}" }
+        warned.push([district.code, district.name, hours_text(runs, :qualifies) + remark])
       }
-      :unknown => unknown.push(district.code)
+      :unknown(runs) => {
+        codes_by_unknown.get_or_insert(hours_text(runs, :unknown), []).push(district.code)
+      }
       :clear => clear.push(district.code)
     }
   }
 
-  unicode.format_table(warned, []) + codes_line("Unknown", unknown) + codes_line("All clear", clear)
+  var text = unicode.format_table(warned, [])
+  for unknown, codes in codes_by_unknown { text.add("Unknown at {unknown}: {codes.join(", ")}\n") }
+  if not clear.is_empty() { text.add("All clear: {clear.join(", ")}\n") }
+  text
 }

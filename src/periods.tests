@@ -1,8 +1,9 @@
 import random
 import ./forecast
 
-// `marks` has the summary's mark for each of the hours.
-fn outlook_of(marks: Str, hours: [Int], steps: Str = "") -> Outlook {
+// The list for one district, without the padded code and name. `marks` has the summary's mark for
+// each of the hours.
+fn listed(marks: Str, hours: [Int], steps: Str = "") -> Text {
   sections = hours.map(hour => "hour {hour}").join("\n")
   verdicts = marks.words().map(mark => match mark {
     "WARN" => Verdict.qualifies
@@ -10,37 +11,44 @@ fn outlook_of(marks: Str, hours: [Int], steps: Str = "") -> Outlook {
     else => :unknown
   })
 
-  outlook(verdicts, forecast.parse("cell 1 km\n{steps}\nmap\n.\n{sections}").calendar)
-}
-
-fn warned(ends: [(Size, Size)]) -> Outlook {
-  :warned(ends.map(((first, last)) => Run { first, last }))
+  times = forecast.parse("cell 1 km\n{steps}\nmap\n.\n{sections}").calendar
+  printed = list([District { code: "A", name: "Vale", cells: [] }], [verdicts], times)
+  printed.trim_prefix("A  Vale  ").trim_end()
 }
 
 const uneven = "step 1 hour\nstep 3 hours after 2"
 
 test "a period is as long as it can be made" {
-  expect outlook_of("WARN", [7]) == warned([(0, 0)])
-  expect outlook_of("- WARN WARN WARN -", [0, 1, 2, 3, 4]) == warned([(1, 3)])
-  expect outlook_of("WARN WARN - WARN", [0, 1, 2, 3]) == warned([(0, 1), (3, 3)])
+  expect listed("WARN", [7]) == "hour 7"
+  expect listed("- WARN WARN WARN -", [0, 1, 2, 3, 4]) == "hours 1 to 3"
+  expect listed("WARN WARN - WARN", [0, 1, 2, 3]) == "hours 0 to 1, hour 3"
 }
 
 test "a period goes on through a change of step, and through any spacing if there's no step" {
-  expect outlook_of("WARN WARN WARN WARN", [1, 2, 5, 8], each(uneven, "")) == warned([(0, 3)])
-  expect outlook_of("WARN WARN WARN", [0, 1, 1 << 56]) == warned([(0, 2)])
+  expect listed("WARN WARN WARN WARN", [1, 2, 5, 8], each(uneven, "")) == "hours 1 to 8"
+  expect listed("WARN WARN WARN", [0, 1, 1 << 56]) == "hours 0 to {1 << 56}"
 }
 
 test "a period ends at an unknown hour, and at a due hour that's left out" {
-  expect outlook_of("WARN ? WARN", [0, 1, 2], uneven) == warned([(0, 0), (2, 2)])
-  expect outlook_of("WARN WARN", [0, 2], uneven) == warned([(0, 0), (1, 1)])
-  expect outlook_of("WARN WARN WARN", [1, 2, 8], uneven) == warned([(0, 1), (2, 2)])
+  expect listed("WARN ? WARN", [0, 1, 2], uneven) == "hour 0, hour 2; unknown at hour 1"
+  expect listed("WARN WARN", [0, 2], uneven) == "hour 0, hour 2; unknown at hour 1"
+  expect listed("WARN WARN WARN", [1, 2, 8], uneven) == "hours 1 to 2, hour 8; unknown at hour 5"
 }
 
 test "a district is only all clear if it's known to be, from the first hour to the last" {
-  expect outlook_of("- - -", [2, 5, 8], each(uneven, "")) is :clear
-  expect outlook_of(each("? - -", "- ? -", "- - ?", "? ? ?"), [2, 5, 8], uneven) is :unknown
-  expect outlook_of("- -", [2, 8], uneven) is :unknown
-  expect outlook_of("- -", [2, 8]) is :clear
+  expect listed("- - -", [2, 5, 8], each(uneven, "")) == "All clear: A"
+  expect listed("? - -", [2, 5, 8], uneven) == "Unknown at hour 2: A"
+  expect listed("- ? -", [2, 5, 8], uneven) == "Unknown at hour 5: A"
+  expect listed("- - ?", [2, 5, 8], uneven) == "Unknown at hour 8: A"
+  expect listed("? ? ?", [2, 5, 8], uneven) == "Unknown at hours 2 to 8: A"
+  expect listed("- -", [2, 8], uneven) == "Unknown at hour 5: A"
+  expect listed("- -", [2, 8]) == "All clear: A"
+}
+
+test "any number of hours can be left out" {
+  most = 1 << 56
+  expect listed("- -", [0, most], "step 1 hour") == "Unknown at hours 1 to {most - 1}: A"
+  expect listed("- ?", [0, most], "step {most} hours") == "Unknown at hour {most}: A"
 }
 
 // The due hours that a text such as "hour 0, hours 3 to 9" names.

@@ -16,7 +16,7 @@ pub fn Schedule.change(edit self, after: Size, length: StepLength) -> Bool {
   true
 }
 
-fn Schedule.pace_up_to(self, hour: Size) -> Pace {
+fn Schedule.pace_up_to(self, hour: Int) -> Pace {
   @changes.last_where(pace => pace.after < hour) else Pace { after: 0, length: @first }
 }
 
@@ -27,3 +27,6 @@ pub fn Schedule.is_due(self, hour: Size) -> Bool {
 
 // The length of the step that ends at a due hour.
 pub fn Schedule.length_up_to(self, hour: Size) -> StepLength { @pace_up_to(hour).length }
+
+// The due hour that follows this one.
+pub fn Schedule.next_due(self, hour: Size) -> Int { hour + @pace_up_to(hour + 1).length }

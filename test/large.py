@@ -43,7 +43,11 @@ assert "E  East  clear      0 of 499000 valid cells, needs 119760\n" in draft
 assert "W  West  unknown  only 364500 of 500000 cells valid, needs 375000\n" in draft
 
 periods = run("draft", "formulas", "forecast", "--periods")
-assert periods == "Periods: Rain, where near covers 24%\nW  West  hour 0\nUnknown: E\n"
+assert periods.splitlines() == [
+    "Periods: Rain, where near covers 24%",
+    "W  West  hour 0; unknown at hour 1",
+    "Unknown at hour 1: E",
+]
 
 peaks = run("map", "formulas", "forecast", "peak", "--hour", "0").splitlines()[2:-1]
 assert len(peaks) == SIDE

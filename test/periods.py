@@ -33,24 +33,32 @@ with open("forecast", "w") as file:
 with open("formulas", "w") as file:
     file.write('cold = t <= 0  warn "Frost" where cold covers 50%')
 
-warned, unknown, clear = [], [], []
-for line in draft("--summary")[2:]:
-    code, name, *marks = line.split()
-    periods = []
+
+def runs_of(wanted, marks):
+    runs = []
     for mark, run in itertools.groupby(zip(HOURS, marks), key=lambda column: column[1]):
         hours = [hour for hour, _ in run]
-        if mark == "WARN":
-            periods.append(f"hours {hours[0]} to {hours[-1]}" if hours[1:] else f"hour {hours[0]}")
+        if mark == wanted:
+            runs.append(f"hours {hours[0]} to {hours[-1]}" if hours[1:] else f"hour {hours[0]}")
 
+    return ", ".join(runs)
+
+
+warned, unknown, clear = [], {}, []
+for line in draft("--summary")[2:]:
+    code, name, *marks = line.split()
+    periods, gaps = runs_of("WARN", marks), runs_of("?", marks)
     if periods:
-        warned.append(f"{code:4}  {name}  {', '.join(periods)}")
+        warned.append(f"{code:4}  {name}  {periods}" + (f"; unknown at {gaps}" if gaps else ""))
+    elif gaps:
+        unknown.setdefault(gaps, []).append(code)
     else:
-        (unknown if "?" in marks else clear).append(code)
+        clear.append(code)
 
-assert len(warned) + len(unknown) + len(clear) == len(CODES)
+assert len(warned) + sum(map(len, unknown.values())) + len(clear) == len(CODES)
 assert draft("--periods") == [
     "Periods: Frost, where cold covers 50%",
     *warned,
-    "Unknown: " + ", ".join(unknown),
+    *(f"Unknown at {gaps}: {', '.join(codes)}" for gaps, codes in unknown.items()),
     "All clear: " + ", ".join(clear),
 ]
