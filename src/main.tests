@@ -1050,3 +1050,51 @@ test "--periods names the due hours that are left out, among the other unknown o
     Unknown at hours 2 to 9, hours 15 to 18: C
     """)
 }
+
+test "a gap written as -1.#IND is a mistake, unless it's a declared marker" with scenarios {
+  with_formulas(frost, () => {
+    write_file("g", "cell 5 km\ndistrict A Vale\nmap\nA A\nhour 0\ngrid t\n5 -1.#IND\n")
+    expect_refusal(
+      "draft f g --periods",
+      1,
+      "g:7: '-1.#IND' isn't a number between -9e9 and 9e9, or '?' for a missing one",
+    )
+  })
+}
+
+test "a # inside a word only starts a comment in the formulas" with scenarios {
+  source = """
+    cold = t <= 0# at or below freezing
+    warn "Frost" where cold covers 50%
+    """
+  supplied = """
+    #From the old model
+    cell 5 km
+    missing -1.#IND # its gap
+    district A Area#1 #the vale
+    map
+    A A A A
+    hour 0
+    grid t
+    -1.#IND -1 -1 5\t# one gap
+    """
+  with_formulas(source, () => {
+    write_file("g", supplied)
+    expect_output(
+      "draft f g",
+      """
+        Hour 0: Frost, where cold covers 50%
+          1 2 3 4
+        1 ? # # +
+        # met, warned  + rest of a warned district  o met, not warned
+        : rest of an unknown district  ? missing  . not met  ~ sea
+
+        A  Area#1  qualifies  2 of 3 valid cells, needs 2; 1 missing
+
+        Summary: Frost, where cold covers 50%
+           Hour       0
+        A  Area#1  WARN
+        """,
+    )
+  })
+}
