@@ -121,6 +121,30 @@ test "a marker's exponent and its digits can be very long" {
   expect read_row("0.{nines}", "1.000000{nines[..99]} 1.000001 0.999999") == [none, 1.000001, none]
 }
 
+// A number with any printable characters after it, which make it something other than a number.
+fn odd_word(edit rng: random.Rng) -> Text {
+  var word = Text(["-1.", "7", "0.5"][rng.below(3)])
+  for _ in 0..1 + rng.below(3) { word.push_char(Char(u8(33 + rng.below(94)))) }
+  word + ["", "#", "#IND"][rng.below(3)] + "x"
+}
+
+test "a word is read whole, whatever is in it, and a comment is ignored" (seed: u64) {
+  var rng = random.new(seed)
+  word = odd_word(edit rng)
+  comment = ["", " #", "\t#{word} 1", " ## # 1", "\r#1", "\u{c}# 1"][rng.below(6)]
+  for column in 0..3 {
+    var words: List<Text> = ["-1", "7", "0.5"], values: Grid = [-1, 7, 0.5]
+    words[column] = word
+    values[column] = none
+    row = words.join(" ") + comment
+    expect read_row(word + comment, "#{word}\n{row}") == values
+    expect read_row("NaN", row) fails Mistake {
+      line: 6,
+      message: "'{word}' isn't a number between -9e9 and 9e9, or '?' for a missing one",
+    }
+  }
+}
+
 test "a byte-order mark and Windows line ends are accepted" {
   expect parse("\u{feff}cell 1 km\r\nmap\r\n.\r\nhour 0\r\n").terrain.cell_count() == 1
 }
