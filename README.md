@@ -83,6 +83,9 @@ as text, 3 if the output was lost, and 141 if its reader went away, as after `| 
     0.4 1.5 ?              # whatever is written at sea is ignored
     0.1 0   -9999
 
+Here `#` only starts a comment at a line's start or after white space. Elsewhere it's part of its
+word, so `-1.#IND` is a mistake unless it's a marker, and `missing -9999#gap` doesn't cover -9999.
+
 A grid that some hours have and another lacks is missing in every cell of that hour.
 
 Each hour stands for the whole step that ends at it, so hour 39's rain fell from 36 to 39. Hour 0
@@ -100,8 +103,9 @@ only zero. A value that's out of range is a mistake, unless a marker covers it.
 ## The formulas
 
 A formula is `name = expression`, and can use the grids and the formulas above it. It may run over
-several lines, and `#` starts a comment. Its value at each land cell is a number, a condition (yes,
-no or unknown), or a patch. Below, `x` and `y` are numbers, `c` is a condition and `p` is patches.
+several lines, and `#` starts a comment anywhere. Its value at each land cell is a number, a
+condition (yes, no or unknown), or a patch. Below, `x` and `y` are numbers, `c` is a condition and
+`p` is patches.
 
 | Cell | |
 |-|-|

@@ -48,6 +48,18 @@ type Keyword = cell | missing | district | step | map | grid | hour
 // A line that starts with a keyword, and the rows below it.
 type Section { keyword: Keyword, heading: Line, arguments: List<Str>, rows: List<Line> }
 
+// A `#` inside a word is part of that word, as in -1.#IND.
+fn without_comment(line: Str) -> Str {
+  var from = 0
+  while line[from..].find('#') is some(offset) {
+    at = from + offset
+    if at == 0 or line[at - 1].is_space() { return line[..at] }
+    from = at + 1
+  }
+
+  line
+}
+
 // The word `step` isn't reserved, so a grid's row can begin with it, as a marker or at sea.
 fn is_grid_unfinished(sections: [Section]) -> Bool {
   map = sections.first_where(section => section.keyword is :map) else return false
@@ -57,7 +69,7 @@ fn is_grid_unfinished(sections: [Section]) -> Bool {
 fn split_sections(text: Str) -> List<Section> {
   var sections = List<Section>()
   for index, whole_line in text.trim_prefix("\u{feff}").lines() {
-    line = Line { number: index + 1, text: whole_line.cut('#').0 }
+    line = Line { number: index + 1, text: without_comment(whole_line) }
     word = line.text.words().first() else continue
     if Keyword.from_name(word) is some(keyword)
         and not (keyword is :step and is_grid_unfinished(sections)) {
