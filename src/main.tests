@@ -1098,3 +1098,35 @@ test "a # inside a word only starts a comment in the formulas" with scenarios {
     )
   })
 }
+
+test "a row can begin with a word of the header, as a marker or at sea" with scenarios {
+  map = "A A\n~ A\n~ A\n~ A"
+  rows = "missing 5\nmap 1\ncell missing\ndistrict 2"
+  with_formulas(frost, () => {
+    write_file("g", vale_by_hour("missing missing", map, "t", [(0, rows)]))
+    expect_output(
+      "map f g t",
+      """
+        Hour 0: t
+            1   2
+        1   ? 5.0
+        2   ~ 1.0
+        3   ~   ?
+        4   ~ 2.0
+        ? missing  ~ sea
+        """,
+    )
+  })
+}
+
+test "`hour` and `grid` can't be markers" with scenarios {
+  word = each("hour", "grid")
+  with_formulas(frost, () => {
+    write_file("g", vale_by_hour("missing {word}", "A A", "t", [(0, "5 1")]))
+    expect_refusal(
+      "map f g t",
+      1,
+      "g:3: '{word}' can't be a marker, since no row can begin with it",
+    )
+  })
+}
