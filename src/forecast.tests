@@ -145,6 +145,31 @@ test "a word is read whole, whatever is in it, and a comment is ignored" (seed: 
   }
 }
 
+// Two grids of 2 by 2 cells, which both have the word at one place and 1 at the others.
+fn grids_with(word: Str, at: Size, header: Str, map: Str) -> List<Grid> {
+  words = List.filled_by(4, place => if place == at { word } else { "1" })
+  rows = words.chunks(2).map(row => row.join(" ")).join("\n")
+  forecast = parse("cell 1 km\n{header}\nmap\n{map}\ngrid a\n{rows}\nhour 0\ngrid b\n{rows}")
+  [forecast.fixed["a"], forecast.hours[0].grids["b"]]
+}
+
+test "a marker is missing in every column, or is refused where it's declared" {
+  word = each(Keyword.all.map(keyword => Text(keyword.name)) + ["NaN", "km", "~", ".", "A", "-9"])
+  at = each(0..4)
+  if word is "hour" | "grid" {
+    expect grids_with(word, at, "missing {word}", ". .\n. .") fails Mistake { line: 2, .. }
+    return
+  }
+
+  var values: Grid = [1, 1, 1, 1]
+  values[at] = none
+  expect grids_with(word, at, "missing {word}", ". .\n. .") == [values, values]
+
+  // At sea, it needs no declaring.
+  map = ["~ .\n. .", ". ~\n. .", ". .\n~ .", ". .\n. ~"][at]
+  expect grids_with(word, at, "", map) == [[1, 1, 1], [1, 1, 1]]
+}
+
 test "a byte-order mark and Windows line ends are accepted" {
   expect parse("\u{feff}cell 1 km\r\nmap\r\n.\r\nhour 0\r\n").terrain.cell_count() == 1
 }
