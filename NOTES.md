@@ -15,7 +15,8 @@ None.
 6. An answer depends only on the hours that its formula reaches, and is the same whichever hours are
    printed.
 7. The explanation of a cell shows the same value as the map does.
-8. A value that a marker covers is missing everywhere it's used, and no other value is.
+8. A value that a marker covers is missing in every column and everywhere it's used, and no other
+   value is.
 9. A result that's too large is never shown or used as a number, and never passes without a word on
    standard error.
 10. Formulas that don't reach across hours pay nothing, in time or memory, for those that could.

@@ -100,6 +100,9 @@ covers -999.900024, as single precision prints it, and -999.9009, but not -999.9
 that's that close is missing too, so choose a marker that's far from your data. A marker of 0 covers
 only zero. A value that's out of range is a mistake, unless a marker covers it.
 
+Any other word can be a marker too, even `missing`, except for `hour` and `grid`. Those two always
+start a new part of the file, so they're refused as markers, and can't begin a row even at sea.
+
 ## The formulas
 
 A formula is `name = expression`, and can use the grids and the formulas above it. It may run over

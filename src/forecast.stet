@@ -45,6 +45,9 @@ fn Line.mistake(self, message: Str) -> Mistake { Mistake { line: @number, messag
 
 type Keyword = cell | missing | district | step | map | grid | hour
 
+// A grid's row can begin with any other word, as a marker or at sea.
+fn is_reserved(word: Str) -> Bool { word is "grid" | "hour" }
+
 // A line that starts with a keyword, and the rows below it.
 type Section { keyword: Keyword, heading: Line, arguments: List<Str>, rows: List<Line> }
 
@@ -60,23 +63,25 @@ fn without_comment(line: Str) -> Str {
   line
 }
 
-// The word `step` isn't reserved, so a grid's row can begin with it, as a marker or at sea.
-fn is_grid_unfinished(sections: [Section]) -> Bool {
-  map = sections.first_where(section => section.keyword is :map) else return false
-  sections.last() is some(grid) and grid.keyword is :grid and grid.rows.size < map.rows.size
-}
-
 fn split_sections(text: Str) -> List<Section> {
-  var sections = List<Section>()
+  var sections = List<Section>(), map_height = 0
   for index, whole_line in text.trim_prefix("\u{feff}").lines() {
     line = Line { number: index + 1, text: without_comment(whole_line) }
     word = line.text.words().first() else continue
-    if Keyword.from_name(word) is some(keyword)
-        and not (keyword is :step and is_grid_unfinished(sections)) {
+    is_row_due =
+      sections.last() is some(open) and open.keyword is :grid and open.rows.size < map_height
+    if Keyword.from_name(word) is some(keyword) and (is_reserved(word) or not is_row_due) {
       arguments = copy line.text.words().list()[1..]
+
+      // This can't wait for the header to be read, since a row that began with it would fail first.
+      if keyword is :missing and arguments is [marker] and is_reserved(marker) {
+        fail line.mistake("'{marker}' can't be a marker, since no row can begin with it")
+      }
+
       sections.push(Section { keyword, heading: line, arguments, rows: [] })
     } else if edit sections.last() is some(section) and section.keyword is :map | :grid {
       section.rows.push(line)
+      if section.keyword is :map { map_height = section.rows.size }
     } else {
       fail line.mistake(
         "expected cell, missing, district, step, map, grid or hour, but found '{word}'"
