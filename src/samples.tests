@@ -33,6 +33,10 @@ pub fn Formula.wording(self) -> Text {
   if @text == @name { @name } else { "{@name} = {@text}" }
 }
 
+fn Formula.has_only_fixed_grid(self) -> Bool {
+  grid_names[1..].all(name => name != @name and not @behind.has(name))
+}
+
 // `amount` is a percentage or a count of cells.
 pub data Warning { title: Text, condition: Formula, amount: Int, is_percent: Bool }
 
@@ -53,6 +57,7 @@ pub data Sample {
   source: Text = "",
   formulas: List<Formula> = [],  // The grids come first.
   warnings: List<Warning> = [],
+  fixed_percent: Int = 0,  // the odds that an operand is picked from those of just the fixed grid
 }
 
 pub fn Sample.all_hours(self) -> List<Size> { List<Size>.filled_by(@hours.size, index => index) }
@@ -262,7 +267,10 @@ fn Sample.add_formula(edit self, edit rng: Rng, operation: Operation) {
 
       is_grid = letter == 'G' or (letter == 'N' and rng.below(2) == 0)
       earlier = if is_grid { @formulas[..grid_names.size] } else { @formulas[..] }
-      operand = pick(edit rng, earlier.filter(formula => formula.kind == kind))
+      choices = earlier.filter(formula => formula.kind == kind)
+      fixed = choices.filter(formula => formula.has_only_fixed_grid())
+      is_fixed = not fixed.is_empty() and rng.below(100) < @fixed_percent
+      operand = pick(edit rng, if is_fixed { fixed } else { choices })
       is_spelled_out = rng.below(3) == 0
       text.add(if is_spelled_out { "({operand.text})" } else { operand.name })
       operands.push(if is_spelled_out { operand.spelled_out(name, pieces.size) } else { operand })
@@ -319,6 +327,7 @@ pub fn Recipe.sample(self) -> Sample {
   sample.add_grids(edit rng)
   need = pick(edit rng, [none, some(0), some(50), some(60), some(90), some(100)])
   sample.world.need_valid = need else 75
+  sample.fixed_percent = pick(edit rng, [0, 0, 50, 90])
 
   var operations =
     Operation.all.filter(operation => not (operation.form.has('W') and sample.due.is_empty()))

@@ -1,30 +1,30 @@
 #!/usr/bin/env python3
-# Finds valleys among lakes, and checks that 48 hours cost at most three times as much as one. It
-# counts processor time, which other work on the machine hardly affects.
+# Checks that with a slow piece of fixed grids, 48 hours cost at most three times as much as one, and
+# need little memory. It counts processor time, which other work on the machine hardly affects.
 import os
 import random
-import resource
 import subprocess
 
 SIDE = 250
 HOURS = 48
 
 
-def timed(command, *arguments):
+def usage(command, *arguments):
     words = [os.environ["PROGRAM"], command, "formulas", "forecast", *arguments]
-    before = resource.getrusage(resource.RUSAGE_CHILDREN).ru_utime
-    result = subprocess.run(words, check=True, capture_output=True, text=True)
-    assert result.stderr == "", result.stderr
-    return resource.getrusage(resource.RUSAGE_CHILDREN).ru_utime - before
+    _, status, used = os.wait4(subprocess.Popen(words, stdout=subprocess.DEVNULL).pid, 0)
+    assert status == 0, words
+    return used.ru_utime + used.ru_stime, used.ru_maxrss // 1024
 
 
 def check(source, command, *arguments):
     with open("formulas", "w") as file:
         file.write(source + '\nwarn "Frost" where frost covers 2000 cells')
 
-    one = timed(command, *arguments, "--hour", "0")
-    every = timed(command, *arguments)
-    assert every <= 3 * one, f"{command} takes {every:.1f} s, and {one:.1f} s for one hour: {source}"
+    one, _ = usage(command, *arguments, "--hour", "0")
+    every, megabytes = usage(command, *arguments)
+    what = f"{command} of {source[-80:]!r}"
+    assert every <= 3 * one, f"{what} takes {every:.1f} s, and {one:.1f} s for one hour"
+    return megabytes
 
 
 def rows(word):
@@ -40,4 +40,44 @@ with open("forecast", "w") as file:
         file.write(f"hour {hour}\ngrid t\n" + rows(lambda: str(rng.randrange(-5, 50))))
 
 VALLEY = "elevation < smooth(elevation, 50 km) - 20"
-check(f"valley = {VALLEY}  frost = valley and t <= 0", "draft", "--summary")
+COMMANDS = [("draft", "--summary"), ("map", "frost"), ("explain", "frost", "-r", "125", "-c", "125")]
+
+# The piece in each place where it can stand.
+for source in [
+    f"valley = {VALLEY}  frost = valley and t <= 0",
+    "frost = t - smooth(elevation, 50 km) <= 0",
+    f"frost = {VALLEY}",
+    f"frost = ever({VALLEY}, next 2 hours) and t <= 0",
+    f"valley = {VALLEY}  frost = always(valley and t <= 0, last 2 hours) or valley",
+    "frost = reaches(t, smooth(elevation, 50 km), last 2 hours)",
+]:
+    for command in COMMANDS:
+        check(source, *command)
+
+# A piece that's only slow for being long, with every kind of step that reads just one hour.
+LINKS = [
+    "abs(-X) * 0.5 + 1",
+    "if missing(X) or not X > 9 and elevation > 9 then min(X, 7) else max(X / 2, elevation)",
+    "smooth(X, 1 km) + highest(X, 1 km) - lowest(X, 1 km)",
+    "area(patches(spread(X > 20, 1 km))) / 1000",
+    "district_percent(large(patches(X > 20), 3 cells)) + elevation",
+    "district_percent(containing(patches(X > 20), elevation > 40)) + elevation",
+    "district_mean(X) + district_highest(X) - district_lowest(X) + elevation",
+] * 12
+rng.shuffle(LINKS)
+chain = "x0 = elevation\n"
+chain += "".join(f"x{at + 1} = {link.replace('X', f'x{at}')}\n" for at, link in enumerate(LINKS))
+chain += f"frost = t < x{len(LINKS)}"
+plain = check(f"frost = t <= 0 and {VALLEY}", "draft", "--summary")
+
+# A layer of numbers takes a megabyte, and there are hundreds.
+assert check(chain, "draft", "--summary") <= plain + 30
+for command in COMMANDS[1:]:
+    check(chain, *command)
+
+# Nor is it worth keeping many small pieces, which are no slower to make than to use.
+with open("formulas", "w") as file:
+    terms = " + ".join(f"(t * {at} - elevation * {at})" for at in range(100))
+    file.write(f'frost = {terms} < 0  warn "Frost" where frost covers 2000 cells')
+
+assert usage("draft", "--summary")[1] <= plain + 30
