@@ -24,8 +24,15 @@ fn Layer.as_mask(self) -> [Truth] {
 
 pub data Slot { step: StepId, hour: Size }
 
-// Layers that have been worked out already, for this hour or for others.
-pub type Kept = Map<Slot, Frozen<Layer>>
+// Layers that have been worked out already. A fixed one holds for every hour.
+pub data Kept {
+  by_hour: Map<Slot, Frozen<Layer>> = Map(),
+  fixed: Map<StepId, Frozen<Layer>> = Map(),
+}
+
+fn Kept.get(self, step: StepId, hour: Size) -> read Frozen<Layer>? {
+  @fixed.get(step) else @by_hour.get(Slot { step, hour })
+}
 
 // A step's layer is none unless it was asked for, or a step that's still to come reads it.
 pub type Layers { by_step: List<Frozen<Layer>?>, pub readonly overflows: List<Overflow> = [] }
@@ -71,6 +78,13 @@ pub fn Overflows.add(edit self, found: [Overflow]) {
   }
 }
 
+pub fn Overflows.is_empty(self) -> Bool { @by_step.is_empty() }
+
+// Those of these steps, as they'd be found again at another hour.
+pub fn Overflows.repeated(self, steps: [StepId], hour: Size) -> List<Overflow> {
+  steps.filter_map(step => @by_step.get(step).map(known => Overflow { ..known, hour }))
+}
+
 pub fn Overflows.messages(self) -> List<Text> {
   in_order = @by_step.values().sorted_by(first => (first.hour, first.step))
   in_order.map(first => "hour {first.hour}, {first.place}: {first.wording} is too large")
@@ -82,7 +96,7 @@ fn last_readers(compiled: Formulas, hour: Size, wanted: [StepId], kept: Kept) ->
   var readers = List<StepId?>.filled(compiled.steps.size, none)
   for id in wanted { readers[id] = compiled.steps.size }
   for id, step in reverse compiled.steps {
-    if readers[id] is none or kept.has(Slot { step: id, hour }) { continue }
+    if readers[id] is none or kept.get(id, hour) is not none { continue }
     for input in step.same_hour_inputs() { readers[input] = readers[input] else id }
   }
 
@@ -115,7 +129,7 @@ pub fn evaluate(
   readers = last_readers(compiled, hour.number, wanted, kept)
   for id, step in compiled.steps {
     if readers[id] is none { continue }
-    if kept.get(Slot { step: id, hour: hour.number }) is some(known) {
+    if kept.get(id, hour.number) is some(known) {
       layers.by_step[id] = known
     } else if step.operation is :named(_) {
       layers.by_step[id] = layers.by_step[step.inputs[0]]
@@ -296,7 +310,7 @@ fn Layers.work_out(
     :across(function, window) => {
       selection = supplied.calendar.select(window, hour.number)
       counted = if function.adds_up() { selection.without_splits() } else { selection }
-      layers = counted.taken.map(taken => kept[Slot { step: inputs[0], hour: taken.hour }])
+      layers = counted.taken.map(taken => kept.by_hour[Slot { step: inputs[0], hour: taken.hour }])
       operand = Operand { count, layers, has_gap: counted.lacks_time }
       @across(compiled.steps[id], function, operand, edit too_large)
     }

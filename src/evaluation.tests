@@ -24,7 +24,7 @@ fn values(source: Str, text: Str = strip, hour_index: Size = 0) -> Text {
   supplied = forecast.parse(text)
   compiled = parser.parse(source, supplied)
   id = compiled.names["x"]
-  match evaluate(compiled, supplied, supplied.hours[hour_index], [id], Map()).get(id) {
+  match evaluate(compiled, supplied, supplied.hours[hour_index], [id], Kept {}).get(id) {
     :numbers(grid) => grid.map(value => value.map(number.text) else "?").join(" ")
     :mask(mask) => mask.map(value => value.symbol).join("")
     :patches(found) =>
@@ -62,7 +62,7 @@ fn messages(source: Str, text: Str = strip) -> List<Text> {
   compiled = parser.parse(source, supplied)
   var overflows = Overflows.new()
   for hour in supplied.hours {
-    overflows.add(evaluate(compiled, supplied, hour, [compiled.names["x"]], Map()).overflows)
+    overflows.add(evaluate(compiled, supplied, hour, [compiled.names["x"]], Kept {}).overflows)
   }
 
   overflows.messages()
@@ -193,7 +193,7 @@ test "a long chain of formulas doesn't keep a grid for every step" {
   supplied = forecast.parse(strip)
   chain = List.filled_by(100, index => "t{index + 1} = t{index} * 0.5 + 1").join("\n")
   compiled = parser.parse("t0 = t\n{chain}", supplied)
-  layers = evaluate(compiled, supplied, supplied.hours[0], [compiled.names["t100"]], Map())
+  layers = evaluate(compiled, supplied, supplied.hours[0], [compiled.names["t100"]], Kept {})
   expect layers.by_step.count(layer => layer is not none) == 1
 }
 

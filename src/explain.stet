@@ -2,7 +2,7 @@
 // the maps are drawn from.
 import ./districts
 import ./draft
-import ./evaluation { Layer, Layers, Overflows, Slot }
+import ./evaluation { Kept, Layer, Layers, Overflows, Slot }
 import ./forecast { Forecast, Hour }
 import ./formulas { Formulas, StepId }
 import ./maps
@@ -218,7 +218,7 @@ fn window_account(hourly: Timeline, id: StepId, branch: Branch) -> WindowAccount
   answer = branch.layers.get(id)
   var notes = List<Text>(), matching: Size? = none, has_gap = selection.lacks_time
   for taken in selection.taken {
-    operand = hourly.kept[Slot { step: step.inputs[0], hour: taken.hour }]
+    operand = hourly.kept.by_hour[Slot { step: step.inputs[0], hour: taken.hour }]
     remark = if taken.is_split and function.adds_up() { ", partly outside" } else { "" }
     notes.push("hour {taken.hour}: {value_text(operand.value, branch.cell)}{remark}")
     if is_same_value(operand.value, answer, branch.cell) { matching = matching else taken.hour }
@@ -251,7 +251,7 @@ fn Branch.new(
   edit hourly: Timeline,
   edit overflows: Overflows,
 ) -> Branch {
-  steps = evaluation.needed_steps(hourly.compiled, hour.number, [id], Map())
+  steps = evaluation.needed_steps(hourly.compiled, hour.number, [id], Kept {})
   Branch {
     id,
     cell,
@@ -325,12 +325,11 @@ fn write_hour(
   supplied: Forecast,
   hour: Hour,
   id: StepId,
-  place: Place,
+  cell: Size,
   edit hourly: Timeline,
   edit overflows: Overflows,
 ) -> Text {
-  heading = "Hour {hour.number}, {place}"
-  cell = supplied.terrain.cell_at(place) else return "{heading} is at sea, and has no values.\n"
+  heading = "Hour {hour.number}, {supplied.terrain.places[cell]}"
   hourly.advance_to(hour.number)
   root = Branch.new(id, cell, hour, edit hourly, edit overflows)
   steps = tree(compiled, supplied, root, edit hourly, edit overflows)
@@ -356,8 +355,13 @@ pub fn write(
   place: Place,
   edit overflows: Overflows,
 ) -> Text {
-  var hourly = Timeline.new(compiled, supplied, [id])
+  cell = supplied.terrain.cell_at(place)
+    else return hours
+      .map(hour => "Hour {hour.number}, {place} is at sea, and has no values.\n")
+      .join("\n")
+
+  var hourly = Timeline.new(compiled, supplied, [id], shows_steps: true)
   hours
-    .map(hour => write_hour(compiled, supplied, hour, id, place, edit hourly, edit overflows))
+    .map(hour => write_hour(compiled, supplied, hour, id, cell, edit hourly, edit overflows))
     .join("\n")
 }

@@ -2,7 +2,7 @@
 import random
 import ./districts { Coverage, Verdict }
 import ./draft
-import ./evaluation { Layers, Overflows }
+import ./evaluation { Kept, Layers, Overflows }
 import ./explain
 import ./forecast { Forecast }
 import ./formulas { Formulas, Warning }
@@ -76,7 +76,7 @@ fn Scene.run(self, squares: Squares) -> Outcome {
   supplied = forecast.parse("cell 2 km\ndistrict A Ash\nmap\n{map}\nhour 0\ngrid r\n{grid}")
   compiled = parser.parse(@source(), supplied)
   layers =
-    evaluation.evaluate(compiled, supplied, supplied.hours[0], compiled.names.values(), Map())
+    evaluation.evaluate(compiled, supplied, supplied.hours[0], compiled.names.values(), Kept {})
   Outcome { supplied, compiled, layers }
 }
 

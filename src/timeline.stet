@@ -1,7 +1,8 @@
 // Works out the formulas from hour to hour. A layer that a window reads is worked out when it's
 // first needed, whether or not its hour is printed, and is kept for as long as a later hour could
-// need it.
+// need it. A slow piece that uses only fixed grids is worked out once, at the start.
 import ./evaluation { Kept, Layers, Overflows, Slot }
+import ./fixed { Effort }
 import ./forecast { Forecast, Hour }
 import ./formulas { Formulas, StepId }
 
@@ -20,11 +21,13 @@ fn add_need(edit needs: [Need?], id: StepId, need: Need) {
   needs[id] = Need { owner, hours_back: max(known.hours_back, need.hours_back) }
 }
 
-fn find_needs(compiled: Formulas, wanted: [StepId]) -> List<Need?> {
+// What's behind a slow fixed piece isn't needed at any hour.
+fn find_needs(compiled: Formulas, efforts: [Effort], wanted: [StepId]) -> List<Need?> {
   var needs = List<Need?>.filled(compiled.steps.size, none)
   for id in wanted { needs[id] = Need { owner: none, hours_back: 0 } }
   for id, step in reverse compiled.steps {
     need = needs[id] else continue
+    if efforts[id] is :slow { continue }
     for input in step.same_hour_inputs() { add_need(edit needs, input, need) }
     if step.operation is :across(_, window) {
       (operand, hours_back) = (step.inputs[0], need.hours_back + window.hours_back())
@@ -41,18 +44,47 @@ pub type Timeline {
   needs: List<Need?>,
   pub readonly has_windows: Bool,
   pub readonly kept: Kept,
+  fixed_overflows: Overflows,  // those in the fixed pieces, which belong to no hour yet
 }
-  // Without a window, nothing is carried from one hour to another.
-  claim @has_windows or @kept.is_empty()
+  // Without a window, nothing of one hour's is carried to another.
+  claim @has_windows or @kept.by_hour.is_empty()
 
-pub fn Timeline.new(compiled: Formulas, supplied: Forecast, wanted: [StepId]) -> Timeline {
+// `shows_steps` says that the steps behind the wanted ones will be asked for too.
+pub fn Timeline.new(
+  compiled: Formulas,
+  supplied: Forecast,
+  wanted: [StepId],
+  shows_steps: Bool = false,
+) -> Timeline {
   claim result.has_windows == any step in compiled.steps { step.operation is :across(_, _) }
 
+  // The fixed layers are made without any hour's grids.
+  claim before evaluation.evaluate(_, _, hour, _, given) {
+    hour.grids.is_empty() and given.by_hour.is_empty()
+  }
+
+  efforts = fixed.efforts(compiled, supplied)
+  needs = find_needs(compiled, efforts, wanted)
+  var pieces = List<StepId>()
+  for id, need in needs {
+    if need is not none and efforts[id] is :slow { pieces.push(id) }
+  }
+
+  no_hour = Hour { number: 0, grids: Map() }
+  if shows_steps {
+    pieces = evaluation.needed_steps(compiled, no_hour.number, pieces, Kept {})
+  }
+
+  found = evaluation.evaluate(compiled, supplied, no_hour, pieces, Kept {})
+  var fixed_overflows = Overflows.new()
+  fixed_overflows.add(found.overflows)
+
+  kept = Kept { fixed: Map.of(pieces, id => (id, found.shared(id))) }
   has_windows = compiled.steps.any(step => step.operation is :across(_, _))
-  Timeline { compiled, supplied, needs: find_needs(compiled, wanted), has_windows, kept: Map() }
+  Timeline { compiled, supplied, needs, has_windows, kept, fixed_overflows }
 }
 
-// The names of the grids that the wanted steps depend on, at any hour.
+// The names of the grids that are read for the wanted steps, at any hour.
 pub fn Timeline.needed_grids(self) -> List<Text> {
   var names = List<Text>()
   for id, step in @compiled.steps {
@@ -69,18 +101,30 @@ fn Timeline.awaited(self, hour: Size, wanted: [StepId]) -> List<Slot> {
   var slots = List<Slot>()
   for id in reverse evaluation.needed_steps(@compiled, hour, wanted, @kept) {
     if @needs[id]?.owner == id {
-      if @kept.has(Slot { step: id, hour }) { continue }
+      if @kept.by_hour.has(Slot { step: id, hour }) { continue }
       slots.push(Slot { step: id, hour })
     }
 
     :across(_, window) = @compiled.steps[id].operation else continue
     for taken in @supplied.calendar.select(window, hour).taken {
       operand = Slot { step: @compiled.steps[id].inputs[0], hour: taken.hour }
-      if not @kept.has(operand) { slots.push(operand) }
+      if not @kept.by_hour.has(operand) { slots.push(operand) }
     }
   }
 
   slots
+}
+
+// A fixed piece that's too large is so at each hour that needs it, and at no other.
+fn Timeline.work_out(self, hour: Hour, wanted: [StepId], edit overflows: Overflows) -> Layers {
+  if not @fixed_overflows.is_empty() {
+    steps = evaluation.needed_steps(@compiled, hour.number, wanted, Kept {})
+    overflows.add(@fixed_overflows.repeated(steps, hour.number))
+  }
+
+  layers = evaluation.evaluate(@compiled, @supplied, hour, wanted, @kept)
+  overflows.add(layers.overflows)
+  layers
 }
 
 // The layers of some of the needed steps, at any hour.
@@ -98,25 +142,24 @@ pub fn Timeline.layers_at(
   // Windows can be nested to any depth through names, so this keeps a stack of its own.
   var pending = @awaited(hour.number, wanted)
   while pending.pop() is some(slot) {
-    if @kept.has(slot) { continue }
+    if @kept.by_hour.has(slot) { continue }
     awaited = @awaited(slot.hour, [slot.step])
     if awaited != [slot] {
       pending.append(awaited)  // This one comes up again after the others.
       continue
     }
 
-    found = evaluation.evaluate(@compiled, @supplied, @supplied.hour(slot.hour), [slot.step], @kept)
-    overflows.add(found.overflows)
-    @kept[slot] = found.shared(slot.step)
+    found = @work_out(@supplied.hour(slot.hour), [slot.step], edit overflows)
+    @kept.by_hour[slot] = found.shared(slot.step)
   }
 
-  layers = evaluation.evaluate(@compiled, @supplied, hour, wanted, @kept)
-  overflows.add(layers.overflows)
-  layers
+  @work_out(hour, wanted, edit overflows)
 }
 
 // Drops the layers that can't be reached from this printed hour, or from a later one.
 pub fn Timeline.advance_to(edit self, hour: Size) {
   needs = @needs
-  @kept.retain((slot, _) => needs[slot.step] is some(need) and hour - slot.hour <= need.hours_back)
+  @kept.by_hour.retain(
+    (slot, _) => needs[slot.step] is some(need) and hour - slot.hour <= need.hours_back
+  )
 }

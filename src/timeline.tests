@@ -39,7 +39,7 @@ fn run(source: Str, printed: List<Size> = []) -> Run {
     hourly.advance_to(hour.number)
     layers = hourly.layers_at(hour, [id], edit overflows)
     values.push(maps.symbol(layers.get(id), 0, 0))
-    most_kept = max(most_kept, hourly.kept.size)
+    most_kept = max(most_kept, hourly.kept.by_hour.size + hourly.kept.fixed.size)
   }
 
   Run { values: values.join(" "), messages: overflows.messages(), most_kept }
@@ -88,4 +88,23 @@ test "windows can be nested deeply, and each layer is worked out just once" {
     n => "y{n + 1} = min(peak(y{n}, last 3 hours), trough(-y{n}, last 2 hours) + 99)",
   )
   expect run("y0 = rain\n{chain.join("\n")}\nx = y200").values == "1 2 4 8 ?"
+}
+
+test "of the fixed grids' steps, only a slow piece's answer is kept" {
+  expect run("y = smooth(height * 2, 1 km) + 1  x = y * y + rain").most_kept == 1
+  expect run("y = height  k = 2  x = y * k + rain * k + height").most_kept == 0
+  expect run("unused = smooth(height, 1 km)  x = rain").most_kept == 0
+}
+
+test "a window over a fixed piece still lacks the time that the file lacks" {
+  expect run("x = smooth(total(height * 2 + 1, last 6 hours), 1 km)").values == "? 30 30 30 ?"
+}
+
+test "a fixed piece that's too large is reported at the earliest hour that needs it" {
+  big = "big = smooth(height * 5000000000, 1 km) + 1"
+  message = "row 1, column 1: height * 5000000000 is too large"
+  expect run("{big}  x = big + rain", [6, 9]).messages == ["hour 6, {message}"]
+  expect run("{big}  x = peak(big, next 3 hours)").messages == ["hour 3, {message}"]
+  expect run("{big}  x = big + earlier(big * 2, 6 hours)", [9]).messages == ["hour 3, {message}"]
+  expect run("{big}  x = earlier(big, 6 hours)", [0, 3]).messages.is_empty()
 }
