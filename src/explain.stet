@@ -19,6 +19,10 @@ const largest_drawn_reach = 7
 // How a step got its value. `source` is the cell at which its inputs are worth following.
 data Account { notes: List<Text>, source: Size }
 
+// The accounts of fixed steps, by step and cell. Some take a pass over the whole map, and they're
+// the same at every hour.
+type FixedAccounts = Map<(StepId, Size), Account>
+
 type Explainer { compiled: read Formulas, land: read Terrain, layers: read Layers }
 
 fn value_text(layer: Layer, cell: Size) -> Text {
@@ -266,6 +270,7 @@ fn tree(
   supplied: Forecast,
   root: Branch,
   edit hourly: Timeline,
+  edit accounts: FixedAccounts,
   edit overflows: Overflows,
 ) -> Text {
   land = supplied.terrain
@@ -293,7 +298,8 @@ fn tree(
 
     shown.add((id, branch.cell, branch.hour))
     text.add("\n")
-    account = explainer.account(id, branch.cell)
+    account: Account = accounts.get((id, branch.cell)) else explainer.account(id, branch.cell)
+    if hourly.kept.fixed.has(id) { accounts[(id, branch.cell)] = account }
     window = window_account(hourly, id, branch)
     for note in window?.notes else account.notes { text.add("{indent}  | {note}\n") }
 
@@ -327,12 +333,13 @@ fn write_hour(
   id: StepId,
   cell: Size,
   edit hourly: Timeline,
+  edit accounts: FixedAccounts,
   edit overflows: Overflows,
 ) -> Text {
   heading = "Hour {hour.number}, {supplied.terrain.places[cell]}"
   hourly.advance_to(hour.number)
   root = Branch.new(id, cell, hour, edit hourly, edit overflows)
-  steps = tree(compiled, supplied, root, edit hourly, edit overflows)
+  steps = tree(compiled, supplied, root, edit hourly, edit accounts, edit overflows)
   explainer = Explainer { compiled, land: supplied.terrain, layers: root.layers.value }
   district = explainer.district_of(cell) else return "{heading}, in no district\n{steps}"
 
@@ -360,8 +367,19 @@ pub fn write(
       .map(hour => "Hour {hour.number}, {place} is at sea, and has no values.\n")
       .join("\n")
 
-  var hourly = Timeline.new(compiled, supplied, [id], shows_steps: true)
+  var hourly = Timeline.new(compiled, supplied, [id], shows_steps: true), accounts = FixedAccounts()
   hours
-    .map(hour => write_hour(compiled, supplied, hour, id, cell, edit hourly, edit overflows))
+    .map(
+      hour => write_hour(
+        compiled,
+        supplied,
+        hour,
+        id,
+        cell,
+        edit hourly,
+        edit accounts,
+        edit overflows,
+      )
+    )
     .join("\n")
 }

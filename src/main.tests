@@ -1130,3 +1130,17 @@ test "`hour` and `grid` can't be markers" with scenarios {
     )
   })
 }
+
+test "an hour's explanation is the same among the others as alone" (recipe: Recipe, chosen: u8)
+    with scenarios {
+  sample = recipe.sample()
+  if sample.world.land.is_empty() { return }
+  (row, column) = sample.world.land[Int(chosen) % sample.world.land.size].place
+  with_sample(sample, () => {
+    for formula in sample.formulas.last_items(6) {
+      command = "explain f g {formula.name} -r {row + 1} -c {column + 1}"
+      alone = sample.hours.map(hour => run_command("{command} --hour {hour}").stdout)
+      expect run_command(command).stdout == alone.join("\n")
+    }
+  })
+}

@@ -39,17 +39,17 @@ with open("forecast", "w") as file:
     for hour in range(HOURS):
         file.write(f"hour {hour}\ngrid t\n" + rows(lambda: str(rng.randrange(-5, 50))))
 
-VALLEY = "elevation < smooth(elevation, 50 km) - 20"
+VALLEY = "elevation < smooth(elevation, 30 km) - 20"
 COMMANDS = [("draft", "--summary"), ("map", "frost"), ("explain", "frost", "-r", "125", "-c", "125")]
 
 # The piece in each place where it can stand.
 for source in [
     f"valley = {VALLEY}  frost = valley and t <= 0",
-    "frost = t - smooth(elevation, 50 km) <= 0",
+    "frost = t - smooth(elevation, 30 km) <= 0",
     f"frost = {VALLEY}",
     f"frost = ever({VALLEY}, next 2 hours) and t <= 0",
     f"valley = {VALLEY}  frost = always(valley and t <= 0, last 2 hours) or valley",
-    "frost = reaches(t, smooth(elevation, 50 km), last 2 hours)",
+    "frost = reaches(t, smooth(elevation, 30 km), last 2 hours)",
 ]:
     for command in COMMANDS:
         check(source, *command)
@@ -58,11 +58,11 @@ for source in [
 LINKS = [
     "abs(-X) * 0.5 + 1",
     "if missing(X) or not X > 9 and elevation > 9 then min(X, 7) else max(X / 2, elevation)",
-    "smooth(X, 1 km) + highest(X, 1 km) - lowest(X, 1 km)",
+    "smooth(highest(lowest(X, 1 km), 1 km), 1 km)",
     "area(patches(spread(X > 20, 1 km))) / 1000",
     "district_percent(large(patches(X > 20), 3 cells)) + elevation",
     "district_percent(containing(patches(X > 20), elevation > 40)) + elevation",
-    "district_mean(X) + district_highest(X) - district_lowest(X) + elevation",
+    "district_mean(district_highest(district_lowest(X))) + elevation",
 ] * 12
 rng.shuffle(LINKS)
 chain = "x0 = elevation\n"
