@@ -6,6 +6,7 @@ import system
 import ./draft
 import ./evaluation { Overflows }
 import ./explain
+import ./fixed
 import ./forecast { Forecast, Hour }
 import ./formulas { Formulas, StepId }
 import ./maps
@@ -126,12 +127,16 @@ fn Inputs.write_draft(self, options: DraftOptions, edit overflows: Overflows) ->
 
 fn Inputs.draw_maps(self, names: [Text], options: MapOptions, edit overflows: Overflows) -> Text {
   ids = names.map(name => @step_named(name))
+  efforts = fixed.efforts(@compiled, @supplied)
+  var fixed_maps = Map<StepId, Text>()
   var drawn = List<Text>(), hourly = Timeline.new(@compiled, @supplied, ids)
   for hour in @chosen_hours(options.hour) {
     hourly.advance_to(hour.number)
     layers = hourly.layers_at(hour, ids, edit overflows)
     for id in ids {
-      map = maps.of_layer(@supplied.terrain, layers.get(id), options.places)
+      map: Text =
+        fixed_maps.get(id) else maps.of_layer(@supplied.terrain, layers.get(id), options.places)
+      if efforts[id] is not :hourly { fixed_maps[id] = map }
       drawn.push("Hour {hour.number}: {@compiled.wording(id)}\n{map}")
     }
   }
