@@ -1,7 +1,10 @@
 # Notes
 
 ## Open questions about the spec
-None.
+1. **Does a function of time over fixed grids count as a piece that "uses only fixed grids"?** It's
+   taken not to. `total(elevation, last 6 hours)` is missing where the file lacks some of that time,
+   so it differs from hour to hour. Its operand is worked out once, but it and whatever is built on
+   it are worked out for each hour.
 
 ## Rules that must always hold
 1. A missing hour or cell is never treated as zero, or as "no".
@@ -23,17 +26,21 @@ None.
 11. Every WARN in the summary lies in exactly one period of its district, and every period begins and
     ends at one.
 12. `--periods` names every hour at which a district is unknown, and calls no other hour unknown.
+13. A slow piece of a formula that uses only fixed grids takes its time once, however many hours
+    there are.
 
 ## Other rules that a user would notice
 - Values at sea are dropped, so rain offshore isn't beside a coastal valley, and there are no marine
   districts.
 - Nothing is printed until every hour has been worked out, so a failure never leaves half a draft.
-- Only the formulas and the hours that a command needs are worked out, so only those are reported as
-  too large. `explain` works out the whole map, so its line may name another cell. A window needs
-  its operand at every hour that it takes, even one that's partly outside or can't change the answer.
+- Only the formulas and the hours that a command needs are reported as too large, so a piece of
+  fixed grids is reported at the earliest hour that needs it. `explain` works out the whole map, so
+  its line may name another cell. A window needs its operand at every hour that it takes, even one
+  that's partly outside or can't change the answer.
 - The lines about results that are too large come before the output, by hour and then in the order
   of working out. A piece that's written twice gets two lines, and a formula that's used twice, one.
-- A line ends with LF or CR LF. A CR alone doesn't end one, or a comment.
+- A line ends with LF or CR LF. A CR alone doesn't end one, or a comment. White space, as before a
+  forecast's comment, is a space, a tab, a CR or a form feed.
 - A number in the forecast can have an exponent, as in 1e-3, but one in the formulas can't. An
   exponent that's beyond 2^56 either way is read as that limit.
 - Hours are whole numbers from 0. They can be in any order in the file, and are printed in rising

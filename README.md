@@ -204,15 +204,44 @@ or not, and that hour's first such cell in reading order:
 
     warnmap: hour 0, row 1, column 2: snow / liquid is too large
 
+## Time and memory
+
 The example's formulas take about half a second an hour on a million cells, on four cores. The time
 grows with a distance and with the number of lakes and inlets in reach. On that many cells, one
 spread of 200 cells takes 4 seconds with no lakes, and 80 among 2,000 small ones. `explain` keeps
 every step in memory, at about 16 MB for a million numbers, while `draft` and `map` keep only those
 that they still need.
 
-A window's operand is worked out once for each hour, and is kept while a later hour can reach it. On
-300 by 300 cells for 48 hours, `ever(reaches(smooth(rain, 10 km), 25, last 24 hours), next 24 hours)`
-takes under 2 seconds and about 100 MB, and so it does with windows of a billion hours.
+A piece of a formula that uses only fixed grids, named or not, is worked out once, and its answer is
+kept for the whole run. So finding valleys over 50 km among those lakes takes about 4 seconds, for
+one hour or for 48. A single step of arithmetic isn't worth keeping, and is done afresh. A function
+of time is worked out for each hour even over a fixed grid, as is whatever is built on it, so write
+`ever(spread(valley, d), W)` and not `spread(ever(valley, W), d)`.
+
+`draft` and `map` work a window's operand out once for each hour, and keep it while a later hour can
+reach it. But the window reads every hour that it takes, so its time grows with its length. On 300
+by 300 cells for 48 hours, `ever(reaches(smooth(rain, 10 km), 25, last 24 hours), next 24 hours)`
+takes under 2 seconds and about 100 MB. On a million cells for 240 hours, a `total` or a `reaches`
+over `last 120 hours` takes about a minute and a half.
+
+`explain` works the operand out again, over the whole map, for each function of time that it follows
+at each printed hour. With 11 `earlier` terms of smoothed rain, on a million cells for 48 hours, that
+takes over two minutes, which is up to nine times as long as `map`. Choosing an `--hour` avoids most
+of it.
+
+## Limits
+
+- `smooth`, `lowest` and `highest` leave gaps out, so they can clear a district that a gap's real
+  value would have warned. `smooth` has no safe form.
+- The map's edge counts as dry, so a rain band that's just arriving may not be `large`.
+- A count of cells that a district can't reach leaves it clear, and a distance below one cell
+  reaches only the cell itself. Neither gets a remark.
+- A constant in a formula is rounded to nine places without a word, so 0.0000000004 is 0.
+- A forecast that's cut off between hours, or inside its last value, is read as whole. So -9999 can
+  become -99.
+- `--periods` doesn't say which hours `All clear` covers, and leaves out "which could tip it".
+- A window that runs off the file's ends usually leaves a dry district unknown at the first or last
+  hours, so `--periods` lists it with those hours, and not as all clear.
 
 ## What's proved and what's tested
 
@@ -269,9 +298,10 @@ are given once, under "Only tested" below.
   and never give an answer that the missing values could contradict. Gathering those values, with a
   missing one for a split step or for time that's lacking, is only tested.
 - **Hours.** Once the forecast has been read, the values at other hours can only affect an hour's
-  answers through the grids that are kept for functions of time. If the formulas have no such
-  function, none is kept. That the right ones are kept and read, whichever hours are printed, is
-  only tested.
+  answers through the grids that are kept. If the formulas have no function of time, no hour's are
+  kept. The pieces that are kept for the whole run are worked out without any hour's grids. That the
+  right ones are kept and read, whichever hours are printed, is only tested, and so is choosing the
+  pieces that are the same at every hour.
 
 Only tested:
 - Dividing by a negative number, and which way a number that lies halfway is rounded.
@@ -288,12 +318,17 @@ Only tested:
 - On generated forecasts, that turning the map turns the answers, and that filling in missing cells
   never changes a known spread, patch test or area in a formula of several steps, or warns a
   district that such a formula had cleared.
+- That the list of periods names just the hours at which a district is warned or unknown, by reading
+  it back, for generated steps, absent hours and verdicts.
+- That a word with `#` in it is read whole, and that a marker is missing in every column, even if
+  it's one of the file's own words.
 - What a marker covers, against the rule in whole numbers, for generated markers from about 1e-500
   to 1e500 and values on both sides of their limits.
 - By examples: how operators bind, mistakes in the files, the other notes in an explanation and the
   cell that it follows, and the spacing of the output. One test shares a map among several cores,
   one script runs each command on a million cells, and another runs nested windows over 48 hours.
-  A third checks the periods of 192 districts against their summary.
+  A third checks the periods of 192 districts against their summary, and a fourth the time and the
+  memory that pieces of fixed grids take.
 
 Checked on every call, where a bug would stop the run: that an operation's grids are of the right
 kind, that those of a neighborhood, patch or district operation have a value for each land cell, and
