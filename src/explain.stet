@@ -362,24 +362,15 @@ pub fn write(
   place: Place,
   edit overflows: Overflows,
 ) -> Text {
-  cell = supplied.terrain.cell_at(place)
-    else return hours
-      .map(hour => "Hour {hour.number}, {place} is at sea, and has no values.\n")
-      .join("\n")
+  cell = supplied.terrain.cell_at(place) else {
+    at_sea = hours.map(hour => "Hour {hour.number}, {place} is at sea, and has no values.\n")
+    return at_sea.join("\n")
+  }
 
   var hourly = Timeline.new(compiled, supplied, [id], shows_steps: true), accounts = FixedAccounts()
-  hours
-    .map(
-      hour => write_hour(
-        compiled,
-        supplied,
-        hour,
-        id,
-        cell,
-        edit hourly,
-        edit accounts,
-        edit overflows,
-      )
-    )
-    .join("\n")
+  texts = hours.map(hour => {
+    write_hour(compiled, supplied, hour, id, cell, edit hourly, edit accounts, edit overflows)
+  })
+
+  texts.join("\n")
 }
