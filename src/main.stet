@@ -192,7 +192,7 @@ fn run(command: Command) {
   }
 }
 
-fn main() -> u8 {
+pub fn main() -> u8 {
   command = cli.read<Command>("warnmap") catch e { return cli.report(e) }
   run(command) catch stop {
     return io.report(stop.problem.exit_code, "warnmap: {system.unquoted_line(stop.message)}")

@@ -1,8 +1,11 @@
 // These tests run the real main on a simulated machine.
 import random
-import server/scenarios { CommandResult, run_command, start_command, write_file }
+import server/scenarios { run_command, start_command, write_file }
+import ./commands/helpers {
+  expect_output, expect_refusal, fixed_grid, forecast_text, grid, with_files,
+}
 import ./plain_output
-import ./samples { Recipe, Sample }
+import ./samples { Recipe }
 
 const bay = """
   cell 2 km
@@ -21,22 +24,10 @@ const bay = """
   1 1 ~ -1
   """
 
-fn with_formulas(source: Str, scene: fn()) {
-  scenarios.run(main, autostart: false, files: [("f", source), ("bay", bay)], scene)
-}
-
-fn expect_output(arguments: Str, lines: Str) {
-  expect run_command(arguments) == CommandResult { stdout: "{lines}\n" }
-}
-
-fn expect_refusal(arguments: Str, exit_code: u8, message: Str) {
-  expect run_command(arguments) == CommandResult { exit_code, stderr: "warnmap: {message}\n" }
-}
-
 test "map draws each hour" with scenarios {
-  with_formulas("cold = t < 0", () => {
+  with_files("cold = t < 0", bay, () => {
     expect_output(
-      "map f bay cold",
+      "map f g cold",
       """
         Hour 0: cold = t < 0
           1 2 3 4
@@ -52,7 +43,7 @@ test "map draws each hour" with scenarios {
         """,
     )
     expect_output(
-      "map f bay t --hour 0",
+      "map f g t --hour 0",
       """
         Hour 0: t
              1    2    3    4
@@ -61,14 +52,14 @@ test "map draws each hour" with scenarios {
         ? missing  ~ sea
         """,
     )
-    expect run_command("map f bay t --places 2").stdout.contains("-1.26")
+    expect run_command("map f g t --places 2").stdout.contains("-1.26")
   })
 }
 
 test "draft gives each hour's map and verdicts, and a summary" with scenarios {
-  with_formulas(`cold = t < 0  warn "Frost" where cold covers 50%`, () => {
+  with_files(`cold = t < 0  warn "Frost" where cold covers 50%`, bay, () => {
     expect_output(
-      "draft f bay",
+      "draft f g",
       """
         Hour 0: Frost, where cold covers 50%
           1 2 3 4
@@ -108,8 +99,8 @@ test "draft says when missing cells could tip a verdict" with scenarios {
     warn "Two" where cold covers 2 cells
     warn "One" where cold covers 1 cell
     """
-  with_formulas(source, () => {
-    printed = run_command("draft f bay --hour 0").stdout
+  with_files(source, bay, () => {
+    printed = run_command("draft f g --hour 0").stdout
     expect printed.lines().filter(line => line.starts_with("N") and line.contains("valid")) == [
       "N  North  qualifies  1 of 2 valid cells, needs 1; 1 missing, which could tip it",
       "N  North  unknown  1 of 2 valid cells, needs 2; 1 missing, which could tip it",
@@ -120,10 +111,9 @@ test "draft says when missing cells could tip a verdict" with scenarios {
 }
 
 test "an hour that lacks a grid is unknown, and the draft says why" with scenarios {
-  with_formulas(`cold = t < 0  warn "Frost" where cold covers 1 cell`, () => {
-    write_file("late", "{bay}\nhour 9")
+  with_files(`cold = t < 0  warn "Frost" where cold covers 1 cell`, "{bay}\nhour 9", () => {
     expect_output(
-      "draft f late --summary --hour 9 --hour 0",
+      "draft f g --summary --hour 9 --hour 0",
       """
         Hour 9 has no grid t, so it's missing in every cell.
 
@@ -137,9 +127,9 @@ test "an hour that lacks a grid is unknown, and the draft says why" with scenari
 }
 
 test "explain shows a cell's calculation, and its district's verdict" with scenarios {
-  with_formulas(`cold = t < 0  warn "Frost" where cold covers 50%`, () => {
+  with_files(`cold = t < 0  warn "Frost" where cold covers 50%`, bay, () => {
     expect_output(
-      "explain f bay cold --row 2 --column 2 --hour 0",
+      "explain f g cold --row 2 --column 2 --hour 0",
       """
         Hour 0, row 2, column 2, in district S
         cold = t < 0  ->  yes
@@ -148,19 +138,19 @@ test "explain shows a cell's calculation, and its district's verdict" with scena
         """,
     )
     expect_output(
-      "explain f bay t -r 1 -c 3 --hour 6",
+      "explain f g t -r 1 -c 3 --hour 6",
       "Hour 6, row 1, column 3 is at sea, and has no values.",
     )
-    expect run_command("explain f bay t -r 0 -c 1").exit_code == 2
-    expect_refusal("explain f bay t -r 3 -c 1", 2, "the map has rows 1 to 2 and columns 1 to 4")
-    expect_refusal("explain f bay t -r 1 -c 5", 2, "the map has rows 1 to 2 and columns 1 to 4")
+    expect run_command("explain f g t -r 0 -c 1").exit_code == 2
+    expect_refusal("explain f g t -r 3 -c 1", 2, "the map has rows 1 to 2 and columns 1 to 4")
+    expect_refusal("explain f g t -r 1 -c 5", 2, "the map has rows 1 to 2 and columns 1 to 4")
   })
 }
 
 test "districts draws the districts" with scenarios {
-  with_formulas("", () => {
+  with_files("", bay, () => {
     expect_output(
-      "districts bay",
+      "districts g",
       """
           1 2 3 4
         1 N N ~ N
@@ -175,16 +165,16 @@ test "districts draws the districts" with scenarios {
 }
 
 test "each kind of mistake has its message and exit code, and prints nothing else" with scenarios {
-  with_formulas("big = 1 / (t - 1.000000001) * 100", () => {
+  with_files("big = 1 / (t - 1.000000001) * 100", bay, () => {
     expect_refusal("map f nowhere t", 2, "nowhere: no such file or folder")
-    expect_refusal("map f bay wet", 2, "'wet' isn't one of the names: t, big")
-    expect_refusal("map f bay t --hour 3", 2, "hour 3 isn't one of the hours: 0, 6")
+    expect_refusal("map f g wet", 2, "'wet' isn't one of the names: t, big")
+    expect_refusal("map f g t --hour 3", 2, "hour 3 isn't one of the hours: 0, 6")
     expect_refusal(
-      "draft f bay",
+      "draft f g",
       1,
       `the formulas have no line such as: warn "Frost" where cold covers 30%`,
     )
-    expect_refusal("map bay bay t", 1, "bay:1:6: expected '='")
+    expect_refusal("map g g t", 1, "g:1:6: expected '='")
     expect_refusal(
       "map f f t",
       1,
@@ -192,13 +182,13 @@ test "each kind of mistake has its message and exit code, and prints nothing els
     )
 
     write_file("huge", "x = t * 10000000000")
-    expect_refusal("map huge bay x", 1, "huge:1:9: expected a number between -9e9 and 9e9")
+    expect_refusal("map huge g x", 1, "huge:1:9: expected a number between -9e9 and 9e9")
   })
 }
 
 test "a reader that goes away ends the tool with 141" with scenarios {
-  with_formulas("", () => {
-    process = start_command("map f bay t")
+  with_files("", bay, () => {
+    process = start_command("map f g t")
     process.close_output()
     expect process.wait_for_exit(1m) == 141
   })
@@ -208,11 +198,9 @@ const example_formulas: [u8] = embed "../examples/ice.formulas"
 const example_forecast: [u8] = embed "../examples/fjord.forecast"
 
 test "the example gives the summary and the periods that README.md shows" with scenarios {
-  with_formulas("", () => {
-    write_file("ice", example_formulas)
-    write_file("fjord", example_forecast)
+  with_files(example_formulas, example_forecast, () => {
     expect_output(
-      "draft ice fjord --summary",
+      "draft f g --summary",
       """
         Summary: Freezing rain, where ice covers 15%
            Hour         0     3     6
@@ -225,7 +213,7 @@ test "the example gives the summary and the periods that README.md shows" with s
         """,
     )
     expect_output(
-      "draft ice fjord --periods",
+      "draft f g --periods",
       """
         Periods: Freezing rain, where ice covers 15%
         V  Long Valley  hours 3 to 6
@@ -237,29 +225,12 @@ test "the example gives the summary and the periods that README.md shows" with s
 }
 
 test "a district whose valleys have no data isn't cleared by its hills" with scenarios {
-  with_formulas(`ice = height < 100 and rain > 0  warn "Ice" where ice covers 25%`, () => {
-    write_file(
-      "vale",
-      """
-        cell 1 km
-        district V Vale
-        map
-        V V V V
-        grid height
-        500 50 500 500
-        hour 0
-        grid rain
-        5 5 5 5
-        hour 3
-        grid rain
-        ? ? ? ?
-        hour 6
-        grid rain
-        ? 0 ? ?
-        """,
-    )
+  rain = grid("rain", [(0, "5 5 5 5"), (3, "? ? ? ?"), (6, "? 0 ? ?")])
+  height = fixed_grid("height", "500 50 500 500")
+  supplied = forecast_text(["district V Vale"], "V V V V", [height, rain])
+  with_files(`ice = height < 100 and rain > 0  warn "Ice" where ice covers 25%`, supplied, () => {
     expect_output(
-      "draft f vale --summary",
+      "draft f g --summary",
       """
         Summary: Ice, where ice covers 25%
            Hour     0  3  6
@@ -271,15 +242,9 @@ test "a district whose valleys have no data isn't cleared by its hills" with sce
 
 const wet = `wet = rain >= 2  warn "Rain" where wet covers 50%`
 
-// A forecast for one district of four cells in a row.
-fn vale(hours: Str, markers: [Str] = []) -> Text {
-  header = markers.map(marker => "missing {marker}\n").join("")
-  "cell 5 km\n{header}district A Vale\nmap\nA A A A\n{hours}"
-}
-
 test "a district whose gaps were written in single precision isn't cleared" with scenarios {
-  with_formulas(wet, () => {
-    write_file("g", vale("hour 0\ngrid rain\n-999.900024 -999.900024 -999.900024 3", ["-999.9"]))
+  rain = grid("rain", [(0, "-999.900024 -999.900024 -999.900024 3")])
+  with_files(wet, forecast_text(["missing -999.9", "district A Vale"], "A A A A", [rain]), () => {
     expect_output(
       "draft f g",
       """
@@ -301,12 +266,12 @@ test "a district whose gaps were written in single precision isn't cleared" with
 
 test "each marker covers its own values, and any other that's out of range is refused"
     with scenarios {
-  with_formulas(wet, () => {
-    markers = ["9.96921e36", "1e20"]
-    write_file("g", vale("hour 0\ngrid rain\n9.969209968386869e36 1.00000002e+20 0 2.5", markers))
+  header = ["missing 9.96921e36", "missing 1e20", "district A Vale"]
+  covered = grid("rain", [(0, "9.969209968386869e36 1.00000002e+20 0 2.5")])
+  with_files(wet, forecast_text(header, "A A A A", [covered]), () => {
     expect run_command("map f g rain").stdout.contains("\n1   ?   ? 0.0 2.5\n")
 
-    write_file("g", vale("hour 0\ngrid rain\n1.00001e20 1 0 2.5", markers))
+    write_file("g", forecast_text(header, "A A A A", [grid("rain", [(0, "1.00001e20 1 0 2.5")])]))
     expect_refusal(
       "map f g rain",
       1,
@@ -316,17 +281,19 @@ test "each marker covers its own values, and any other that's out of range is re
 }
 
 const drifting = `fluffy = ratio >= 12  warn "Drifting snow" where fluffy covers 50%`
-const trace_of_liquid = "hour 0\ngrid snow\n5 120 60 9\ngrid liquid\n1 0.00000001 4 1"
+
+const trace_of_liquid = forecast_text(["district A Vale"], "A A A A", [
+  grid("snow", [(0, "5 120 60 9")]),
+  grid("liquid", [(0, "1 0.00000001 4 1")]),
+])
+
 const too_large = "warnmap: hour 0, row 1, column 2: snow / liquid is too large\n"
 
-fn expect_too_large(arguments: Str, lines: Str) {
-  expect run_command(arguments) == CommandResult { stdout: "{lines}\n", stderr: too_large }
-}
-
 test "a guarded division that's too large at one cell doesn't lose the draft" with scenarios {
-  with_formulas("ratio = if liquid > 0.1 then snow / liquid else 0  {drifting}", () => {
-    write_file("g", vale("hour 0\ngrid snow\n0 120 60 12\ngrid liquid\n0 0.00000001 4 1"))
-    expect_too_large(
+  grids = [grid("snow", [(0, "0 120 60 12")]), grid("liquid", [(0, "0 0.00000001 4 1")])]
+  supplied = forecast_text(["district A Vale"], "A A A A", grids)
+  with_files("ratio = if liquid > 0.1 then snow / liquid else 0  {drifting}", supplied, () => {
+    expect_output(
       "draft f g",
       """
         Hour 0: Drifting snow, where fluffy covers 50%
@@ -341,8 +308,9 @@ test "a guarded division that's too large at one cell doesn't lose the draft" wi
            Hour     0
         A  Vale  WARN
         """,
+      stderr: too_large,
     )
-    expect_too_large(
+    expect_output(
       "explain f g ratio --row 1 --column 2",
       """
         Hour 0, row 1, column 2, in district A
@@ -354,14 +322,14 @@ test "a guarded division that's too large at one cell doesn't lose the draft" wi
             snow  ->  120
             liquid  ->  0.00000001
         """,
+      stderr: too_large,
     )
   })
 }
 
 test "a result that's too large is missing, so it can't clear a district" with scenarios {
-  with_formulas("ratio = snow / liquid  {drifting}", () => {
-    write_file("g", vale(trace_of_liquid))
-    expect_too_large(
+  with_files("ratio = snow / liquid  {drifting}", trace_of_liquid, () => {
+    expect_output(
       "map f g ratio",
       """
         Hour 0: ratio = snow / liquid
@@ -369,8 +337,9 @@ test "a result that's too large is missing, so it can't clear a district" with s
         1  5.0    ? 15.0  9.0
         ? missing  ~ sea
         """,
+      stderr: too_large,
     )
-    expect_too_large(
+    expect_output(
       "draft f g",
       """
         Hour 0: Drifting snow, where fluffy covers 50%
@@ -385,13 +354,13 @@ test "a result that's too large is missing, so it can't clear a district" with s
            Hour  0
         A  Vale  ?
         """,
+      stderr: too_large,
     )
   })
 }
 
 test "a result that's too large is reported even if the reader goes away" with scenarios {
-  with_formulas("ratio = snow / liquid", () => {
-    write_file("g", vale(trace_of_liquid))
+  with_files("ratio = snow / liquid", trace_of_liquid, () => {
     process = start_command("map f g ratio")
     process.close_output()
     expect process.wait_for_exit(1m) == 141
@@ -409,16 +378,14 @@ fn damaged(input: [u8], position: u16, new_byte: u8?) -> List<u8> {
 
 test "a damaged file gives a draft or one message" (position: u16, new_byte: u8?, is_forecast: Bool)
     with scenarios {
-  with_formulas("", () => {
-    write_file("ice", example_formulas)
-    write_file("fjord", example_forecast)
+  with_files(example_formulas, example_forecast, () => {
     if is_forecast {
-      write_file("fjord", damaged(example_forecast, position, new_byte))
+      write_file("g", damaged(example_forecast, position, new_byte))
     } else {
-      write_file("ice", damaged(example_formulas, position, new_byte))
+      write_file("f", damaged(example_formulas, position, new_byte))
     }
 
-    outcome = run_command("draft ice fjord --summary")
+    outcome = run_command("draft f g --summary")
     if outcome.exit_code == 0 {
       expect outcome.stdout.contains("Summary: ") and outcome.stderr.is_empty()
     } else {
@@ -427,15 +394,6 @@ test "a damaged file gives a draft or one message" (position: u16, new_byte: u8?
       expect outcome.stdout.is_empty() and outcome.stderr.lines().size == 1
     }
   })
-}
-
-fn with_sample(sample: Sample, scene: fn()) {
-  scenarios.run(
-    main,
-    autostart: false,
-    files: [("f", sample.source), ("g", sample.forecast)],
-    scene,
-  )
 }
 
 fn expect_lines(arguments: Str, expected: [Text], complaints: Str) {
@@ -449,7 +407,7 @@ test "every formula's map matches the plain model, in every hour" (recipe: Recip
   sample = recipe.sample()
   names = sample.formulas.map(formula => formula.name).join(" ")
   complaints = plain_output.complaints(sample, sample.formulas, sample.all_hours())
-  with_sample(sample, () => {
+  with_files(sample.source, sample.forecast, () => {
     expect_lines(
       "map f g {names} --places 9",
       plain_output.maps(sample, sample.formulas, sample.all_hours()),
@@ -461,7 +419,7 @@ test "every formula's map matches the plain model, in every hour" (recipe: Recip
 test "a map is the same whichever hours and formulas are printed" (recipe: Recipe) with scenarios {
   sample = recipe.sample()
   var rng = random.new(~recipe.seed)
-  with_sample(sample, () => {
+  with_files(sample.source, sample.forecast, () => {
     for wanted in sample.formulas.chunks(8) {
       hour_indexes = sample.all_hours().filter(_ => rng.below(2) == 0)
       if hour_indexes.is_empty() { continue }
@@ -481,7 +439,7 @@ test "a draft matches the plain model, for all hours or for each alone" (recipe:
   sample = recipe.sample()
   all_hours = sample.all_hours()
   conditions = sample.warnings.map(warning => warning.condition)
-  with_sample(sample, () => {
+  with_files(sample.source, sample.forecast, () => {
     expect_lines(
       "draft f g",
       plain_output.draft(sample, all_hours, false),
@@ -500,7 +458,7 @@ test "a draft matches the plain model, for all hours or for each alone" (recipe:
 test "the periods match the plain model" (recipe: Recipe) with scenarios {
   sample = recipe.sample()
   conditions = sample.warnings.map(warning => warning.condition)
-  with_sample(sample, () => {
+  with_files(sample.source, sample.forecast, () => {
     expect_lines(
       "draft f g --periods",
       plain_output.periods(sample),
@@ -515,7 +473,7 @@ test "explain gives the plain model's value and verdicts" (recipe: Recipe, chose
   if sample.world.land.is_empty() { return }
   cell = Int(chosen) % sample.world.land.size
   (row, column) = sample.world.land[cell].place
-  with_sample(sample, () => {
+  with_files(sample.source, sample.forecast, () => {
     for warning in sample.warnings {
       outcome = run_command("explain f g {warning.condition.name} -r {row + 1} -c {column + 1}")
       outline = outcome.stdout.lines().filter(line => not line.starts_with(" ")).join("\n")
@@ -533,7 +491,7 @@ test "every step of an explanation has the plain model's value" (recipe: Recipe,
   start = sample.world.land[Int(chosen) % sample.world.land.size].place
   hour_index = Int(chosen) % sample.hours.size
   options = "-r {start.0 + 1} -c {start.1 + 1} --hour {sample.hours[hour_index]}"
-  with_sample(sample, () => {
+  with_files(sample.source, sample.forecast, () => {
     for formula in sample.formulas {
       outcome = run_command("explain f g {formula.name} {options}")
       expect outcome.stderr == plain_output.complaints(sample, [formula], [hour_index])
@@ -551,9 +509,9 @@ test "each warning goes by its own condition" with scenarios {
     cold = t < 0  warn "Frost" where cold covers 1 cell
     mild = t > 0  warn "Thaw" where mild covers 1 cell
     """
-  with_formulas(source, () => {
+  with_files(source, bay, () => {
     expect_output(
-      "draft f bay --summary",
+      "draft f g --summary",
       """
         Summary: Frost, where cold covers 1 cell
            Hour      0  6
@@ -569,22 +527,11 @@ test "each warning goes by its own condition" with scenarios {
   })
 }
 
-// A forecast with one row and one grid. `header` has any steps, and the districts.
-fn by_hour(header: [Str], map: Str, grid: Str, rows: [(Int, Str)]) -> Text {
-  hours = rows.map(((hour, row)) => "hour {hour}\ngrid {grid}\n{row}\n").join("")
-  "cell 5 km\n{header.join("\n")}\nmap\n{map}\n{hours}"
-}
-
-// `header` has any lines besides the cell's and the first district's.
-fn vale_by_hour(header: Str, map: Str, grid: Str, rows: [(Int, Str)]) -> Text {
-  by_hour(["district A Vale", header], map, grid, rows)
-}
-
 test "a total adds up the steps in its window" with scenarios {
   source = "total = total(rain, last 6 hours)"
   rows = [(0, "1 0 2 ~"), (3, "2.5 ? 0 ~"), (6, "4 1 0 ~"), (9, "0 3 7 ~")]
-  with_formulas(source, () => {
-    write_file("g", vale_by_hour("step 3 hours", "A A A ~", "rain", rows))
+  supplied = forecast_text(["district A Vale", "step 3 hours"], "A A A ~", [grid("rain", rows)])
+  with_files(source, supplied, () => {
     expect_output(
       "map f g total",
       """
@@ -620,11 +567,12 @@ test "`reaches` can warn across a gap, where a threshold on a total can't" with 
     warn "By total" where summed covers 50%
     """
   rows = [(6, "30 5 0"), (12, "25 5 0"), (24, "50 5 0"), (30, "0 45 0"), (36, "0 0 1")]
-  with_formulas(source, () => {
-    write_file(
-      "g",
-      vale_by_hour("step 6 hours\ndistrict B Moor\ndistrict C Fell", "A B C", "rain", rows),
-    )
+  supplied = forecast_text(
+    ["district A Vale", "step 6 hours", "district B Moor", "district C Fell"],
+    "A B C",
+    [grid("rain", rows)],
+  )
+  with_files(source, supplied, () => {
     expect_output(
       "draft f g --summary",
       """
@@ -651,8 +599,10 @@ test "a window can span a change of step" with scenarios {
     worst = peak(rain, next 4 hours)
     """
   rows = [(1, "1 0"), (2, "2 0"), (3, "4 1"), (6, "8 0.5"), (9, "16 0")]
-  with_formulas(source, () => {
-    write_file("g", vale_by_hour("step 1 hour\nstep 3 hours after 3", "A A", "rain", rows))
+  supplied = forecast_text(["district A Vale", "step 1 hour", "step 3 hours after 3"], "A A", [
+    grid("rain", rows),
+  ])
+  with_files(source, supplied, () => {
     expect_output(
       "map f g past coming worst --hour 2 --hour 3 --hour 6",
       """
@@ -714,8 +664,8 @@ test "`always` and `ever` are only unknown if a gap leaves them open" with scena
     longer = always(cold, last 4 hours)
     """
   rows = [(0, "-1 -1 2 2 ~ 3"), (1, "-2 ? ? 1 ~ 1"), (2, "0 -1 3 1 ~ -4")]
-  with_formulas(source, () => {
-    write_file("g", vale_by_hour("step 1 hour", "A A A A ~ A", "t", rows))
+  supplied = forecast_text(["district A Vale", "step 1 hour"], "A A A A ~ A", [grid("t", rows)])
+  with_files(source, supplied, () => {
     expect_output(
       "map f g lasting touched near longer --hour 2",
       """
@@ -751,8 +701,8 @@ test "`earlier` reads exactly one hour" with scenarios {
     between = earlier(t, 1 hour)
     """
   rows = [(0, "12 5 ?"), (3, "9 6 4"), (6, "-2 4 1")]
-  with_formulas(source, () => {
-    write_file("g", vale_by_hour("step 3 hours", "A A A", "t", rows))
+  supplied = forecast_text(["district A Vale", "step 3 hours"], "A A A", [grid("t", rows)])
+  with_files(source, supplied, () => {
     expect_output(
       "map f g fall last mild between --hour 6",
       """
@@ -786,8 +736,8 @@ test "explain follows a window to another hour" with scenarios {
     soon = ever(sum >= 10, next 9 hours)
     """
   rows = [(0, "1"), (3, "4"), (6, "7.5"), (9, "3")]
-  with_formulas(source, () => {
-    write_file("g", vale_by_hour("step 3 hours", "A", "rain", rows))
+  supplied = forecast_text(["district A Vale", "step 3 hours"], "A", [grid("rain", rows)])
+  with_files(source, supplied, () => {
     expect_output(
       "explain f g soon --row 1 --column 1 --hour 0",
       """
@@ -808,9 +758,9 @@ test "explain follows a window to another hour" with scenarios {
 
 test "explain notes a split step, and time that the forecast lacks" with scenarios {
   source = "flood = reaches(rain, limit, last 10 hours)"
-  rows = [(3, "40\ngrid limit\n10"), (9, "?\ngrid limit\n10"), (12, "12\ngrid limit\n30")]
-  with_formulas(source, () => {
-    write_file("g", vale_by_hour("step 3 hours", "A", "rain", rows))
+  rain = grid("rain", [(3, "40"), (9, "?"), (12, "12")])
+  limit = grid("limit", [(3, "10"), (9, "10"), (12, "30")])
+  with_files(source, forecast_text(["district A Vale", "step 3 hours"], "A", [rain, limit]), () => {
     expect_output(
       "explain f g flood --row 1 --column 1 --hour 12",
       """
@@ -830,8 +780,8 @@ test "explain notes a split step, and time that the forecast lacks" with scenari
 test "a window needs a step line" with scenarios {
   source = "sum = total(rain, last 6 hours)"
   rows = [(3, "1"), (6, "2")]
-  with_formulas(source, () => {
-    write_file("g", vale_by_hour("", "A", "rain", rows))
+  supplied = forecast_text(["district A Vale"], "A", [grid("rain", rows)])
+  with_files(source, supplied, () => {
     expect_refusal(
       "map f g sum",
       1,
@@ -843,10 +793,7 @@ test "a window needs a step line" with scenarios {
 const frost = `cold = t <= 0  warn "Frost" where cold covers 50%`
 
 fn expect_periods(source: Str, supplied: Str, lines: Str) {
-  with_formulas(source, () => {
-    write_file("g", supplied)
-    expect_output("draft f g --periods", lines)
-  })
+  with_files(source, supplied, () => expect_output("draft f g --periods", lines))
 }
 
 test "--periods lists when each district is warned, and which are all clear" with scenarios {
@@ -864,7 +811,8 @@ test "--periods lists when each district is warned, and which are all clear" wit
     (9, "1 1 2 2 -1 0 3 3 ~"),
     (12, "2 2 1 1 1 -3 2 2 ~"),
   ]
-  expect_periods(frost, by_hour(header, "N N S S V V E E ~", "t", rows), """
+  supplied = forecast_text(header, "N N S S V V E E ~", [grid("t", rows)])
+  expect_periods(frost, supplied, """
     Periods: Frost, where cold covers 50%
     N  North Shore  hour 3
     V  Vale         hours 0 to 3, hours 9 to 12
@@ -877,7 +825,7 @@ test "each warning has its own list of periods, with its own widths" with scenar
   rows = [(0, "-1 2 -1 -1"), (1, "1 2 -6 -4"), (2, "-5 0 -5 -5"), (3, "3 3 -6 -7"), (4, "0 1 2 2")]
   expect_periods(
     "{frost}  hard = t <= -5  warn \"Hard frost\" where hard covers 2 cells",
-    by_hour(header, "A A Z12 Z12", "t", rows),
+    forecast_text(header, "A A Z12 Z12", [grid("t", rows)]),
     """
       Periods: Frost, where cold covers 50%
       Z12  Fell         hours 0 to 3
@@ -894,7 +842,7 @@ test "with no periods, the districts are all clear in the order declared" with s
   header = ["step 6 hours", "district B Moor", "district A Vale"]
   expect_periods(
     frost,
-    by_hour(header, "A A . B B", "t", [(0, "1 2 -4 3 4"), (6, "0.1 2 -4 1 1")]),
+    forecast_text(header, "A A . B B", [grid("t", [(0, "1 2 -4 3 4"), (6, "0.1 2 -4 1 1")])]),
     "Periods: Frost, where cold covers 50%\nAll clear: B, A",
   )
 }
@@ -904,7 +852,7 @@ test "a listed period goes on through a change of step" with scenarios {
   rows = [(0, "25 20"), (1, "0 0"), (2, "0 0"), (3, "22 0"), (6, "30 5"), (9, "2 21"), (12, "0 20")]
   expect_periods(
     `flood = reaches(rain, 20, last 3 hours)  warn "Flood" where flood covers 100%`,
-    by_hour(header, "A B", "rain", rows),
+    forecast_text(header, "A B", [grid("rain", rows)]),
     """
       Periods: Flood, where flood covers 100%
       A  Vale  hours 0 to 6
@@ -915,7 +863,8 @@ test "a listed period goes on through a change of step" with scenarios {
 
 test "periods need no step line, and the file's hours can be in any order" with scenarios {
   rows = [(12, "-1 -1"), (0, "2 -1"), (18, "-3 4"), (6, "-1 2")]
-  expect_periods(frost, by_hour(["district A Vale", "district B Moor"], "A B", "t", rows), """
+  supplied = forecast_text(["district A Vale", "district B Moor"], "A B", [grid("t", rows)])
+  expect_periods(frost, supplied, """
     Periods: Frost, where cold covers 50%
     A  Vale  hours 6 to 18
     B  Moor  hour 0, hour 12
@@ -929,7 +878,9 @@ const three_districts: List<Str> = [
 test "a district that's unknown at some hour isn't listed as all clear" with scenarios {
   expect_periods(
     frost,
-    by_hour(three_districts, "A B C", "t", [(0, "1 1 -1"), (3, "1 ? ?"), (6, "1 1 -1")]),
+    forecast_text(three_districts, "A B C", [
+      grid("t", [(0, "1 1 -1"), (3, "1 ? ?"), (6, "1 1 -1")]),
+    ]),
     """
       Periods: Frost, where cold covers 50%
       C  Fell  hour 0, hour 6; unknown at hour 3
@@ -940,7 +891,7 @@ test "a district that's unknown at some hour isn't listed as all clear" with sce
 }
 
 test "an hour that's left out, or lacks its grid, is neither warned nor clear" with scenarios {
-  supplied = by_hour(three_districts, "A B C", "t", [(0, "1 1 -1"), (6, "1 1 -1")])
+  supplied = forecast_text(three_districts, "A B C", [grid("t", [(0, "1 1 -1"), (6, "1 1 -1")])])
   list = """
     Periods: Frost, where cold covers 50%
     C  Fell  hour 0, hour 6; unknown at hour 3
@@ -953,13 +904,14 @@ test "an hour that's left out, or lacks its grid, is neither warned nor clear" w
 }
 
 test "with no districts, a list of periods is just its heading" with scenarios {
-  expect_periods(frost, by_hour([], ".", "t", [(0, "-1")]), "Periods: Frost, where cold covers 50%")
+  supplied = forecast_text([], ".", [grid("t", [(0, "-1")])])
+  expect_periods(frost, supplied, "Periods: Frost, where cold covers 50%")
 }
 
 test "--periods is in the help, and can't be used with --summary or --hour" with scenarios {
   header = ["step 3 hours", "district A Vale", "district B Moor"]
-  with_formulas(frost, () => {
-    write_file("g", by_hour(header, "A B", "t", [(0, "-1 2"), (3, "-2 1")]))
+  supplied = forecast_text(header, "A B", [grid("t", [(0, "-1 2"), (3, "-2 1")])])
+  with_files(frost, supplied, () => {
     expect run_command("draft --help").stdout.contains("\n  --periods ")
     for other in ["--hour 3", "--summary"] {
       expect_refusal(
@@ -975,8 +927,8 @@ test "a flood that's certain is warned, though an hour of its window is left out
   source = `flood = reaches(rain, 50, last 2 hours)  warn "Flood" where flood covers 30%`
   header = ["step 1 hour", "district A Vale", "district B Moor"]
   rows = [(1, "0 0 0 0 0 0 0 0"), (2, "0 0 0 0 0 0 0 0"), (4, "80 80 0 0 80 0 0 0")]
-  with_formulas(source, () => {
-    write_file("g", by_hour(header, "A A A A B B B B", "rain", rows))
+  supplied = forecast_text(header, "A A A A B B B B", [grid("rain", rows)])
+  with_files(source, supplied, () => {
     expect_output(
       "draft f g --hour 4",
       """
@@ -1004,8 +956,8 @@ test "with few valid cells, a count or a share of all the cells still warns" wit
     warn "Frost" where cold covers 2 cells
     warn "Wide frost" where cold covers 41%
     """
-  with_formulas(source, () => {
-    write_file("g", vale_by_hour("", "A A A A A", "t", [(0, "-1 -2 3 ? ?")]))
+  supplied = forecast_text(["district A Vale"], "A A A A A", [grid("t", [(0, "-1 -2 3 ? ?")])])
+  with_files(source, supplied, () => {
     expect_output(
       "explain f g cold --row 1 --column 1",
       """
@@ -1022,7 +974,8 @@ test "with few valid cells, a count or a share of all the cells still warns" wit
 test "--periods tells a warning that's over from one whose data ended" with scenarios {
   header = three_districts + ["district D Dale", "district E Shore", "district F Isle"]
   rows = [(0, "-1 -1 ? 5 5 ?"), (3, "? 5 5 ? 5 5"), (6, "? 5 ? 5 5 ?")]
-  expect_periods(frost, by_hour(header, "A B C D E F", "t", rows), """
+  supplied = forecast_text(header, "A B C D E F", [grid("t", rows)])
+  expect_periods(frost, supplied, """
     Periods: Frost, where cold covers 50%
     A  Vale  hour 0; unknown at hours 3 to 6
     B  Moor  hour 0
@@ -1043,7 +996,8 @@ test "--periods names the due hours that are left out, among the other unknown o
     "district D Dale",
   ]
   rows = [(1, "-1 5 5 5"), (2, "-1 5 ? 5"), (9, "-1 5 ? 5"), (12, "5 5 5 5"), (18, "5 5 ? 5")]
-  expect_periods(frost, by_hour(header, "A B C D", "t", rows), """
+  supplied = forecast_text(header, "A B C D", [grid("t", rows)])
+  expect_periods(frost, supplied, """
     Periods: Frost, where cold covers 50%
     A  Vale  hours 1 to 2, hour 9; unknown at hours 3 to 6, hour 15
     Unknown at hours 3 to 6, hour 15: B, D
@@ -1052,8 +1006,8 @@ test "--periods names the due hours that are left out, among the other unknown o
 }
 
 test "a gap written as -1.#IND is a mistake, unless it's a declared marker" with scenarios {
-  with_formulas(frost, () => {
-    write_file("g", "cell 5 km\ndistrict A Vale\nmap\nA A\nhour 0\ngrid t\n5 -1.#IND\n")
+  supplied = forecast_text(["district A Vale"], "A A", [grid("t", [(0, "5 -1.#IND")])])
+  with_files(frost, supplied, () => {
     expect_refusal(
       "draft f g --periods",
       1,
@@ -1078,8 +1032,7 @@ test "a # inside a word only starts a comment in the formulas" with scenarios {
     grid t
     -1.#IND -1 -1 5\t# one gap
     """
-  with_formulas(source, () => {
-    write_file("g", supplied)
+  with_files(source, supplied, () => {
     expect_output(
       "draft f g",
       """
@@ -1102,8 +1055,8 @@ test "a # inside a word only starts a comment in the formulas" with scenarios {
 test "a row can begin with a word of the header, as a marker or at sea" with scenarios {
   map = "A A\n~ A\n~ A\n~ A"
   rows = "missing 5\nmap 1\ncell missing\ndistrict 2"
-  with_formulas(frost, () => {
-    write_file("g", vale_by_hour("missing missing", map, "t", [(0, rows)]))
+  supplied = forecast_text(["district A Vale", "missing missing"], map, [grid("t", [(0, rows)])])
+  with_files(frost, supplied, () => {
     expect_output(
       "map f g t",
       """
@@ -1121,8 +1074,8 @@ test "a row can begin with a word of the header, as a marker or at sea" with sce
 
 test "`hour` and `grid` can't be markers" with scenarios {
   word = each("hour", "grid")
-  with_formulas(frost, () => {
-    write_file("g", vale_by_hour("missing {word}", "A A", "t", [(0, "5 1")]))
+  supplied = forecast_text(["district A Vale", "missing {word}"], "A A", [grid("t", [(0, "5 1")])])
+  with_files(frost, supplied, () => {
     expect_refusal(
       "map f g t",
       1,
@@ -1136,7 +1089,7 @@ test "an hour's explanation is the same among the others as alone" (recipe: Reci
   sample = recipe.sample()
   if sample.world.land.is_empty() { return }
   (row, column) = sample.world.land[Int(chosen) % sample.world.land.size].place
-  with_sample(sample, () => {
+  with_files(sample.source, sample.forecast, () => {
     for formula in sample.formulas.last_items(6) {
       command = "explain f g {formula.name} -r {row + 1} -c {column + 1}"
       alone = sample.hours.map(hour => run_command("{command} --hour {hour}").stdout)
