@@ -2,6 +2,25 @@
 import server/scenarios { CommandResult, run_command }
 import /src/main
 
+pub const bay = """
+  cell 2 km
+  district N North
+  district S South
+  map
+  N N ~ N
+  S S ~ .
+  hour 0
+  grid t
+  -1.26 3 ~ ?
+  0 -2 ~ 4
+  hour 6
+  grid t
+  1 1 ~ 1
+  1 1 ~ -1
+  """
+
+pub const frost = `cold = t <= 0  warn "Frost" where cold covers 50%`
+
 // The formulas are in the file named f, and the forecast is in g.
 pub fn with_files(formulas: [u8], forecast: [u8], scene: fn()) {
   scenarios.run(main.main, autostart: false, files: [("f", formulas), ("g", forecast)], scene)
