@@ -1,6 +1,6 @@
 // What `explain` prints.
 import server/scenarios { run_command }
-import ./helpers { bay, expect_output, expect_refusal, forecast_text, grid, with_files }
+import ./helpers { bay, expect_output, expect_refusal, fixed_grid, forecast_text, grid, with_files }
 
 test "explain shows a cell's calculation, and its district's verdict" with scenarios {
   with_files(`cold = t < 0  warn "Frost" where cold covers 50%`, bay, () => {
@@ -65,6 +65,92 @@ test "explain notes a split step, and time that the forecast lacks" with scenari
           | the forecast lacks some of this time
           at hour 9: rain  ->  missing
           limit  ->  30
+        """,
+    )
+  })
+}
+
+test "explain gives a district's counts, or says that too few cells are valid" with scenarios {
+  source = """
+    x = district_highest(r) + district_percent(r > 1)
+    """
+  rain = grid("r", [(0, "1 2 6 2"), (3, "1 ? ? 2")])
+  supplied = forecast_text(["district A Vale"], "A A A A", [rain], cell_km: 2)
+  with_files(source, supplied, () => {
+    expect_output(
+      "explain f g x --row 1 --column 1",
+      """
+        Hour 0, row 1, column 1, in district A
+        x = district_highest(r) + district_percent(r > 1)  ->  81
+          district_highest(r)  ->  6
+            | district A: the highest of 4 valid cells
+            at row 1, column 3: r  ->  6
+          district_percent(r > 1)  ->  75
+            | district A: 3 of 4 valid cells
+            r > 1  ->  no
+              r  ->  1
+
+        Hour 3, row 1, column 1, in district A
+        x = district_highest(r) + district_percent(r > 1)  ->  missing
+          district_highest(r)  ->  missing
+            | district A: only 2 of 4 cells valid, needs 3
+            r  ->  1
+          district_percent(r > 1)  ->  missing
+            | district A: only 2 of 4 cells valid, needs 3
+            r > 1  ->  no
+              r  ->  1
+        """,
+    )
+  })
+}
+
+test "explain shows the steps of a fixed piece at every hour" with scenarios {
+  source = """
+    valley = e < smooth(e, 2 km) - 20
+    ice = valley and spread(r >= 2, 2 km)
+    warn "Ice" where ice covers 1 cell
+    """
+  grids = [fixed_grid("e", "90 10 50"), grid("r", [(0, "3 0 0"), (3, "0 0 4")])]
+  supplied = forecast_text(["district A Vale"], "A A A", grids, cell_km: 2)
+  with_files(source, supplied, () => {
+    expect_output(
+      "explain f g ice --row 1 --column 2",
+      """
+        Hour 0, row 1, column 2, in district A
+        ice = valley and spread(r >= 2, 2 km)  ->  yes
+          valley = e < smooth(e, 2 km) - 20  ->  yes
+            e  ->  10
+            smooth(e, 2 km) - 20  ->  30
+              smooth(e, 2 km)  ->  50
+                | the mean of 3 valid cells, whose sum is 150
+                |    1  2  3
+                | 1 90 10 50
+                e  ->  10
+          spread(r >= 2, 2 km)  ->  yes
+            | 3 cells in reach over land: 1 yes, 2 no, 0 unknown
+            |   1 2 3
+            | 1 # . .
+            at row 1, column 1: r >= 2  ->  yes
+              r  ->  3
+        Ice, where ice covers 1 cell: A qualifies (1 of 3 valid cells, needs 1)
+
+        Hour 3, row 1, column 2, in district A
+        ice = valley and spread(r >= 2, 2 km)  ->  yes
+          valley = e < smooth(e, 2 km) - 20  ->  yes
+            e  ->  10
+            smooth(e, 2 km) - 20  ->  30
+              smooth(e, 2 km)  ->  50
+                | the mean of 3 valid cells, whose sum is 150
+                |    1  2  3
+                | 1 90 10 50
+                e  ->  10
+          spread(r >= 2, 2 km)  ->  yes
+            | 3 cells in reach over land: 1 yes, 2 no, 0 unknown
+            |   1 2 3
+            | 1 . . #
+            at row 1, column 3: r >= 2  ->  yes
+              r  ->  4
+        Ice, where ice covers 1 cell: A qualifies (1 of 3 valid cells, needs 1)
         """,
     )
   })

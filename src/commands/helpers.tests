@@ -42,9 +42,9 @@ pub fn grid(name: Str, rows_by_hour: [(Int, Str)]) -> Grid {
   :hourly(name, rows_by_hour.map(((hour, rows)) => (hour, Text(rows))))
 }
 
-// A forecast with cells of 5 km. Its hours are written in the order that they're first given.
-pub fn forecast_text(header: [Str], map: Str, grids: [Grid]) -> Text {
-  var text = "cell 5 km\n{header.join("\n")}\nmap\n{map}\n", hours = Map<Int, Text>()
+// The hours are written in the order that they're first given.
+pub fn forecast_text(header: [Str], map: Str, grids: [Grid], cell_km: Int = 5) -> Text {
+  var text = "cell {cell_km} km\n{header.join("\n")}\nmap\n{map}\n", hours = Map<Int, Text>()
   for one in grids {
     match one {
       :fixed(name, rows) => text.add("grid {name}\n{rows}\n")

@@ -1,6 +1,8 @@
 // The list that `draft --periods` prints.
 import server/scenarios { run_command }
-import ./helpers { expect_output, expect_refusal, forecast_text, frost, grid, with_files }
+import ./helpers {
+  expect_output, expect_refusal, fixed_grid, forecast_text, frost, grid, with_files,
+}
 
 const three_districts: List<Str> = [
   "step 3 hours", "district A Vale", "district B Moor", "district C Fell",
@@ -165,4 +167,19 @@ test "--periods is in the help, and can't be used with --summary or --hour" with
       )
     }
   })
+}
+
+test "a district that a fixed grid rules out is all clear, though an hour lacks its grid"
+    with scenarios {
+  source = `frost = e < 100 and t <= 0  warn "Frost" where frost covers 50%`
+  header = ["step 3 hours", "district A Vale", "district B Fell", "district C Shore"]
+  grids = [fixed_grid("e", "40 600 5"), grid("t", [(0, "-1 -5 2"), (6, "-2 -6 1")])]
+  expect_periods(source, forecast_text(header, "A B C", grids) + "hour 3", """
+    Hour 3 has no grid t, so it's missing in every cell.
+
+    Periods: Frost, where frost covers 50%
+    A  Vale  hour 0, hour 6; unknown at hour 3
+    Unknown at hour 3: C
+    All clear: B
+    """)
 }

@@ -1,6 +1,6 @@
 // Results that are too large.
 import server/scenarios { start_command }
-import ./helpers { expect_output, forecast_text, grid, with_files }
+import ./helpers { expect_output, fixed_grid, forecast_text, grid, with_files }
 
 const drifting = `fluffy = ratio >= 12  warn "Drifting snow" where fluffy covers 50%`
 
@@ -87,5 +87,32 @@ test "a result that's too large is reported even if the reader goes away" with s
     process.close_output()
     expect process.wait_for_exit(1m) == 141
     expect process.stderr() == too_large
+  })
+}
+
+test "a fixed piece that's too large is reported at the first hour that a window takes"
+    with scenarios {
+  source = """
+    big = lowest(e * 1000000000, 0 km) / 1000000000
+    later = total(big, next 3 hours)
+    """
+  supplied = forecast_text(["step 3 hours"], ". .", [fixed_grid("e", "5 50")], cell_km: 2)
+    + "hour 0\nhour 3\nhour 6\nhour 9"
+  with_files(source, supplied, () => {
+    expect_output(
+      "map f g later --places 0 --hour 3 --hour 9",
+      """
+        Hour 3: later = total(big, next 3 hours)
+          1 2
+        1 5 ?
+        ? missing  ~ sea
+
+        Hour 9: later = total(big, next 3 hours)
+          1 2
+        1 ? ?
+        ? missing  ~ sea
+        """,
+      stderr: "warnmap: hour 6, row 1, column 2: e * 1000000000 is too large\n",
+    )
   })
 }
