@@ -1,43 +1,35 @@
 #!/usr/bin/env python3
 # Checks that with a slow piece of fixed grids, 48 hours cost at most three times as much as one, and
-# need little memory. It counts processor time, which other work on the machine hardly affects.
-import os
+# need little memory.
 import random
-import subprocess
+
+from helpers import rows, run, write
 
 SIDE = 250
 HOURS = 48
 
 
-def usage(command, *arguments):
-    words = [os.environ["PROGRAM"], command, "formulas", "forecast", *arguments]
-    _, status, used = os.wait4(subprocess.Popen(words, stdout=subprocess.DEVNULL).pid, 0)
-    assert status == 0, words
-    return used.ru_utime + used.ru_stime, used.ru_maxrss // 1024
-
-
 def check(source, command, *arguments):
-    with open("formulas", "w") as file:
-        file.write(source + '\nwarn "Frost" where frost covers 2000 cells')
-
-    one, _ = usage(command, *arguments, "--hour", "0")
-    every, megabytes = usage(command, *arguments)
+    write("formulas", source, '\nwarn "Frost" where frost covers 2000 cells')
+    one = run(command, *arguments, "--hour", "0").seconds
+    _, every, megabytes = run(command, *arguments)
     what = f"{command} of {source[-80:]!r}"
     assert every <= 3 * one, f"{what} takes {every:.1f} s, and {one:.1f} s for one hour"
     return megabytes
 
 
-def rows(word):
-    return "".join(" ".join(word() for _ in range(SIDE)) + "\n" for _ in range(SIDE))
+def grid(name, lowest):
+    return f"grid {name}\n" + rows(SIDE, SIDE, lambda *_: str(rng.randrange(lowest, 50)))
 
 
 rng = random.Random(1)
-with open("forecast", "w") as file:
-    file.write("cell 1 km\nstep 1 hour\ndistrict A Vale\nmap\n")
-    file.write(rows(lambda: "~" if rng.random() < 0.004 else "A"))
-    file.write("grid elevation\n" + rows(lambda: str(rng.randrange(50))))
-    for hour in range(HOURS):
-        file.write(f"hour {hour}\ngrid t\n" + rows(lambda: str(rng.randrange(-5, 50))))
+write(
+    "forecast",
+    "cell 1 km\nstep 1 hour\ndistrict A Vale\nmap\n",
+    rows(SIDE, SIDE, lambda *_: "~" if rng.random() < 0.004 else "A"),
+    grid("elevation", 0),
+    *(f"hour {hour}\n" + grid("t", -5) for hour in range(HOURS)),
+)
 
 VALLEY = "elevation < smooth(elevation, 30 km) - 20"
 COMMANDS = [("draft", "--summary"), ("map", "frost"), ("explain", "frost", "-r", "125", "-c", "125")]
@@ -76,8 +68,6 @@ for command in COMMANDS[1:]:
     check(chain, *command)
 
 # Nor is it worth keeping many small pieces, which are no slower to make than to use.
-with open("formulas", "w") as file:
-    terms = " + ".join(f"(t * {at} - elevation * {at})" for at in range(100))
-    file.write(f'frost = {terms} < 0  warn "Frost" where frost covers 2000 cells')
-
-assert usage("draft", "--summary")[1] <= plain + 30
+terms = " + ".join(f"(t * {at} - elevation * {at})" for at in range(100))
+write("formulas", f'frost = {terms} < 0  warn "Frost" where frost covers 2000 cells')
+assert run("draft", "--summary").megabytes <= plain + 30
