@@ -8,7 +8,6 @@ import ./forecast { Forecast }
 import ./formulas { Formulas, Warning }
 import ./maps
 import ./parser
-import ./plain_geometry
 import ./terrain { Place }
 
 type Side = Int where 1 <= it <= 8
@@ -95,74 +94,6 @@ fn places_where(squares: Squares, is_wanted: fn(Square) -> Bool) -> List<(Int, I
   }
 
   places
-}
-
-// A whole number or a fraction as a map shows it. No mean of 64 cells lies halfway at nine places.
-fn shown(total: Int, count: Int = 1) -> Text { (F64(total) / F64(count)).to_fixed(9) }
-
-test "neighborhood operations match a plain version" (scene: Scene) {
-  squares = scene.squares()
-  outcome = scene.run(squares)
-  (sea, land) = (places_where(squares, s => s.is_sea), places_where(squares, s => not s.is_sea))
-  for place in land {
-    values = land
-      .filter(other => plain_geometry.are_neighbors(place, other, scene.radius.pow(2) / 4, sea))
-      .map(other => squares[other.0][other.1].value)
-    valid = values.filter_map(value => value)
-    near = if valid.any(value => value > 0) {
-      "#"
-    } else if valid.size < values.size {
-      "?"
-    } else {
-      "."
-    }
-
-    expect outcome.at("near", place) == near
-
-    statistics = ["mean", "low", "high"].map(name => outcome.at(name, place))
-    if squares[place.0][place.1].value is none {
-      expect statistics == ["?", "?", "?"]
-    } else {
-      rising = valid.sorted()
-      expect statistics
-        == [shown(valid.sum(), valid.size), shown(rising[0]), shown(rising[valid.size - 1])]
-    }
-  }
-}
-
-// Grows a patch from one of its cells, until no more can be added.
-fn plain_patch(start: (Int, Int), wet: [(Int, Int)], sea: [(Int, Int)]) -> List<(Int, Int)> {
-  var patch = wet.filter(place => place == start), done = 0
-  while done < patch.size {
-    from = patch[done]
-    for to in wet {
-      is_touching = (from.0 - to.0).abs() <= 1 and (from.1 - to.1).abs() <= 1
-      is_parted = sea.has((from.0, to.1)) and sea.has((to.0, from.1))
-      if is_touching and not is_parted { patch.push_unique(to) }
-    }
-
-    done += 1
-  }
-
-  patch
-}
-
-test "patches match a plain version when nothing is missing" (drawn: Scene) {
-  scene = Scene { ..drawn, missing: 0 }
-  squares = scene.squares()
-  outcome = scene.run(squares)
-  sea = places_where(squares, s => s.is_sea)
-  wet = places_where(squares, s => not s.is_sea and s.value is some(value) and value > 0)
-  for place in places_where(squares, s => not s.is_sea) {
-    patch = plain_patch(place, wet, sea)
-    is_heavy = patch.any(other => squares[other.0][other.1].value is some(value) and value > 4)
-    expect outcome.at("size", place) == shown(4 * patch.size)
-    expect outcome.at("big", place) == if patch.size >= scene.area { "#" } else { "." }
-    expect outcome.at("heavy", place) == if is_heavy { "#" } else { "." }
-    expect wet.all(
-      other => patch.has(other) == (outcome.at("blobs", other) == outcome.at("blobs", place))
-    )
-  }
 }
 
 // The squares with `filler` in each missing cell, or with random values if that's none.

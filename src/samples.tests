@@ -4,7 +4,7 @@ import random { Rng }
 import ./plain_model { Cell, Kind, Operation, Values, World, one }
 import ./plain_time { Direction, Taking, Times, Window }
 
-type Side = Int where 1 <= it <= 6
+type Side = Int where 1 <= it <= 8
 
 // The odds are all drawn from the seed, since generated numbers lean toward the ends of a range.
 pub data Recipe { height: Side, width: Side, seed: u64 }
@@ -107,7 +107,7 @@ fn Sample.with_map(edit rng: Rng, height: Side, width: Side) -> Sample {
   }
 
   var used = List<Int>()  // A district has to have a cell, so they're numbered as they turn up.
-  (sea_percent, choices) = (pick(edit rng, [0, 10, 30]), 2 + rng.below(3))
+  (sea_percent, choices) = (pick(edit rng, [0, 10, 30, 40]), 2 + rng.below(3))
   for row in 0..height {
     for column in 0..width {
       if rng.below(100) < sea_percent {
@@ -189,7 +189,7 @@ fn Sample.add_grids(edit self, edit rng: Rng) {
 
 // A distance or an area, as it's written and in meters or square meters.
 fn Sample.amount(self, edit rng: Rng, is_area: Bool) -> (Text, Int) {
-  (halves, power) = (rng.below(if is_area { 17 } else { 9 }), if is_area { 2 } else { 1 })
+  (halves, power) = (rng.below(if is_area { 19 } else { 10 }), if is_area { 2 } else { 1 })
   (unit, length) = if rng.below(2) == 0 {
     ("cells", @world.cell_meters)
   } else if is_area {
