@@ -207,7 +207,7 @@ test "just the wanted layers are kept, and each is as if all were" (
   picks: [u8; 3],
 ) {
   sample = recipe.sample()
-  supplied = forecast.parse(sample.forecast)
+  supplied = forecast.parse(sample.forecast())
   compiled = parser.parse(sample.source, supplied)
   every_step = List<StepId>.filled_by(compiled.steps.size, id => id)
   wanted = picks.map(pick => every_step[Int(pick) % every_step.size])

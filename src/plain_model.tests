@@ -1,5 +1,6 @@
 // The formula language as README.md describes it, written the slow and obvious way for tests to
-// compare with. It uses none of the program's code.
+// compare with. It uses none of the program's code. A new operation goes in the table and in
+// `value_at` or `value_across`, and samples.tests then puts it in its formulas.
 import ./plain_geometry
 import ./plain_time { Taking }
 

@@ -8,7 +8,7 @@ pub fn squeezed(printed: Str) -> List<Text> {
 
 fn drawing(sample: Sample, word: fn(Size) -> Text) -> List<Text> {
   var lines: List<Text> = [List.filled_by(sample.width, column => "{column + 1}").join(" ")]
-  for index, row in sample.rows(word) { lines.push("{index + 1} {row}") }
+  for index, row in sample.rows(word) { lines.push("{index + 1} {row.join(" ")}") }
   lines
 }
 

@@ -45,6 +45,12 @@ pub fn Warning.wording(self) -> Text {
   "where {@condition.name} covers {@amount}{unit}"
 }
 
+// The rows of a map or a grid, with a word for each square.
+pub type Words = List<List<Text>>
+
+// A line of the forecast file below its header, and the rows that follow it, if any.
+pub data Section { heading: Text, rows: Words? = none }
+
 pub data Sample {
   height: Side,
   width: Side,
@@ -53,7 +59,8 @@ pub data Sample {
   hours: List<Int>,             // in rising order
   due: List<Int> = [],          // as in Times, or empty if there are no step lines
   short_hours: List<Int> = [],  // those that lack the grid named patchy
-  forecast: Text = "",
+  header: Text = "",
+  sections: List<Section> = [],
   source: Text = "",
   formulas: List<Formula> = [],  // The grids come first.
   warnings: List<Warning> = [],
@@ -61,6 +68,8 @@ pub data Sample {
 }
 
 pub fn Sample.all_hours(self) -> List<Size> { List<Size>.filled_by(@hours.size, index => index) }
+
+pub const markers: List<Text> = ["?", "-99", "-99.0", "-99.000099", "-98.9999924"]
 
 const grid_names: List<Text> = ["fixed", "usual", "patchy"]
 
@@ -72,23 +81,37 @@ pub fn decimal_text(count: i128, places: Int) -> Text {
 }
 
 // The rows of the map, with a word for each land cell.
-pub fn Sample.rows(self, word: fn(Size) -> Text) -> List<Text> {
-  var rows = List.filled(@height, List<Text>.filled(@width, "~"))
+pub fn Sample.rows(self, word: fn(Size) -> Text, sea: Str = "~") -> Words {
+  var rows = List.filled(@height, List<Text>.filled(@width, sea))
   for cell, Cell { place, .. } in @world.land { rows[place.0][place.1] = word(cell) }
-  rows.map(row => row.join(" "))
+  rows
+}
+
+pub fn Sample.forecast(self) -> Text { @changed_forecast(rows => rows) }
+
+// The forecast file, after the same change to its map and to each of its grids.
+pub fn Sample.changed_forecast(self, change: fn(Words) -> Words) -> Text {
+  var text = @header
+  for section in @sections {
+    text.add("{section.heading}\n")
+    rows = section.rows else continue
+    for row in change(rows) { text.add("{row.join(" ")}\n") }
+  }
+
+  text
 }
 
 // Writes up to three step lines, and replaces the hours with some of the first six that are due.
 fn Sample.add_steps(edit self, edit rng: Rng) {
   var length = 1 + rng.below(3), changes = 0
-  @forecast.add("step {length} hours\n")
+  @header.add("step {length} hours\n")
   @due = [-length, 0, length]
   while @due.size < 7 {
     latest = @due[@due.size - 1]
     if changes < 2 and rng.below(4) == 0 {
       length = 1 + rng.below(4)
       changes += 1
-      @forecast.add("step {length} hours after {latest}\n")
+      @header.add("step {length} hours after {latest}\n")
     }
 
     @due.push(latest + length)
@@ -131,14 +154,12 @@ fn Sample.with_map(edit rng: Rng, height: Side, width: Side) -> Sample {
     hours: hours[..1 + rng.below(3)].sorted(),
   }
 
-  sample.forecast.add("cell {decimal_text(world.cell_meters, 3)} km\nmissing -99\n")
+  sample.header.add("cell {decimal_text(world.cell_meters, 3)} km\nmissing -99\n")
   if rng.below(4) > 0 { sample.add_steps(edit rng) }
-  for district in 0..used.size {
-    sample.forecast.add("district D{district} Shire {district}\n")
-  }
+  for district in 0..used.size { sample.header.add("district D{district} Shire {district}\n") }
 
   map = sample.rows(cell => world.land[cell].district.map(district => "D{district}") else ".")
-  sample.forecast.add("map\n{map.join("\n")}\n")
+  sample.sections.push(Section { heading: "map", rows: map })
   sample
 }
 
@@ -153,9 +174,9 @@ fn Sample.add_grid(edit self, edit rng: Rng, name: Str) -> Values {
     some((rng.below(13) - 6) * one / 2)
   })
 
-  marker = pick(edit rng, ["?", "-99", "-99.0", "-99.000099", "-98.9999924"])
-  rows = @rows(cell => values[cell].map(value => decimal_text(value, 9)) else marker)
-  @forecast.add("grid {name}\n{rows.join("\n").replace("~", pick(edit rng, ["~", "3"]))}\n")
+  (marker, sea) = (pick(edit rng, markers), pick(edit rng, ["~", "3"]))
+  rows = @rows(cell => values[cell].map(value => decimal_text(value, 9)) else marker, sea)
+  @sections.push(Section { heading: "grid {name}", rows })
   values
 }
 
@@ -177,7 +198,7 @@ fn Sample.add_grids(edit self, edit rng: Rng) {
   var order = List.filled_by(@hours.size, index => index)
   rng.shuffle(edit order)
   for index in order {
-    @forecast.add("hour {@hours[index]}\n")
+    @sections.push(Section { heading: "hour {@hours[index]}" })
     @formulas[1].values[index] = @add_grid(edit rng, grid_names[1])
     if index == 0 or rng.below(3) > 0 {
       @formulas[2].values[index] = @add_grid(edit rng, grid_names[2])

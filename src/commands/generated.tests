@@ -16,7 +16,7 @@ test "every formula's map matches the plain model, in every hour" (recipe: Recip
   sample = recipe.sample()
   names = sample.formulas.map(formula => formula.name).join(" ")
   complaints = plain_output.complaints(sample, sample.formulas, sample.all_hours())
-  with_files(sample.source, sample.forecast, () => {
+  with_files(sample.source, sample.forecast(), () => {
     expect_lines(
       "map f g {names} --places 9",
       plain_output.maps(sample, sample.formulas, sample.all_hours()),
@@ -28,7 +28,7 @@ test "every formula's map matches the plain model, in every hour" (recipe: Recip
 test "a map is the same whichever hours and formulas are printed" (recipe: Recipe) with scenarios {
   sample = recipe.sample()
   var rng = random.new(~recipe.seed)
-  with_files(sample.source, sample.forecast, () => {
+  with_files(sample.source, sample.forecast(), () => {
     for wanted in sample.formulas.chunks(8) {
       hour_indexes = sample.all_hours().filter(_ => rng.below(2) == 0)
       if hour_indexes.is_empty() { continue }
@@ -48,7 +48,7 @@ test "a draft matches the plain model, for all hours or for each alone" (recipe:
   sample = recipe.sample()
   all_hours = sample.all_hours()
   conditions = sample.warnings.map(warning => warning.condition)
-  with_files(sample.source, sample.forecast, () => {
+  with_files(sample.source, sample.forecast(), () => {
     expect_lines(
       "draft f g",
       plain_output.draft(sample, all_hours, false),
@@ -67,7 +67,7 @@ test "a draft matches the plain model, for all hours or for each alone" (recipe:
 test "the periods match the plain model" (recipe: Recipe) with scenarios {
   sample = recipe.sample()
   conditions = sample.warnings.map(warning => warning.condition)
-  with_files(sample.source, sample.forecast, () => {
+  with_files(sample.source, sample.forecast(), () => {
     expect_lines(
       "draft f g --periods",
       plain_output.periods(sample),
@@ -82,7 +82,7 @@ test "explain gives the plain model's value and verdicts" (recipe: Recipe, chose
   if sample.world.land.is_empty() { return }
   cell = Int(chosen) % sample.world.land.size
   (row, column) = sample.world.land[cell].place
-  with_files(sample.source, sample.forecast, () => {
+  with_files(sample.source, sample.forecast(), () => {
     for warning in sample.warnings {
       outcome = run_command("explain f g {warning.condition.name} -r {row + 1} -c {column + 1}")
       outline = outcome.stdout.lines().filter(line => not line.starts_with(" ")).join("\n")
@@ -100,7 +100,7 @@ test "every step of an explanation has the plain model's value" (recipe: Recipe,
   start = sample.world.land[Int(chosen) % sample.world.land.size].place
   hour_index = Int(chosen) % sample.hours.size
   options = "-r {start.0 + 1} -c {start.1 + 1} --hour {sample.hours[hour_index]}"
-  with_files(sample.source, sample.forecast, () => {
+  with_files(sample.source, sample.forecast(), () => {
     for formula in sample.formulas {
       outcome = run_command("explain f g {formula.name} {options}")
       expect outcome.stderr == plain_output.complaints(sample, [formula], [hour_index])
@@ -118,7 +118,7 @@ test "an hour's explanation is the same among the others as alone" (recipe: Reci
   sample = recipe.sample()
   if sample.world.land.is_empty() { return }
   (row, column) = sample.world.land[Int(chosen) % sample.world.land.size].place
-  with_files(sample.source, sample.forecast, () => {
+  with_files(sample.source, sample.forecast(), () => {
     for formula in sample.formulas.last_items(6) {
       command = "explain f g {formula.name} -r {row + 1} -c {column + 1}"
       alone = sample.hours.map(hour => run_command("{command} --hour {hour}").stdout)
