@@ -2,22 +2,25 @@
 
 // The step of time that ends at one of the file's hours. With no `step` line, it's just an instant.
 // `next_due` is the hour that ends the following step, whether or not the file has it.
-pub data Period { start: Int, hour: Size, next_due: Int } where start <= hour
+pub data Interval { start: Int, hour: Size, next_due: Int } where start <= hour
 
-// The periods are in order and don't overlap, but there may be whole steps between them.
-pub data Calendar { periods: List<Period>, has_steps: Bool }
-  where every at in 1..periods.size {
-    periods[at - 1].hour <= periods[at].start
-      and periods[at - 1].hour < periods[at].hour
-      and if has_steps and periods[at - 1].hour < periods[at].start {
-        periods[at - 1].hour < periods[at - 1].next_due <= periods[at].start < periods[at].hour
+// The intervals are in order and don't overlap, but there may be whole steps between them.
+pub data Calendar { intervals: List<Interval>, has_steps: Bool }
+  where every at in 1..intervals.size {
+    intervals[at - 1].hour <= intervals[at].start
+      and intervals[at - 1].hour < intervals[at].hour
+      and if has_steps and intervals[at - 1].hour < intervals[at].start {
+        intervals[at - 1].hour
+          < intervals[at - 1].next_due
+          <= intervals[at].start
+          < intervals[at].hour
       }
   }
 
-spec fn are_in_order(periods: [Period]) -> Bool {
-  every later in 0..periods.size {
+spec fn are_in_order(intervals: [Interval]) -> Bool {
+  every later in 0..intervals.size {
     every at in 0..later {
-      periods[at].hour <= periods[later].start and periods[at].hour < periods[later].hour
+      intervals[at].hour <= intervals[later].start and intervals[at].hour < intervals[later].hour
     }
   }
 }
@@ -61,81 +64,81 @@ pub fn Selection.without_splits(self) -> Selection {
 
 // Where the hour is among the file's hours.
 pub fn Calendar.position(self, hour: Int) -> Size? {
-  claim if result is some(found) { found < @periods.size and @periods[found].hour == hour }
-  claim (result is none) == every period in @periods { period.hour != hour }
+  claim if result is some(found) { found < @intervals.size and @intervals[found].hour == hour }
+  claim (result is none) == every interval in @intervals { interval.hour != hour }
 
-  at = @periods.partition_point(period => period.hour < hour)
-  if @periods.get(at)?.hour == hour { at } else { none }
+  at = @intervals.partition_point(interval => interval.hour < hour)
+  if @intervals.get(at)?.hour == hour { at } else { none }
 }
 
 // Whether the file leaves out a due hour between the one at this position and the one before it.
 // With no `step` line, no hour is due.
 pub fn Calendar.has_gap_before(self, at: Size) -> Bool {
-  require at < @periods.size
+  require at < @intervals.size
   claim result
-    == (@has_steps and at > 0 and any time in @periods[at - 1].hour + 1..@periods[at].hour + 1 {
-      not is_covered(@periods, time)
+    == (@has_steps and at > 0 and any time in @intervals[at - 1].hour + 1..@intervals[at].hour + 1 {
+      not is_covered(@intervals, time)
     })
 
-  @has_steps and at > 0 and @periods[at - 1].hour < @periods[at].start
+  @has_steps and at > 0 and @intervals[at - 1].hour < @intervals[at].start
 }
 
-// Whether the period has the sixty minutes that end at `time`.
-pub spec fn Period.has(self, time: Int) -> Bool { @start < time <= @hour }
+// Whether the interval has the sixty minutes that end at `time`.
+pub spec fn Interval.has(self, time: Int) -> Bool { @start < time <= @hour }
 
-pub spec fn is_covered(periods: [Period], time: Int) -> Bool {
-  any period in periods { period.has(time) }
+pub spec fn is_covered(intervals: [Interval], time: Int) -> Bool {
+  any interval in intervals { interval.has(time) }
 }
 
 // Whether this has each step that overlaps the span once, in order, and no other.
-pub spec fn Selection.takes_span(self, periods: [Period], from: Int, to: Int) -> Bool {
+pub spec fn Selection.takes_span(self, intervals: [Interval], from: Int, to: Int) -> Bool {
   (every at in 1..@taken.size { @taken[at - 1].hour < @taken[at].hour })
-    and (every period in periods {
-      if from < period.hour and period.start < to {
-        any one in @taken { one.hour == period.hour }
+    and (every interval in intervals {
+      if from < interval.hour and interval.start < to {
+        any one in @taken { one.hour == interval.hour }
       }
     })
     and every one in @taken {
-      any period in periods {
-        period.hour == one.hour
-          and from < period.hour
-          and period.start < to
-          and one.is_split == not (from <= period.start and period.hour <= to)
+      any interval in intervals {
+        interval.hour == one.hour
+          and from < interval.hour
+          and interval.start < to
+          and one.is_split == not (from <= interval.start and interval.hour <= to)
       }
     }
 }
 
-pub spec fn Selection.is_of_span(self, periods: [Period], from: Int, to: Int) -> Bool {
-  @takes_span(periods, from, to)
-    and @lacks_time == any time in from + 1..to + 1 { not is_covered(periods, time) }
+pub spec fn Selection.is_of_span(self, intervals: [Interval], from: Int, to: Int) -> Bool {
+  @takes_span(intervals, from, to)
+    and @lacks_time == any time in from + 1..to + 1 { not is_covered(intervals, time) }
 }
 
 fn Calendar.between(self, from: Int, to: Int) -> Selection {
   require from < to
-  claim result.is_of_span(@periods, from, to)
+  claim result.is_of_span(@intervals, from, to)
 
-  first = @periods.partition_point(period => period.hour <= from)
-  end = @periods.partition_point(period => period.start < to)
-  overlapping = @periods[first..end]
-  taken = overlapping.map(period => Taken {
-    hour: period.hour,
-    is_split: period.start < from or period.hour > to,
+  first = @intervals.partition_point(interval => interval.hour <= from)
+  end = @intervals.partition_point(interval => interval.start < to)
+  overlapping = @intervals[first..end]
+  taken = overlapping.map(interval => Taken {
+    hour: interval.hour,
+    is_split: interval.start < from or interval.hour > to,
   })
 
   Selection { taken, lacks_time: covered_up_to(overlapping, from) < to }
 }
 
-// How far the periods go on from `from`, without a gap.
-fn covered_up_to(periods: [Period], from: Int) -> Int {
-  proved require are_in_order(periods), every period in periods { period.hour > from }
+// How far the intervals go on from `from`, without a gap.
+fn covered_up_to(intervals: [Interval], from: Int) -> Int {
+  proved require are_in_order(intervals), every interval in intervals { interval.hour > from }
   claim result >= from
-  claim every time in from + 1..result + 1 { is_covered(periods, time) }
-  claim not is_covered(periods, result + 1)
+  claim every time in from + 1..result + 1 { is_covered(intervals, time) }
+  claim not is_covered(intervals, result + 1)
 
   var reached = from
-  for period in periods {
-    if period.start > reached { return reached }
-    reached = period.hour
+  for interval in intervals {
+    if interval.start > reached { return reached }
+    reached = interval.hour
   }
 
   reached
@@ -143,9 +146,9 @@ fn covered_up_to(periods: [Period], from: Int) -> Int {
 
 pub fn Calendar.select(self, window: Window, hour: Size) -> Selection {
   claim match window {
-    :last(length) => result.is_of_span(@periods, hour - length, hour)
-    :next(length) => result.is_of_span(@periods, hour, hour + length)
-    :earlier(length) => if any period in @periods { period.hour == hour - length } {
+    :last(length) => result.is_of_span(@intervals, hour - length, hour)
+    :next(length) => result.is_of_span(@intervals, hour, hour + length)
+    :earlier(length) => if any interval in @intervals { interval.hour == hour - length } {
       result.taken is [one] and one.hour == hour - length and not result.lacks_time
     } else {
       result.taken.is_empty() and result.lacks_time
@@ -157,7 +160,7 @@ pub fn Calendar.select(self, window: Window, hour: Size) -> Selection {
     :next(length) => @between(hour, hour + length)
     :earlier(length) => {
       at = @position(hour - length) else return Selection { taken: [], lacks_time: true }
-      Selection { taken: [Taken { hour: @periods[at].hour, is_split: false }], lacks_time: false }
+      Selection { taken: [Taken { hour: @intervals[at].hour, is_split: false }], lacks_time: false }
     }
   }
 }

@@ -154,12 +154,12 @@ pub fn write(
   land = supplied.terrain
   masks = compiled.warnings.map(warning => warning.mask)
   var paragraphs = List<Text>(), summaries = compiled.warnings.map(_ => Summary.new(land))
-  var hourly = Timeline.new(compiled, supplied, masks)
-  grids = hourly.needed_grids()
+  var timeline = Timeline.new(compiled, supplied, masks)
+  grids = timeline.needed_grids()
   for hour in hours {
     paragraphs.append(absence_notes(grids, supplied, hour))
-    hourly.advance_to(hour.number)
-    layers = hourly.layers_at(hour, masks, edit overflows)
+    timeline.advance_to(hour.number)
+    layers = timeline.layers_at(hour, masks, edit overflows)
     for index, warning in compiled.warnings {
       mask = layers.mask(warning.mask)
       findings = land.districts.map(district => judge(compiled, warning, mask, district))

@@ -198,8 +198,8 @@ test "a long chain of formulas doesn't keep a grid for every step" {
 }
 
 fn first_hour(compiled: Formulas, supplied: Forecast, wanted: [StepId]) -> Layers {
-  var hourly = Timeline.new(compiled, supplied, wanted), overflows = Overflows.new()
-  hourly.layers_at(supplied.hours[0], wanted, edit overflows)
+  var timeline = Timeline.new(compiled, supplied, wanted), overflows = Overflows.new()
+  timeline.layers_at(supplied.hours[0], wanted, edit overflows)
 }
 
 test "just the wanted layers are kept, and each is as if all were" (

@@ -54,7 +54,13 @@ fn Explainer.nearest(self, cells: [Size], center: Size) -> Size? {
 }
 
 // Draws the input around a cell. Land that isn't in its neighborhood is left blank.
-fn Explainer.window(self, layer: Layer, center: Size, cells: [Size], reach: Reach) -> List<Text> {
+fn Explainer.draw_neighborhood(
+  self,
+  layer: Layer,
+  center: Size,
+  cells: [Size],
+  reach: Reach,
+) -> List<Text> {
   radius = reach.in_cells()
   if radius > largest_drawn_reach { return [] }
   Place { row, column } = @land.places[center]
@@ -110,7 +116,7 @@ fn Explainer.nearby_account(
   input = @compiled.steps[id].inputs[0]
   cells = neighborhood.cells_around(@land, reach, cell)
   var account = @statistic_account(statistic, @layers.numbers(input), cells, cell, result)
-  account.notes.append(@window(@layers.get(input), cell, cells, reach))
+  account.notes.append(@draw_neighborhood(@layers.get(input), cell, cells, reach))
   account
 }
 
@@ -126,7 +132,7 @@ fn Explainer.spread_account(self, id: StepId, cell: Size, reach: Reach) -> Accou
   source = @nearest(cells.filter(other => mask[other] == result), cell)
     else panic("a spread value comes from a neighbor")
   var notes: List<Text> = ["{cells_text(cells.size)} in reach over land: {counts.join(", ")}"]
-  notes.append(@window(@layers.get(input), cell, cells, reach))
+  notes.append(@draw_neighborhood(@layers.get(input), cell, cells, reach))
   Account { notes, source }
 }
 
@@ -215,14 +221,14 @@ fn is_same_value(first: Layer, second: Layer, cell: Size) -> Bool {
   value_text(first, cell) == value_text(second, cell)
 }
 
-fn window_account(hourly: Timeline, id: StepId, branch: Branch) -> WindowAccount? {
-  step = hourly.compiled.steps[id]
+fn window_account(timeline: Timeline, id: StepId, branch: Branch) -> WindowAccount? {
+  step = timeline.compiled.steps[id]
   :across(function, window) = step.operation else return none
-  selection = hourly.supplied.calendar.select(window, branch.hour)
+  selection = timeline.supplied.calendar.select(window, branch.hour)
   answer = branch.layers.get(id)
   var notes = List<Text>(), matching: Size? = none, has_gap = selection.lacks_time
   for taken in selection.taken {
-    operand = hourly.kept.by_hour[Slot { step: step.inputs[0], hour: taken.hour }]
+    operand = timeline.kept.by_hour[Slot { step: step.inputs[0], hour: taken.hour }]
     remark = if taken.is_split and function.adds_up() { ", partly outside" } else { "" }
     notes.push("hour {taken.hour}: {value_text(operand.value, branch.cell)}{remark}")
     if is_same_value(operand.value, answer, branch.cell) { matching = matching else taken.hour }
@@ -252,15 +258,15 @@ fn Branch.new(
   id: StepId,
   cell: Size,
   hour: Hour,
-  edit hourly: Timeline,
+  edit timeline: Timeline,
   edit overflows: Overflows,
 ) -> Branch {
-  steps = evaluation.needed_steps(hourly.compiled, hour.number, [id], Kept {})
+  steps = evaluation.needed_steps(timeline.compiled, hour.number, [id], Kept {})
   Branch {
     id,
     cell,
     hour: hour.number,
-    layers: Frozen.of(hourly.layers_at(hour, steps, edit overflows)),
+    layers: Frozen.of(timeline.layers_at(hour, steps, edit overflows)),
   }
 }
 
@@ -269,7 +275,7 @@ fn tree(
   compiled: Formulas,
   supplied: Forecast,
   root: Branch,
-  edit hourly: Timeline,
+  edit timeline: Timeline,
   edit accounts: FixedAccounts,
   edit overflows: Overflows,
 ) -> Text {
@@ -299,8 +305,8 @@ fn tree(
     shown.add((id, branch.cell, branch.hour))
     text.add("\n")
     account: Account = accounts.get((id, branch.cell)) else explainer.account(id, branch.cell)
-    if hourly.kept.fixed.has(id) { accounts[(id, branch.cell)] = account }
-    window = window_account(hourly, id, branch)
+    if timeline.kept.fixed.has(id) { accounts[(id, branch.cell)] = account }
+    window = window_account(timeline, id, branch)
     for note in window?.notes else account.notes { text.add("{indent}  | {note}\n") }
 
     depth = branch.depth + 1
@@ -311,7 +317,8 @@ fn tree(
     }
 
     if window?.hour is some(hour) and not explainer.is_constant(inputs[0]) {
-      operand = Branch.new(inputs[0], branch.cell, supplied.hour(hour), edit hourly, edit overflows)
+      operand =
+        Branch.new(inputs[0], branch.cell, supplied.hour(hour), edit timeline, edit overflows)
       when = if hour == branch.hour { "" } else { "at hour {hour}: " }
       pending.push(Branch { ..operand, depth, lead: when })
     }
@@ -332,14 +339,14 @@ fn write_hour(
   hour: Hour,
   id: StepId,
   cell: Size,
-  edit hourly: Timeline,
+  edit timeline: Timeline,
   edit accounts: FixedAccounts,
   edit overflows: Overflows,
 ) -> Text {
   heading = "Hour {hour.number}, {supplied.terrain.places[cell]}"
-  hourly.advance_to(hour.number)
-  root = Branch.new(id, cell, hour, edit hourly, edit overflows)
-  steps = tree(compiled, supplied, root, edit hourly, edit accounts, edit overflows)
+  timeline.advance_to(hour.number)
+  root = Branch.new(id, cell, hour, edit timeline, edit overflows)
+  steps = tree(compiled, supplied, root, edit timeline, edit accounts, edit overflows)
   explainer = Explainer { compiled, land: supplied.terrain, layers: root.layers.value }
   district = explainer.district_of(cell) else return "{heading}, in no district\n{steps}"
 
@@ -367,9 +374,10 @@ pub fn write(
     return at_sea.join("\n")
   }
 
-  var hourly = Timeline.new(compiled, supplied, [id], shows_steps: true), accounts = FixedAccounts()
+  var timeline = Timeline.new(compiled, supplied, [id], shows_steps: true)
+  var accounts = FixedAccounts()
   texts = hours.map(hour => {
-    write_hour(compiled, supplied, hour, id, cell, edit hourly, edit accounts, edit overflows)
+    write_hour(compiled, supplied, hour, id, cell, edit timeline, edit accounts, edit overflows)
   })
 
   texts.join("\n")

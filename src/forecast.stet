@@ -1,7 +1,7 @@
 // Reads a forecast file: a header, the map, the fixed grids, and then each hour's grids.
 import big
 import decimal { Unbounded }
-import ./calendar { Calendar, Period }
+import ./calendar { Calendar, Interval }
 import ./number { Number }
 import ./schedule { Schedule, StepLength }
 import ./terrain { District, Ground, Terrain }
@@ -11,12 +11,12 @@ pub type Grid = List<Number?>
 
 pub data Hour { number: Size, grids: Map<Text, Grid> }
 
-// The hours are in rising order, and there's at least one. The calendar has a period for each.
+// The hours are in rising order, and there's at least one. The calendar has an interval for each.
 pub data Forecast {
   terrain: Terrain,
   fixed: Map<Text, Grid>,
   hours: List<Hour>,
-  calendar: Calendar = Calendar { periods: [], has_steps: false },
+  calendar: Calendar = Calendar { intervals: [], has_steps: false },
 }
 
 // The grids that are fixed, or are supplied for at least one hour.
@@ -291,13 +291,13 @@ fn Forecast.add_hour(edit self, section: Section, header: Header) {
 }
 
 fn Header.calendar(self, hours: [Hour]) -> Calendar {
-  periods = hours.map(hour => {
+  intervals = hours.map(hour => {
     end = hour.number
-    steps = @schedule else return Period { start: end, hour: end, next_due: end }
-    Period { start: end - steps.length_up_to(end), hour: end, next_due: steps.next_due(end) }
+    steps = @schedule else return Interval { start: end, hour: end, next_due: end }
+    Interval { start: end - steps.length_up_to(end), hour: end, next_due: steps.next_due(end) }
   })
 
-  Calendar { periods, has_steps: @schedule is not none }
+  Calendar { intervals, has_steps: @schedule is not none }
 }
 
 fn Forecast.add_grid(edit self, section: Section, header: Header) {

@@ -129,10 +129,10 @@ fn Inputs.draw_maps(self, names: [Text], options: MapOptions, edit overflows: Ov
   ids = names.map(name => @step_named(name))
   efforts = fixed.efforts(@compiled, @supplied)
   var fixed_maps = Map<StepId, Text>()
-  var drawn = List<Text>(), hourly = Timeline.new(@compiled, @supplied, ids)
+  var drawn = List<Text>(), timeline = Timeline.new(@compiled, @supplied, ids)
   for hour in @chosen_hours(options.hour) {
-    hourly.advance_to(hour.number)
-    layers = hourly.layers_at(hour, ids, edit overflows)
+    timeline.advance_to(hour.number)
+    layers = timeline.layers_at(hour, ids, edit overflows)
     for id in ids {
       map: Text =
         fixed_maps.get(id) else maps.of_layer(@supplied.terrain, layers.get(id), options.places)

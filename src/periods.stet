@@ -7,17 +7,17 @@ import ./terrain { District }
 // Hours in a row at which a district has one verdict. Where it qualifies, that's a period.
 data Run { first: Int, last: Int, verdict: Verdict }
 
-// What a district's verdicts come to over the whole forecast. A list has the runs of every verdict.
-type Outlook = warned(List<Run>) | unknown(List<Run>) | clear
+// What a district's verdicts come to over the whole forecast, and the runs of each of them.
+data Outlook { overall: Verdict, runs: List<Run> }
 
 // Whether the hour is one of the file's and has this verdict, or else is unknown as the first or
 // the last of some due hours that are left out.
 spec fn is_verdict_at(verdict: Verdict, hour: Int, verdicts: [Verdict], times: Calendar) -> Bool {
-  any at in 0..min(verdicts.size, times.periods.size) {
-    (hour == times.periods[at].hour and verdict == verdicts[at])
+  any at in 0..min(verdicts.size, times.intervals.size) {
+    (hour == times.intervals[at].hour and verdict == verdicts[at])
       or (verdict is :unknown
         and times.has_gap_before(at)
-        and (hour == times.periods[at - 1].next_due or hour == times.periods[at].start))
+        and (hour == times.intervals[at - 1].next_due or hour == times.intervals[at].start))
   }
 }
 
@@ -44,10 +44,10 @@ spec fn is_in_run(verdict: Verdict, first: Int, last: Int, runs: [Run]) -> Bool 
 // Whether each of the file's first `count` hours is in a run that has its verdict, and the due
 // hours that are left out between them are in one that's unknown.
 spec fn are_complete(runs: [Run], verdicts: [Verdict], times: Calendar, count: Int) -> Bool {
-  count <= min(verdicts.size, times.periods.size) and every at in 0..count {
-    is_in_run(verdicts[at], times.periods[at].hour, times.periods[at].hour, runs)
+  count <= min(verdicts.size, times.intervals.size) and every at in 0..count {
+    is_in_run(verdicts[at], times.intervals[at].hour, times.intervals[at].hour, runs)
       and if times.has_gap_before(at) {
-        is_in_run(:unknown, times.periods[at - 1].next_due, times.periods[at].start, runs)
+        is_in_run(:unknown, times.intervals[at - 1].next_due, times.intervals[at].start, runs)
       }
   }
 }
@@ -66,21 +66,21 @@ fn add_run(edit runs: List<Run>, next: Run) {
 
 // A due hour that's left out is missing in every cell, so it's unknown.
 fn find_runs(verdicts: [Verdict], times: Calendar) -> List<Run> {
-  require verdicts.size == times.periods.size
+  require verdicts.size == times.intervals.size
   claim are_all_runs(result, verdicts, times)
 
   var runs = List<Run>()
   for at, verdict in verdicts {
     invariant are_sound(runs, verdicts, times) and are_complete(runs, verdicts, times, at)
-    invariant every run in runs { at > 0 and run.last <= times.periods[at - 1].hour }
+    invariant every run in runs { at > 0 and run.last <= times.intervals[at - 1].hour }
 
-    step = times.periods[at]
+    interval = times.intervals[at]
     if times.has_gap_before(at) {
-      first = times.periods[at - 1].next_due
-      add_run(edit runs, Run { first, last: step.start, verdict: :unknown })
+      first = times.intervals[at - 1].next_due
+      add_run(edit runs, Run { first, last: interval.start, verdict: :unknown })
     }
 
-    add_run(edit runs, Run { first: step.hour, last: step.hour, verdict })
+    add_run(edit runs, Run { first: interval.hour, last: interval.hour, verdict })
   }
 
   runs
@@ -89,22 +89,25 @@ fn find_runs(verdicts: [Verdict], times: Calendar) -> List<Run> {
 // `verdicts` has one for each of the file's hours. Having no period isn't enough to be all clear,
 // since a district that's unknown is never cleared.
 fn outlook(verdicts: [Verdict], times: Calendar) -> Outlook {
-  require verdicts.size == times.periods.size
-  claim (result is :warned(_)) == verdicts.has(:qualifies)
-  claim if result is :warned(found) | :unknown(found) { are_all_runs(found, verdicts, times) }
-  claim (result is :clear)
+  require verdicts.size == times.intervals.size
+  claim (result.overall is :qualifies) == verdicts.has(:qualifies)
+  claim are_all_runs(result.runs, verdicts, times)
+  claim (result.overall is :clear)
     == every at, verdict in verdicts { verdict is :clear and not times.has_gap_before(at) }
 
   // Nobody is told that it's all clear if nothing is known of some time during the forecast.
-  claim if result is :clear and times.has_steps and not verdicts.is_empty() {
-    every time in times.periods[0].hour + 1..times.periods[verdicts.size - 1].hour + 1 {
-      any at, step in times.periods { step.has(time) and verdicts[at] is :clear }
+  claim if result.overall is :clear and times.has_steps and not verdicts.is_empty() {
+    every time in times.intervals[0].hour + 1..times.intervals[verdicts.size - 1].hour + 1 {
+      any at, interval in times.intervals { interval.has(time) and verdicts[at] is :clear }
     }
   }
 
   runs = find_runs(verdicts, times)
-  if runs.any(run => run.verdict is :qualifies) { return :warned(runs) }
-  if runs.any(run => run.verdict is :unknown) { :unknown(runs) } else { :clear }
+  if runs.any(run => run.verdict is :qualifies) { return Outlook { overall: :qualifies, runs } }
+  Outlook {
+    overall: if runs.any(run => run.verdict is :unknown) { :unknown } else { :clear },
+    runs,
+  }
 }
 
 fn Run.text(self) -> Text {
@@ -119,15 +122,14 @@ fn hours_text(runs: [Run], verdict: Verdict) -> Text {
 pub fn list(declared: [District], verdicts: [List<Verdict>], times: Calendar) -> Text {
   var warned = List<List<Text>>(), codes_by_unknown = Map<Text, List<Text>>(), clear = List<Text>()
   for index, district in declared {
-    match outlook(verdicts[index], times) {
-      :warned(runs) => {
-        unknown = hours_text(runs, :unknown)
+    Outlook { overall, runs } = outlook(verdicts[index], times)
+    unknown = hours_text(runs, :unknown)
+    match overall {
+      :qualifies => {
         remark = if unknown.is_empty() { "" } else { "; unknown at {unknown}" }
         warned.push([district.code, district.name, hours_text(runs, :qualifies) + remark])
       }
-      :unknown(runs) => {
-        codes_by_unknown.get_or_insert(hours_text(runs, :unknown), []).push(district.code)
-      }
+      :unknown => codes_by_unknown.get_or_insert(unknown, []).push(district.code)
       :clear => clear.push(district.code)
     }
   }

@@ -46,8 +46,8 @@ fn run(source: Str, forecast_text: Str) -> Outcome {
   supplied = forecast.parse(forecast_text)
   compiled = parser.parse(source, supplied)
   wanted = compiled.names.values()
-  var hourly = Timeline.new(compiled, supplied, wanted), overflows = Overflows.new()
-  by_hour = supplied.hours.map(hour => hourly.layers_at(hour, wanted, edit overflows))
+  var timeline = Timeline.new(compiled, supplied, wanted), overflows = Overflows.new()
+  by_hour = supplied.hours.map(hour => timeline.layers_at(hour, wanted, edit overflows))
   Outcome { supplied, compiled, by_hour }
 }
 

@@ -32,14 +32,14 @@ fn run(source: Str, printed: List<Size> = []) -> Run {
   supplied = forecast.parse(gauge)
   compiled = parser.parse(source, supplied)
   id = compiled.names["x"]
-  var hourly = Timeline.new(compiled, supplied, [id]), overflows = Overflows.new()
+  var timeline = Timeline.new(compiled, supplied, [id]), overflows = Overflows.new()
   var values = List<Text>(), most_kept = 0
   for hour in supplied.hours {
     if not printed.is_empty() and not printed.has(hour.number) { continue }
-    hourly.advance_to(hour.number)
-    layers = hourly.layers_at(hour, [id], edit overflows)
+    timeline.advance_to(hour.number)
+    layers = timeline.layers_at(hour, [id], edit overflows)
     values.push(maps.symbol(layers.get(id), 0, 0))
-    most_kept = max(most_kept, hourly.kept.by_hour.size + hourly.kept.fixed.size)
+    most_kept = max(most_kept, timeline.kept.by_hour.size + timeline.kept.fixed.size)
   }
 
   Run { values: values.join(" "), messages: overflows.messages(), most_kept }
