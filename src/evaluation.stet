@@ -24,14 +24,14 @@ fn Layer.as_mask(self) -> [Truth] {
 
 pub data Slot { step: StepId, hour: Size }
 
-// Layers that have been worked out already. A fixed one holds for every hour.
-pub data Kept {
-  by_hour: Map<Slot, Frozen<Layer>> = Map(),
-  fixed: Map<StepId, Frozen<Layer>> = Map(),
-}
+// Layers that have been worked out already, each for one hour.
+pub data Kept { by_hour: Map<Slot, Frozen<Layer>> = Map() }
 
-fn Kept.get(self, step: StepId, hour: Size) -> read Frozen<Layer>? {
-  @fixed.get(step) else @by_hour.get(Slot { step, hour })
+// Layers that are used as they are, whatever the hour.
+pub type Given = Map<StepId, Frozen<Layer>>
+
+fn known_layer(slot: Slot, kept: Kept, given: Given) -> read Frozen<Layer>? {
+  given.get(slot.step) else kept.by_hour.get(slot)
 }
 
 // A step's layer is none unless it was asked for, or a step that's still to come reads it.
@@ -80,10 +80,7 @@ pub fn Overflows.add(edit self, found: [Overflow]) {
 
 pub fn Overflows.is_empty(self) -> Bool { @by_step.is_empty() }
 
-// Those of these steps, as they'd be found again at another hour.
-pub fn Overflows.repeated(self, steps: [StepId], hour: Size) -> List<Overflow> {
-  steps.filter_map(step => @by_step.get(step).map(known => Overflow { ..known, hour }))
-}
+pub fn Overflows.of_step(self, id: StepId) -> read Overflow? { @by_step.get(id) }
 
 pub fn Overflows.messages(self) -> List<Text> {
   in_order = @by_step.values().sorted_by(first => (first.hour, first.step))
@@ -92,25 +89,45 @@ pub fn Overflows.messages(self) -> List<Text> {
 
 // For each step, the last one that needs its layer, or none if nothing that's wanted depends on it
 // at this hour. A wanted layer is needed beyond the last step.
-fn last_readers(compiled: Formulas, hour: Size, wanted: [StepId], kept: Kept) -> List<StepId?> {
+fn last_readers(
+  compiled: Formulas,
+  hour: Size,
+  wanted: [StepId],
+  kept: Kept,
+  given: Given,
+) -> List<StepId?> {
   var readers = List<StepId?>.filled(compiled.steps.size, none)
   for id in wanted { readers[id] = compiled.steps.size }
   for id, step in reverse compiled.steps {
-    if readers[id] is none or kept.get(id, hour) is not none { continue }
+    if readers[id] is none or known_layer(Slot { step: id, hour }, kept, given) is not none {
+      continue
+    }
+
     for input in step.same_hour_inputs() { readers[input] = readers[input] else id }
   }
 
   readers
 }
 
-// The wanted steps and those behind them at the same hour, as far as any that are kept, in order.
-pub fn needed_steps(compiled: Formulas, hour: Size, wanted: [StepId], kept: Kept) -> List<StepId> {
+// The wanted steps and those behind them at the same hour, as far as any that are known, in order.
+pub fn needed_steps(
+  compiled: Formulas,
+  hour: Size,
+  wanted: [StepId],
+  kept: Kept,
+  given: Given,
+) -> List<StepId> {
   var needed = List<StepId>()
-  for id, reader in last_readers(compiled, hour, wanted, kept) {
+  for id, reader in last_readers(compiled, hour, wanted, kept, given) {
     if reader is not none { needed.push(id) }
   }
 
   needed
+}
+
+// The wanted steps and all of those behind them at the same hour, whichever hour that is, in order.
+pub fn steps_behind(compiled: Formulas, wanted: [StepId]) -> List<StepId> {
+  needed_steps(compiled, 0, wanted, Kept {}, Given())
 }
 
 // Only the wanted layers are returned, so that memory doesn't grow with the number of steps. `kept`
@@ -121,15 +138,16 @@ pub fn evaluate(
   hour: Hour,
   wanted: [StepId],
   kept: Kept,
+  given: Given = Map(),
 ) -> Layers {
   // The file's `need N% valid` holds for every district function.
   claim before districts.summarize(_, _, _, need_valid) { need_valid == compiled.need_valid }
 
   var layers = Layers { by_step: List.filled_by(compiled.steps.size, _ => none) }
-  readers = last_readers(compiled, hour.number, wanted, kept)
+  readers = last_readers(compiled, hour.number, wanted, kept, given)
   for id, step in compiled.steps {
     if readers[id] is none { continue }
-    if kept.get(id, hour.number) is some(known) {
+    if known_layer(Slot { step: id, hour: hour.number }, kept, given) is some(known) {
       layers.by_step[id] = known
     } else if step.operation is :named(_) {
       layers.by_step[id] = layers.by_step[step.inputs[0]]
@@ -152,22 +170,24 @@ pub fn evaluate(
 }
 
 // What the forecast's other hours hold can only affect an hour's layers by way of those that are
-// kept.
+// kept or given.
 pub proof fn other_hours_are_ignored(
   compiled: Formulas,
   supplied: Forecast,
   hour: Hour,
   wanted: [StepId],
   kept: Kept,
+  given: Given,
   others: List<Hour>,
 ) {
-  claim if evaluate(compiled, supplied, hour, wanted, kept) returns first
+  claim if evaluate(compiled, supplied, hour, wanted, kept, given) returns first
       and evaluate(
         compiled,
         Forecast { ..supplied, hours: others },
         hour,
         wanted,
         kept,
+        given,
       ) returns second {
     identical(first, second)
   }

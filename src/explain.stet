@@ -2,7 +2,8 @@
 // the maps are drawn from.
 import ./districts
 import ./draft
-import ./evaluation { Kept, Layer, Layers, Overflows, Slot }
+import ./evaluation { Layer, Layers, Overflows, Slot }
+import ./fixed
 import ./forecast { Forecast, Hour }
 import ./formulas { Formulas, StepId }
 import ./maps
@@ -18,10 +19,6 @@ const largest_drawn_reach = 7
 
 // How a step got its value. `source` is the cell at which its inputs are worth following.
 data Account { notes: List<Text>, source: Size }
-
-// The accounts of fixed steps, by step and cell. Some take a pass over the whole map, and they're
-// the same at every hour.
-type FixedAccounts = Map<(StepId, Size), Account>
 
 type Explainer { compiled: read Formulas, land: read Terrain, layers: read Layers }
 
@@ -261,7 +258,7 @@ fn Branch.new(
   edit timeline: Timeline,
   edit overflows: Overflows,
 ) -> Branch {
-  steps = evaluation.needed_steps(timeline.compiled, hour.number, [id], Kept {})
+  steps = evaluation.steps_behind(timeline.compiled, [id])
   Branch {
     id,
     cell,
@@ -276,7 +273,7 @@ fn tree(
   supplied: Forecast,
   root: Branch,
   edit timeline: Timeline,
-  edit accounts: FixedAccounts,
+  edit accounts: fixed.Memo<Size, Account>,
   edit overflows: Overflows,
 ) -> Text {
   land = supplied.terrain
@@ -304,8 +301,8 @@ fn tree(
 
     shown.add((id, branch.cell, branch.hour))
     text.add("\n")
-    account: Account = accounts.get((id, branch.cell)) else explainer.account(id, branch.cell)
-    if timeline.kept.fixed.has(id) { accounts[(id, branch.cell)] = account }
+    account =
+      accounts.get(timeline.pieces, id, branch.cell, () => explainer.account(id, branch.cell))
     window = window_account(timeline, id, branch)
     for note in window?.notes else account.notes { text.add("{indent}  | {note}\n") }
 
@@ -340,7 +337,7 @@ fn write_hour(
   id: StepId,
   cell: Size,
   edit timeline: Timeline,
-  edit accounts: FixedAccounts,
+  edit accounts: fixed.Memo<Size, Account>,
   edit overflows: Overflows,
 ) -> Text {
   heading = "Hour {hour.number}, {supplied.terrain.places[cell]}"
@@ -374,8 +371,8 @@ pub fn write(
     return at_sea.join("\n")
   }
 
-  var timeline = Timeline.new(compiled, supplied, [id], shows_steps: true)
-  var accounts = FixedAccounts()
+  var timeline = Timeline.new(compiled, supplied, [id], :every_step)
+  var accounts = fixed.Memo<Size, Account>.new()
   texts = hours.map(hour => {
     write_hour(compiled, supplied, hour, id, cell, edit timeline, edit accounts, edit overflows)
   })

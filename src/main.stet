@@ -127,16 +127,16 @@ fn Inputs.write_draft(self, options: DraftOptions, edit overflows: Overflows) ->
 
 fn Inputs.draw_maps(self, names: [Text], options: MapOptions, edit overflows: Overflows) -> Text {
   ids = names.map(name => @step_named(name))
-  efforts = fixed.efforts(@compiled, @supplied)
-  var fixed_maps = Map<StepId, Text>()
+  var fixed_maps = fixed.Memo<Places, Text>.new()
   var drawn = List<Text>(), timeline = Timeline.new(@compiled, @supplied, ids)
   for hour in @chosen_hours(options.hour) {
     timeline.advance_to(hour.number)
     layers = timeline.layers_at(hour, ids, edit overflows)
     for id in ids {
-      map: Text =
-        fixed_maps.get(id) else maps.of_layer(@supplied.terrain, layers.get(id), options.places)
-      if efforts[id] is not :hourly { fixed_maps[id] = map }
+      map = fixed_maps.get(timeline.pieces, id, options.places, () => {
+        maps.of_layer(@supplied.terrain, layers.get(id), options.places)
+      })
+
       drawn.push("Hour {hour.number}: {@compiled.wording(id)}\n{map}")
     }
   }

@@ -1,8 +1,8 @@
 // Works out the formulas from hour to hour. A layer that a window reads is worked out when it's
 // first needed, whether or not its hour is printed, and is kept for as long as a later hour could
-// need it. A slow piece that uses only fixed grids is worked out once, at the start.
+// need it. What's worked out just once, for all hours, is in fixed.stet.
 import ./evaluation { Kept, Layers, Overflows, Slot }
-import ./fixed { Effort }
+import ./fixed { Keeping, Pieces }
 import ./forecast { Forecast, Hour }
 import ./formulas { Formulas, StepId }
 
@@ -22,12 +22,12 @@ fn add_need(edit needs: [Need?], id: StepId, need: Need) {
 }
 
 // What's behind a slow fixed piece isn't needed at any hour.
-fn find_needs(compiled: Formulas, efforts: [Effort], wanted: [StepId]) -> List<Need?> {
+fn find_needs(compiled: Formulas, pieces: Pieces, wanted: [StepId]) -> List<Need?> {
   var needs = List<Need?>.filled(compiled.steps.size, none)
   for id in wanted { needs[id] = Need { owner: none, hours_back: 0 } }
   for id, step in reverse compiled.steps {
     need = needs[id] else continue
-    if efforts[id] is :slow { continue }
+    if pieces.is_slow(id) { continue }
     for input in step.same_hour_inputs() { add_need(edit needs, input, need) }
     if step.operation is :across(_, window) {
       (operand, hours_back) = (step.inputs[0], need.hours_back + window.hours_back())
@@ -44,44 +44,23 @@ pub type Timeline {
   needs: List<Need?>,
   pub readonly has_windows: Bool,
   pub readonly kept: Kept,
-  fixed_overflows: Overflows,  // those in the fixed pieces, which belong to no hour yet
+  pub readonly pieces: Pieces,
 }
   // Without a window, nothing of one hour's is carried to another.
   claim @has_windows or @kept.by_hour.is_empty()
 
-// `shows_steps` says that the steps behind the wanted ones will be asked for too.
 pub fn Timeline.new(
   compiled: Formulas,
   supplied: Forecast,
   wanted: [StepId],
-  shows_steps: Bool = false,
+  keeping: Keeping = :answers,
 ) -> Timeline {
   claim result.has_windows == any step in compiled.steps { step.operation is :across(_, _) }
 
-  // The fixed layers are made without any hour's grids.
-  claim before evaluation.evaluate(_, _, hour, _, given) {
-    hour.grids.is_empty() and given.by_hour.is_empty()
-  }
-
-  efforts = fixed.efforts(compiled, supplied)
-  needs = find_needs(compiled, efforts, wanted)
-  var pieces = List<StepId>()
-  for id, need in needs {
-    if need is not none and efforts[id] is :slow { pieces.push(id) }
-  }
-
-  no_hour = Hour { number: 0, grids: Map() }
-  if shows_steps {
-    pieces = evaluation.needed_steps(compiled, no_hour.number, pieces, Kept {})
-  }
-
-  found = evaluation.evaluate(compiled, supplied, no_hour, pieces, Kept {})
-  var fixed_overflows = Overflows.new()
-  fixed_overflows.add(found.overflows)
-
-  kept = Kept { fixed: Map.of(pieces, id => (id, found.shared(id))) }
+  pieces = Pieces.new(compiled, supplied, wanted, keeping)
+  needs = find_needs(compiled, pieces, wanted)
   has_windows = compiled.steps.any(step => step.operation is :across(_, _))
-  Timeline { compiled, supplied, needs, has_windows, kept, fixed_overflows }
+  Timeline { compiled, supplied, needs, has_windows, kept: Kept {}, pieces }
 }
 
 // The names of the grids that are read for the wanted steps, at any hour.
@@ -99,7 +78,7 @@ pub fn Timeline.needed_grids(self) -> List<Text> {
 fn Timeline.awaited(self, hour: Size, wanted: [StepId]) -> List<Slot> {
   if not @has_windows { return [] }
   var slots = List<Slot>()
-  for id in reverse evaluation.needed_steps(@compiled, hour, wanted, @kept) {
+  for id in reverse evaluation.needed_steps(@compiled, hour, wanted, @kept, @pieces.layers) {
     if @needs[id]?.owner == id {
       if @kept.by_hour.has(Slot { step: id, hour }) { continue }
       slots.push(Slot { step: id, hour })
@@ -115,14 +94,9 @@ fn Timeline.awaited(self, hour: Size, wanted: [StepId]) -> List<Slot> {
   slots
 }
 
-// A fixed piece that's too large is so at each hour that needs it, and at no other.
 fn Timeline.work_out(self, hour: Hour, wanted: [StepId], edit overflows: Overflows) -> Layers {
-  if not @fixed_overflows.is_empty() {
-    steps = evaluation.needed_steps(@compiled, hour.number, wanted, Kept {})
-    overflows.add(@fixed_overflows.repeated(steps, hour.number))
-  }
-
-  layers = evaluation.evaluate(@compiled, @supplied, hour, wanted, @kept)
+  overflows.add(@pieces.overflows_at(@compiled, hour.number, wanted))
+  layers = evaluation.evaluate(@compiled, @supplied, hour, wanted, @kept, @pieces.layers)
   overflows.add(layers.overflows)
   layers
 }

@@ -39,7 +39,7 @@ fn run(source: Str, printed: List<Size> = []) -> Run {
     timeline.advance_to(hour.number)
     layers = timeline.layers_at(hour, [id], edit overflows)
     values.push(maps.symbol(layers.get(id), 0, 0))
-    most_kept = max(most_kept, timeline.kept.by_hour.size + timeline.kept.fixed.size)
+    most_kept = max(most_kept, timeline.kept.by_hour.size + timeline.pieces.layers.size)
   }
 
   Run { values: values.join(" "), messages: overflows.messages(), most_kept }
