@@ -27,6 +27,11 @@ pub data Slot { step: StepId, hour: Size }
 // Layers that have been worked out already, each for one hour.
 pub data Kept { by_hour: Map<Slot, Frozen<Layer>> = Map() }
 
+// The operand of a function of time, at an hour that it takes.
+pub fn Kept.operand(self, step: Step, hour: Size) -> read Layer {
+  @by_hour[Slot { step: step.inputs[0], hour }].value
+}
+
 // Layers that are used as they are, whatever the hour.
 pub type Given = Map<StepId, Frozen<Layer>>
 
@@ -222,7 +227,7 @@ fn over_hours<T: Plain, R: Plain>(
 }
 
 // A window's operand, at each hour that counts. `has_gap` says that those leave some of it out.
-type Operand { count: Size, layers: List<Frozen<Layer>>, has_gap: Bool }
+type Operand { count: Size, layers: List<read Layer>, has_gap: Bool }
 
 fn Operand.over_numbers<R: Plain>(self, summarize: fn(Size, [number.Number?]) -> R) -> List<R> {
   missing: number.Number? = none
@@ -330,7 +335,7 @@ fn Layers.work_out(
     :across(function, window) => {
       selection = supplied.calendar.select(window, hour.number)
       counted = if function.adds_up() { selection.without_splits() } else { selection }
-      layers = counted.taken.map(taken => kept.by_hour[Slot { step: inputs[0], hour: taken.hour }])
+      layers = counted.taken.map(taken => kept.operand(compiled.steps[id], taken.hour))
       operand = Operand { count, layers, has_gap: counted.lacks_time }
       @across(compiled.steps[id], function, operand, edit too_large)
     }

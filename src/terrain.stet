@@ -231,3 +231,7 @@ pub fn Terrain.cell_at(self, place: Place) -> Size? {
   stretch = try @stretches_from(place.row, place.column).first()
   if stretch.first <= place.column { stretch.cell_at(place.column) } else { none }
 }
+
+pub fn Terrain.district_of(self, cell: Size) -> read District? {
+  @districts.first_where(district => district.cells.has(cell))
+}
