@@ -6,10 +6,11 @@ import ./evaluation { Layers, Overflows }
 import ./fixed
 import ./forecast { Forecast, Hour }
 import ./formulas { Formulas, StepId }
-import ./terrain { Place }
+import ./terrain { District, Place }
 import ./timeline { Timeline }
 
-// `lead` says where or when the step is, if that has changed. `layers` are those of its hour.
+// A step at one cell and hour, which gets a line of the tree. `lead` says where or when that is, if
+// it has changed. `layers` are those of its hour.
 data Branch {
   id: StepId,
   cell: Size,
@@ -19,111 +20,123 @@ data Branch {
   lead: Text = "",
 }
 
-// Works out the step, and each one that's behind it at the same hour.
-fn Branch.new(
-  id: StepId,
-  cell: Size,
-  hour: Hour,
-  edit timeline: Timeline,
-  edit overflows: Overflows,
-) -> Branch {
-  steps = evaluation.steps_behind(timeline.compiled, [id])
-  Branch {
-    id,
-    cell,
-    hour: hour.number,
-    layers: Frozen.of(timeline.layers_at(hour, steps, edit overflows)),
-  }
+fn Branch.indent(self) -> Text { "  ".repeat(@depth) }
+
+fn Branch.line(self, compiled: Formulas) -> Text {
+  "{@indent()}{@lead}{compiled.wording(@id)}  ->  {value_text(@layers.get(@id), @cell)}"
 }
 
-// A long formula makes a deep tree, so this keeps a stack of its own.
-fn tree(
-  compiled: Formulas,
-  supplied: Forecast,
-  root: Branch,
-  edit timeline: Timeline,
-  edit accounts: fixed.Memo<Size, Account>,
-  edit overflows: Overflows,
-) -> Text {
-  land = supplied.terrain
-  var text = "", shown = Set<(StepId, Size, Size)>()
-  var pending: List<Branch> = [root]
-  while pending.pop() is some(branch) {
-    sheet = Worksheet.new(timeline, branch.hour, branch.layers.value)
-    indent = "  ".repeat(branch.depth)
-    value = value_text(branch.layers.get(branch.id), branch.cell)
-    text.add("{indent}{branch.lead}{compiled.wording(branch.id)}  ->  {value}")
-
-    // A formula's name shares a line with its outermost step.
-    step = compiled.steps[branch.id]
-    id = if step.operation is :named(_) and not has_name(compiled, step.inputs[0]) {
-      step.inputs[0]
-    } else {
-      branch.id
-    }
-
-    inputs = compiled.steps[id].inputs
-    if not inputs.is_empty() and shown.has((id, branch.cell, branch.hour)) {
-      text.add("  (as above)\n")
-      continue
-    }
-
-    shown.add((id, branch.cell, branch.hour))
-    text.add("\n")
-    account = accounts.get(timeline.pieces, id, branch.cell, () => sheet.account(id, branch.cell))
-    for note in account.notes { text.add("{indent}  | {note}\n") }
-
-    depth = branch.depth + 1
-    lead = if account.source == branch.cell { "" } else { "at {land.places[account.source]}: " }
-    for input in reverse compiled.steps[id].same_hour_inputs() {
-      if is_constant(compiled, input) { continue }
-      pending.push(Branch { ..branch, id: input, cell: account.source, depth, lead })
-    }
-
-    if account.operand_hour is some(hour) and not is_constant(compiled, inputs[0]) {
-      operand =
-        Branch.new(inputs[0], branch.cell, supplied.hour(hour), edit timeline, edit overflows)
-      when = if hour == branch.hour { "" } else { "at hour {hour}: " }
-      pending.push(Branch { ..operand, depth, lead: when })
-    }
-  }
-
-  text
+// A formula's name shares a line with its outermost step, unless that's another name.
+fn step_on_line(compiled: Formulas, id: StepId) -> StepId {
+  step = compiled.steps[id]
+  if step.operation is not :named(_) { return id }
+  if compiled.steps[step.inputs[0]].operation is :named(_) | :grid(_) { id } else { step.inputs[0] }
 }
 
 fn is_constant(compiled: Formulas, id: StepId) -> Bool {
   compiled.steps[id].operation is :constant(_)
 }
 
-fn has_name(compiled: Formulas, id: StepId) -> Bool {
-  compiled.steps[id].operation is :named(_) | :grid(_)
-}
+// What lasts from one printed hour to the next. An account goes by its step and its cell.
+type Explainer { timeline: Timeline, fixed_accounts: fixed.Memo<Size, Account> }
 
-fn write_hour(
-  compiled: Formulas,
-  supplied: Forecast,
-  hour: Hour,
+// Works out the step, and each one that's behind it at the same hour.
+fn Explainer.branch_at(
+  edit self,
   id: StepId,
   cell: Size,
-  edit timeline: Timeline,
-  edit accounts: fixed.Memo<Size, Account>,
+  hour: Size,
   edit overflows: Overflows,
-) -> Text {
-  heading = "Hour {hour.number}, {supplied.terrain.places[cell]}"
-  timeline.advance_to(hour.number)
-  root = Branch.new(id, cell, hour, edit timeline, edit overflows)
-  steps = tree(compiled, supplied, root, edit timeline, edit accounts, edit overflows)
-  district = supplied.terrain.district_of(cell) else return "{heading}, in no district\n{steps}"
+) -> Branch {
+  steps = evaluation.steps_behind(@timeline.compiled, [id])
+  layers = @timeline.layers_at(@timeline.supplied.hour(hour), steps, edit overflows)
+  Branch { id, cell, hour, layers: Frozen.of(layers) }
+}
 
-  var text = "{heading}, in district {district.code}\n{steps}"
-  for warning in compiled.warnings.filter(warning => warning.mask == id) {
-    finding = draft.judge(compiled, warning, root.layers.mask(id), district)
-    text.add(
-      "{draft.heading(warning)}: {district.code} {finding.verdict.word} ({finding.reason})\n"
-    )
+fn Explainer.account(edit self, branch: Branch) -> Account {
+  @fixed_accounts.get(@timeline.pieces, branch.id, branch.cell, () => {
+    Worksheet.new(@timeline, branch.hour, branch.layers.value).account(branch.id, branch.cell)
+  })
+}
+
+// The step's inputs, in order, at the cell and the hour that its account points to. Plain numbers
+// are left out.
+fn Explainer.follow(
+  edit self,
+  branch: Branch,
+  account: Account,
+  edit overflows: Overflows,
+) -> List<Branch> {
+  (compiled, land) = (@timeline.compiled, @timeline.supplied.terrain)
+  (step, depth) = (compiled.steps[branch.id], branch.depth + 1)
+  var inputs = List<Branch>()
+  if account.operand_hour is some(hour) and not is_constant(compiled, step.inputs[0]) {
+    operand = @branch_at(step.inputs[0], branch.cell, hour, edit overflows)
+    when = if hour == branch.hour { "" } else { "at hour {hour}: " }
+    inputs.push(Branch { ..operand, depth, lead: when })
+  }
+
+  lead = if account.source == branch.cell { "" } else { "at {land.places[account.source]}: " }
+  for id in step.same_hour_inputs() {
+    if is_constant(compiled, id) { continue }
+    inputs.push(Branch { ..branch, id, cell: account.source, depth, lead })
+  }
+
+  inputs
+}
+
+// A long formula makes a deep tree, so this keeps a stack of its own.
+fn Explainer.tree(edit self, root: Branch, edit overflows: Overflows) -> Text {
+  compiled = @timeline.compiled
+  var text = "", shown = Set<(StepId, Size, Size)>()
+  var pending: List<Branch> = [root]
+  while pending.pop() is some(next) {
+    text.add(next.line(compiled))
+    branch = Branch { ..next, id: step_on_line(compiled, next.id) }
+    is_new = shown.add((branch.id, branch.cell, branch.hour))
+    if not is_new and not compiled.steps[branch.id].inputs.is_empty() {
+      text.add("  (as above)\n")
+      continue
+    }
+
+    text.add("\n")
+    account = @account(branch)
+    for note in account.notes { text.add("{branch.indent()}  | {note}\n") }
+
+    var inputs = @follow(branch, account, edit overflows)
+    inputs.reverse()  // The first has to come off the stack first.
+    pending.append(inputs)
   }
 
   text
+}
+
+// The district's verdict for each warning that has this step as its condition.
+fn verdict_lines(compiled: Formulas, root: Branch, district: District) -> Text {
+  lines = compiled.warnings.filter(warning => warning.mask == root.id).map(warning => {
+    finding = draft.judge(compiled, warning, root.layers.mask(root.id), district)
+    "{draft.heading(warning)}: {district.code} {finding.verdict.word} ({finding.reason})\n"
+  })
+
+  lines.join("")
+}
+
+fn Explainer.write_hour(
+  edit self,
+  id: StepId,
+  cell: Size,
+  hour: Size,
+  edit overflows: Overflows,
+) -> Text {
+  @timeline.advance_to(hour)
+  root = @branch_at(id, cell, hour, edit overflows)
+  steps = @tree(root, edit overflows)
+
+  land = @timeline.supplied.terrain
+  heading = "Hour {hour}, {land.places[cell]}"
+  district = land.district_of(cell) else return "{heading}, in no district\n{steps}"
+  verdicts = verdict_lines(@timeline.compiled, root, district)
+  "{heading}, in district {district.code}\n{steps}{verdicts}"
 }
 
 pub fn write(
@@ -139,11 +152,7 @@ pub fn write(
     return at_sea.join("\n")
   }
 
-  var timeline = Timeline.new(compiled, supplied, [id], :every_step)
-  var accounts = fixed.Memo<Size, Account>.new()
-  texts = hours.map(hour => {
-    write_hour(compiled, supplied, hour, id, cell, edit timeline, edit accounts, edit overflows)
-  })
-
-  texts.join("\n")
+  timeline = Timeline.new(compiled, supplied, [id], keeping: :every_step)
+  var explainer = Explainer { timeline, fixed_accounts: fixed.Memo.new() }
+  hours.map(hour => explainer.write_hour(id, cell, hour.number, edit overflows)).join("\n")
 }
