@@ -1,7 +1,6 @@
 // Reads a forecast file: a header, the map, the fixed grids, and then each hour's grids.
-import big
-import decimal { Unbounded }
 import ./calendar { Calendar, Interval }
+import ./markers { Markers }
 import ./number { Number }
 import ./schedule { Schedule, StepLength }
 import ./terrain { District, Ground, Terrain }
@@ -92,53 +91,10 @@ fn split_sections(text: Str) -> List<Section> {
   sections
 }
 
-// An end of the range that a marker covers. `rounded` is the nearest Number, however far off.
-type Limit { exact: Unbounded, rounded: Number }
-
-// The marker times this many millionths.
-fn Limit.new(marker: decimal.Written, millionths: u64) -> Limit {
-  digits = marker.digits()
-  whole = big.Nat.parse_decimal(digits, digits.size) else panic("a number has digits")
-  product = whole.mul(big.Nat.from_u64(millionths))
-  word = "{if marker.is_negative { "-" } else { "" }}{product}e{marker.scale() - 6}"
-  furthest = Number.units(if marker.is_negative { Int.min_value() } else { Int.max_value() })
-  Limit {
-    exact: Unbounded.read(word) else panic("that's a number"),
-    rounded: number.read(word) else furthest,
-  }
-}
-
-// A number that stands for a missing value. `rounded` is none if it's too large.
-type Marker { word: Text, exact: Unbounded, rounded: Number?, low: Limit, high: Limit }
-
-// Returns none if the word isn't a number.
-fn Marker.read(word: Str) -> Marker? {
-  written = try decimal.split(word)
-  (inner, outer) = (Limit.new(written, 999_999), Limit.new(written, 1_000_001))
-  (low, high) = if written.is_negative { (outer, inner) } else { (inner, outer) }
-  Marker { word, exact: try Unbounded.read(word), rounded: number.read(word), low, high }
-}
-
-// It covers what's within a millionth of its size, and what's equal to it at nine places.
-// `rounded` is what the word is read as.
-fn Marker.covers(self, word: Str, rounded: Number?) -> Bool {
-  // Rounding keeps numbers in order, so most values are ruled out without a look at their digits.
-  if rounded is some(value) and not @low.rounded <= value <= @high.rounded { return false }
-  if word == @word { return true }
-  other = Unbounded.read(word) else return false
-
-  // A marker such as 1e-30 rounds to zero, but mustn't take the real zeros with it.
-  zero = Unbounded.of_int(0)
-  if (@exact == zero) != (other == zero) { return false }
-  if rounded is not none and rounded == @rounded { return true }
-  @low.exact.compare(other) <= 0 <= @high.exact.compare(other)
-}
-
 type Header {
   cell_km: Number? = none,
   districts: List<District> = [],
-  markers: List<Marker> = [],
-  missing_words: List<Text> = ["?"],  // the markers that aren't numbers
+  markers: Markers = Markers.new(),
   schedule: Schedule? = none,
 }
 
@@ -185,11 +141,7 @@ fn Header.add(edit self, section: Section) {
     }
     :missing => {
       [word] = section.arguments else fail line.mistake("expected a marker, as in 'missing -9999'")
-      if Marker.read(word) is some(marker) {
-        @markers.push(marker)
-      } else {
-        @missing_words.push(word)
-      }
+      @markers.add(word)
     }
     :district => {
       [code, _, ..] = section.arguments
@@ -247,8 +199,7 @@ fn Header.read_map(self, section: Section) -> Terrain {
 
 fn Header.read_value(self, word: Str, line: Line) -> Number? {
   rounded = number.read(word)
-  if rounded is none and @missing_words.has(word) { return none }
-  if @markers.any(marker => marker.covers(word, rounded)) { return none }
+  if @markers.covers(word, rounded) { return none }
   if rounded is none {
     fail line.mistake("'{word}' isn't a number between -9e9 and 9e9, or '?' for a missing one")
   }
