@@ -1,4 +1,6 @@
 // Reads a forecast file: a header, the map, the fixed grids, and then each hour's grids.
+part sections
+
 import ./calendar { Calendar, Interval }
 import ./markers { Markers }
 import ./number { Number }
@@ -38,54 +40,20 @@ pub data Mistake { line: Int, message: Text }
 
 pub const name_bytes = ascii_set_where(c => c.is_letter() or c.is_digit() or c == '_')
 
-type Line { number: Int, text: Str }
-
-fn Line.mistake(self, message: Str) -> Mistake { Mistake { line: @number, message } }
-
-type Keyword = cell | missing | district | step | map | grid | hour
-
-// A grid's row can begin with any other word, as a marker or at sea.
-fn is_reserved(word: Str) -> Bool { word is "grid" | "hour" }
-
-// A line that starts with a keyword, and the rows below it.
-type Section { keyword: Keyword, heading: Line, arguments: List<Str>, rows: List<Line> }
-
-// A `#` inside a word is part of that word, as in -1.#IND.
-fn without_comment(line: Str) -> Str {
-  var from = 0
-  while line[from..].find('#') is some(offset) {
-    at = from + offset
-    if at == 0 or line[at - 1].is_space() { return line[..at] }
-    from = at + 1
+// This can't wait for the header to be read, since a row that began with such a marker has been
+// taken for a heading, and might be blamed first.
+fn refuse_reserved_marker(section: Section) {
+  if section.keyword is :missing and section.arguments is [marker] and is_reserved(marker) {
+    fail section.heading.mistake("'{marker}' can't be a marker, since no row can begin with it")
   }
-
-  line
 }
 
-fn split_sections(text: Str) -> List<Section> {
-  var sections = List<Section>(), map_height = 0
-  for index, whole_line in text.trim_prefix("\u{feff}").lines() {
-    line = Line { number: index + 1, text: without_comment(whole_line) }
-    word = line.text.words().first() else continue
-    is_row_due =
-      sections.last() is some(open) and open.keyword is :grid and open.rows.size < map_height
-    if Keyword.from_name(word) is some(keyword) and (is_reserved(word) or not is_row_due) {
-      arguments = copy line.text.words().list()[1..]
-
-      // This can't wait for the header to be read, since a row that began with it would fail first.
-      if keyword is :missing and arguments is [marker] and is_reserved(marker) {
-        fail line.mistake("'{marker}' can't be a marker, since no row can begin with it")
-      }
-
-      sections.push(Section { keyword, heading: line, arguments, rows: [] })
-    } else if edit sections.last() is some(section) and section.keyword is :map | :grid {
-      section.rows.push(line)
-      if section.keyword is :map { map_height = section.rows.size }
-    } else {
-      fail line.mistake(
-        "expected cell, missing, district, step, map, grid or hour, but found '{word}'"
-      )
-    }
+fn read_sections(text: Str) -> List<Section> {
+  Outline { sections, stray } = take split_sections(text)
+  for section in sections { refuse_reserved_marker(section) }
+  if stray is some(line) {
+    keywords = "cell, missing, district, step, map, grid or hour"
+    fail line.mistake("expected {keywords}, but found '{line.first_word()}'")
   }
 
   sections
@@ -159,15 +127,6 @@ fn Header.add(edit self, section: Section) {
     :step => @add_step(section)
     :map | :grid | :hour => fail line.mistake("the map has to come before any grid or hour")
   }
-}
-
-fn Line.words(self, width: Size) -> List<Str> {
-  words = @text.words().list()
-  if words.size != width {
-    fail @mistake("this row has {number.cells_text(words.size)}, but the map has {width}")
-  }
-
-  words
 }
 
 fn Header.read_map(self, section: Section) -> Terrain {
@@ -267,7 +226,7 @@ fn Forecast.add_grid(edit self, section: Section, header: Header) {
 }
 
 pub fn parse(text: Str) -> Forecast {
-  sections = split_sections(text)
+  sections = read_sections(text)
   last_line = sections.last()?.heading.number else 1
   map_at = sections.find_where(section => section.keyword is :map)
     else fail Mistake { line: last_line, message: "the forecast has no map" }

@@ -126,6 +126,14 @@ test "mistakes in the grids and the hours" {
     == "8: '~' isn't a number between -9e9 and 9e9, or '?' for a missing one"
 }
 
+test "a reserved marker or a stray line is blamed before any other mistake, whichever is first" {
+  reserved = "'hour' can't be a marker, since no row can begin with it"
+  stray = "expected cell, missing, district, step, map, grid or hour, but found 'size'"
+  expect refusal("cell 0 km\nmissing hour\nsize 3") == "2: {reserved}"
+  expect refusal("cell 0 km\nsize 3\nmissing hour") == "2: {stray}"
+  expect refusal(head + "missing hour") == "7: {reserved}"
+}
+
 test "a step's length is a whole number of hours from 1" {
   length = each("", "3", "0 hours", "-3 hours", "1.5 hours", "3 days", "hours")
   expect refusal("step {length}\n{head}")
