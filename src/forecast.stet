@@ -17,7 +17,7 @@ pub data Forecast {
   terrain: Terrain,
   fixed: Map<Text, Grid>,
   hours: List<Hour>,
-  calendar: Calendar = Calendar { intervals: [], has_steps: false },
+  calendar: Calendar,
 }
 
 // The grids that are fixed, or are supplied for at least one hour.
@@ -183,7 +183,20 @@ fn Header.read_grid(self, section: Section, land: Terrain) -> Grid {
   grid
 }
 
-fn Forecast.add_hour(edit self, section: Section, header: Header) {
+fn Header.calendar(self, hours: [Hour]) -> Calendar {
+  intervals = hours.map(hour => {
+    end = hour.number
+    steps = @schedule else return Interval { start: end, hour: end, next_due: end }
+    Interval { start: end - steps.length_up_to(end), hour: end, next_due: steps.next_due(end) }
+  })
+
+  Calendar { intervals, has_steps: @schedule is not none }
+}
+
+// What has been read below the map so far. The hours are in the file's order.
+type Body { fixed: Map<Text, Grid> = Map(), hours: List<Hour> = [] }
+
+fn Body.add_hour(edit self, section: Section, header: Header) {
   line = section.heading
   if section.arguments is [word] and read_hour(word) is some(hour) {
     if @hours.any(earlier => earlier.number == hour) {
@@ -200,17 +213,7 @@ fn Forecast.add_hour(edit self, section: Section, header: Header) {
   }
 }
 
-fn Header.calendar(self, hours: [Hour]) -> Calendar {
-  intervals = hours.map(hour => {
-    end = hour.number
-    steps = @schedule else return Interval { start: end, hour: end, next_due: end }
-    Interval { start: end - steps.length_up_to(end), hour: end, next_due: steps.next_due(end) }
-  })
-
-  Calendar { intervals, has_steps: @schedule is not none }
-}
-
-fn Forecast.add_grid(edit self, section: Section, header: Header) {
+fn Body.add_grid(edit self, section: Section, header: Header, land: Terrain) {
   line = section.heading
   [name] = section.arguments else fail line.mistake("expected a name, as in 'grid rain'")
   if name[0].is_digit() or not name.bytes.all(c => name_bytes.has(c)) {
@@ -221,7 +224,7 @@ fn Forecast.add_grid(edit self, section: Section, header: Header) {
     fail line.mistake("grid {name} is given twice")
   }
 
-  grid = header.read_grid(section, @terrain)
+  grid = header.read_grid(section, land)
   if edit @hours.last() is some(hour) { hour.grids[name] = grid } else { @fixed[name] = grid }
 }
 
@@ -234,22 +237,23 @@ pub fn parse(text: Str) -> Forecast {
   var header = Header {}
   for section in sections[..map_at] { header.add(section) }
 
-  var forecast = Forecast { terrain: header.read_map(sections[map_at]), fixed: Map(), hours: [] }
+  land = header.read_map(sections[map_at])
+  var body = Body {}
   for section in sections[map_at + 1..] {
     match section.keyword {
-      :hour => forecast.add_hour(section, header)
-      :grid => forecast.add_grid(section, header)
+      :hour => body.add_hour(section, header)
+      :grid => body.add_grid(section, header, land)
       :cell | :missing | :district | :step | :map => {
         fail section.heading.mistake("only grids and hours can come after the map")
       }
     }
   }
 
-  if forecast.hours.is_empty() {
+  if body.hours.is_empty() {
     fail Mistake { line: last_line, message: "the forecast has no hours" }
   }
 
-  forecast.hours.sort_by(hour => hour.number)
-  forecast.calendar = header.calendar(forecast.hours)
-  forecast
+  body.hours.sort_by(hour => hour.number)
+  Body { fixed, hours } = take body
+  Forecast { terrain: land, fixed, calendar: header.calendar(hours), hours }
 }
