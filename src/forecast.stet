@@ -51,9 +51,10 @@ fn refuse_reserved_marker(section: Section) {
 fn read_sections(text: Str) -> List<Section> {
   Outline { sections, stray } = take split_sections(text)
   for section in sections { refuse_reserved_marker(section) }
-  if stray is some(line) {
-    keywords = "cell, missing, district, step, map, grid or hour"
-    fail line.mistake("expected {keywords}, but found '{line.first_word()}'")
+  if stray is some((line, word)) {
+    fail line.mistake(
+      "expected cell, missing, district, step, map, grid or hour, but found '{word}'"
+    )
   }
 
   sections

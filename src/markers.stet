@@ -49,8 +49,7 @@ type Marker = word(Text) | number(NumberMarker)
 
 pub type Markers { declared: List<Marker> }
 
-// `?` needs no declaring.
-pub fn Markers.new() -> Markers { Markers { declared: [:word("?")] } }
+pub fn Markers.new() -> Markers { Markers { declared: [] } }
 
 pub fn Markers.add(edit self, word: Str) {
   @declared.push(
@@ -58,8 +57,9 @@ pub fn Markers.add(edit self, word: Str) {
   )
 }
 
-// `rounded` is what the word is read as, if it's a number that's in range.
+// `rounded` is what the word is read as, if it's a number that's in range. `?` needs no declaring.
 pub fn Markers.covers(self, word: Str, rounded: Number?) -> Bool {
+  if rounded is none and word == "?" { return true }
   @declared.any(marker => match marker {
     :word(own) => rounded is none and word == own
     :number(own) => own.covers(word, rounded)

@@ -5,8 +5,6 @@ type Line { number: Int, text: Str }
 
 fn Line.mistake(self, message: Str) -> Mistake { Mistake { line: @number, message } }
 
-fn Line.first_word(self) -> Str { @text.words().first() else panic("blank lines are left out") }
-
 fn Line.words(self, width: Size) -> List<Str> {
   words = @text.words().list()
   if words.size != width {
@@ -24,8 +22,9 @@ fn is_reserved(word: Str) -> Bool { word is "grid" | "hour" }
 // A line that starts with a keyword, and the rows below it.
 type Section { keyword: Keyword, heading: Line, arguments: List<Str>, rows: List<Line> }
 
-// The sections up to `stray`, which is the first line that's neither a heading nor a row.
-type Outline { sections: List<Section>, stray: Line? = none }
+// The sections up to any line that's neither a heading nor a row. `stray` is that line, and the
+// word that it begins with.
+type Outline { sections: List<Section>, stray: (Line, Str)? = none }
 
 // A `#` inside a word is part of that word, as in -1.#IND.
 fn without_comment(line: Str) -> Str {
@@ -46,9 +45,8 @@ fn Splitter.is_row_due(self) -> Bool {
   @sections.last() is some(open) and open.keyword is :grid and open.rows.size < @map_height
 }
 
-// Returns none if the line isn't a heading.
-fn Splitter.keyword_of(self, line: Line) -> Keyword? {
-  word = line.first_word()
+// Returns none unless a line that begins with this word is a heading.
+fn Splitter.keyword_of(self, word: Str) -> Keyword? {
   keyword = try Keyword.from_name(word)
   if is_reserved(word) or not @is_row_due() { keyword } else { none }
 }
@@ -68,12 +66,12 @@ fn split_sections(text: Str) -> Outline {
   var splitter = Splitter {}
   for index, whole_line in text.trim_prefix("\u{feff}").lines() {
     line = Line { number: index + 1, text: without_comment(whole_line) }
-    if line.text.words().first() is none { continue }
-    if splitter.keyword_of(line) is some(keyword) {
+    word = line.text.words().first() else continue
+    if splitter.keyword_of(word) is some(keyword) {
       arguments = copy line.text.words().list()[1..]
       splitter.sections.push(Section { keyword, heading: line, arguments, rows: [] })
     } else if not splitter.add_row(line) {
-      return Outline { sections: splitter.sections, stray: line }
+      return Outline { sections: splitter.sections, stray: (line, word) }
     }
   }
 
