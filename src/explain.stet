@@ -22,8 +22,8 @@ data Branch {
 
 fn Branch.indent(self) -> Text { "  ".repeat(@depth) }
 
-fn Branch.line(self, compiled: Formulas) -> Text {
-  "{@indent()}{@lead}{compiled.wording(@id)}  ->  {value_text(@layers.get(@id), @cell)}"
+fn Branch.add_line(self, edit text: Text, compiled: Formulas) {
+  text.add("{@indent()}{@lead}{compiled.wording(@id)}  ->  {value_text(@layers.get(@id), @cell)}")
 }
 
 // A formula's name shares a line with its outermost step, unless that's another name.
@@ -59,30 +59,28 @@ fn Explainer.account(edit self, branch: Branch) -> Account {
   })
 }
 
-// The step's inputs, in order, at the cell and the hour that its account points to. Plain numbers
-// are left out.
+// Stacks the step's inputs, with the first on top, at the cell and the hour that its account points
+// to. Plain numbers are left out.
 fn Explainer.follow(
   edit self,
   branch: Branch,
   account: Account,
+  edit pending: List<Branch>,
   edit overflows: Overflows,
-) -> List<Branch> {
+) {
   (compiled, land) = (@timeline.compiled, @timeline.supplied.terrain)
   (step, depth) = (compiled.steps[branch.id], branch.depth + 1)
-  var inputs = List<Branch>()
+  lead = if account.source == branch.cell { "" } else { "at {land.places[account.source]}: " }
+  for id in reverse step.same_hour_inputs() {
+    if is_constant(compiled, id) { continue }
+    pending.push(Branch { ..branch, id, cell: account.source, depth, lead })
+  }
+
   if account.operand_hour is some(hour) and not is_constant(compiled, step.inputs[0]) {
     operand = @branch_at(step.inputs[0], branch.cell, hour, edit overflows)
     when = if hour == branch.hour { "" } else { "at hour {hour}: " }
-    inputs.push(Branch { ..operand, depth, lead: when })
+    pending.push(Branch { ..operand, depth, lead: when })
   }
-
-  lead = if account.source == branch.cell { "" } else { "at {land.places[account.source]}: " }
-  for id in step.same_hour_inputs() {
-    if is_constant(compiled, id) { continue }
-    inputs.push(Branch { ..branch, id, cell: account.source, depth, lead })
-  }
-
-  inputs
 }
 
 // A long formula makes a deep tree, so this keeps a stack of its own.
@@ -91,7 +89,7 @@ fn Explainer.tree(edit self, root: Branch, edit overflows: Overflows) -> Text {
   var text = "", shown = Set<(StepId, Size, Size)>()
   var pending: List<Branch> = [root]
   while pending.pop() is some(next) {
-    text.add(next.line(compiled))
+    next.add_line(edit text, compiled)
     branch = Branch { ..next, id: step_on_line(compiled, next.id) }
     is_new = shown.add((branch.id, branch.cell, branch.hour))
     if not is_new and not compiled.steps[branch.id].inputs.is_empty() {
@@ -102,10 +100,7 @@ fn Explainer.tree(edit self, root: Branch, edit overflows: Overflows) -> Text {
     text.add("\n")
     account = @account(branch)
     for note in account.notes { text.add("{branch.indent()}  | {note}\n") }
-
-    var inputs = @follow(branch, account, edit overflows)
-    inputs.reverse()  // The first has to come off the stack first.
-    pending.append(inputs)
+    @follow(branch, account, edit pending, edit overflows)
   }
 
   text
