@@ -27,7 +27,8 @@
   comment, is a space, a tab, a CR or a form feed.
 - Hours are whole numbers from 0. They can be in any order in the file, and are printed in rising
   order. An hour and a step's length can be up to 2^56.
-- A number can have an exponent, as in 1e-3. One that's beyond 2^56 either way is read as that limit.
+- A number can have an exponent, as in 1e-3. One that's beyond 2^56 either way is read as that
+  limit.
 - A `missing` marker also covers any number that's equal to it at nine places, so 1e-30 covers
   2e-30. But it doesn't cover 0, and a marker of 0 doesn't cover 1e-30. Its millionth goes by the
   digits as they're written, before any rounding.

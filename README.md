@@ -1,10 +1,15 @@
 # warnmap
 
-warnmap turns forecast grids into draft warning areas. You write your reasoning once, as formulas,
-and it works them out for each forecast hour. It prints text maps, the districts that qualify, and
-the calculation behind any cell.
+warnmap turns forecast grids into draft warning areas. A forecaster writes their reasoning once, as
+formulas, and warnmap works it out for each forecast hour. It prints text maps, the districts that
+qualify for a warning, and the calculation behind any cell. It respects coastlines, and it never
+treats a missing value as zero.
 
-These formulas, in examples/ice.formulas, find cold valleys beside a large area of rain:
+## Drafting a warning
+
+A draft takes two files. The forecast, such as examples/fjord.forecast, has a map of the districts
+and grids of values for each hour. The formulas say when to warn. These, from examples/ice.formulas,
+find cold valleys beside a large area of rain:
 
     valley = elevation < smooth(elevation, 10 km) - 20
     cold = temperature <= 0
@@ -17,18 +22,10 @@ These formulas, in examples/ice.formulas, find cold valleys beside a large area 
     need 75% valid
     warn "Freezing rain" where ice covers 15%
 
-## Running it
+Build the program, and ask for a summary of the draft:
 
-    stet build -o warnmap
-    ./warnmap draft examples/ice.formulas examples/fjord.forecast
-    ./warnmap draft examples/ice.formulas examples/fjord.forecast --periods
-    ./warnmap map examples/ice.formulas examples/fjord.forecast showers rain --hour 3
-    ./warnmap explain examples/ice.formulas examples/fjord.forecast ice --row 7 --column 13 --hour 3
-    ./warnmap districts examples/fjord.forecast
-
-`draft` prints a map and each district's verdict for every hour, and ends with a summary, which is
-all that `--summary` prints:
-
+    $ stet build -o warnmap
+    $ ./warnmap draft examples/ice.formulas examples/fjord.forecast --summary
     Summary: Freezing rain, where ice covers 15%
        Hour         0     3     6
     N  North Shore  -     -     -
@@ -38,26 +35,104 @@ all that `--summary` prints:
     H  High Fell    -     -     ?
     E  East Moor    -     -     -
 
-`draft --periods` prints a short list for each warning, in place of the maps, the verdicts and the
-summary. It can't be used with `--summary` or `--hour`.
+Long Valley qualifies at hours 3 and 6. High Fell is unknown at hour 6, because too much of its data
+is missing, and a dash means that a district is clear. Leave out `--summary` to see each hour's map
+and the reason for each verdict as well. For a shorter answer, ask for the periods:
 
+    $ ./warnmap draft examples/ice.formulas examples/fjord.forecast --periods
     Periods: Freezing rain, where ice covers 15%
     V  Long Valley  hours 3 to 6
     Unknown at hour 6: H
     All clear: N, S, I, E
 
-A period is a run of hours in a row at which the district qualifies, written by its first and last
-hour. It goes on through a change of step, and needs no `step` line. An hour is unknown if the
-summary has `?`, or if it's due and left out between two of the file's hours, though the summary has
-no column for that. Runs of unknown hours are written as periods are, and follow a district's
-periods, as in `hour 0; unknown at hours 3 to 6`. Districts with no period share a line if their
-unknown hours are the same, and those lines go in the order of their first districts. A district
-with no period and no unknown hour is all clear.
+To check your reasoning, you can draw any grid or formula, explain one cell, or draw the districts:
 
-`map` draws any grid or formula, with numbers rounded to `--places` (1 by default). `explain` shows
-each step's value at a cell, and follows a spread or an extreme to the cell that it came from. Rows
-and columns count from 1 at the top left. `--hour` can be repeated, and every hour is shown without
-it. It only chooses what's printed, and formulas still read the other hours.
+    ./warnmap map examples/ice.formulas examples/fjord.forecast showers rain --hour 3
+    ./warnmap explain examples/ice.formulas examples/fjord.forecast ice --row 7 --column 13 --hour 3
+    ./warnmap districts examples/fjord.forecast
+
+## What's proved and what's only tested
+
+These rules are proved for every input, in the terms of the reference below. Each proof is about one
+operation's answer, given the grids that it's handed, and none says that a run finishes without a
+crash. The claims are beside the code in src/, and the longer proofs are in src/proofs/.
+
+- **The map.** Once its symbols have been read, each square of land is one cell, in the district
+  that the map gives it and no other.
+- **Cells.** Arithmetic on a missing number is missing, and a comparison with one is unknown. `not`,
+  `and`, `or` and `if` never give an answer that the missing data could contradict, and only
+  withhold one if their operands leave it open. Arithmetic on valid numbers is exact, or gives the
+  nearest number with nine places, except as listed below. Arithmetic and `area` never call a result
+  too large if it's within range, and never give a wrong number in its place.
+- **Neighborhoods.** Each cell has exactly the right neighbors, so nothing crosses the sea.
+  `spread`, `smooth`, `lowest` and `highest` give the right answer from those neighbors in the
+  unchanged input.
+- **Patches.** Two yes cells share a number exactly when a chain of joined yes cells connects them.
+  `large`, `containing` and `area` are left open exactly when making every unknown cell no, and
+  making every one yes, give different answers. The only exception is an area that's too large.
+- **District functions.** Each cell gets its district's mean, extreme or percentage, which is
+  missing exactly when too few cells are valid, or outside any district. No mean or extreme, here or
+  in a neighborhood, is outside the range of the valid values.
+- **Verdicts.** Each warning is judged by its own condition, with no rounding. A district qualifies,
+  is clear, is unknown or could be tipped exactly when the rules say so. So a warning that's certain
+  is never withheld, and a district is never cleared if the cells where the condition is unknown
+  could make it qualify. That's about gaps in the condition, and not in the grids (see Limits).
+- **Periods.** Given a district's verdicts, its periods and its runs of unknown hours take in just
+  the right hours, each once, in rising order, and are as long as they can be. It's all clear
+  exactly when it's clear at each of the file's hours, and no due hour is left out between them.
+- **Time.** A window takes exactly the steps that overlap it, and knows which are partly outside and
+  whether any time is lacking. `earlier` takes exactly its hour. Given a cell's values in a window,
+  the other functions of time give the right answer, and never one that the missing values could
+  contradict.
+- **Hours.** Once the forecast has been read, other hours can only affect an hour's answers through
+  the grids that are kept. With no function of time, no hour's grids are kept. The pieces that are
+  kept for the whole run are worked out without any hour's grids.
+
+These rules are only tested, most of them against a slow, plain model of the language, on generated
+forecasts of up to 8 by 8 cells and six hours:
+
+- Both files are read as described, and their mistakes are refused. That includes comments, what a
+  marker covers, and how operators bind.
+- The `step` lines give the right due hours and starts of steps. The proofs about periods and time
+  take those as given.
+- Valid numbers are compared correctly, dividing by a negative number is right, and a number that
+  lies halfway is rounded to the even digit.
+- A result that's too large becomes missing, and gets its note and its line on standard error.
+- Each operation is handed the right grids, distance and area. A function of time is handed the
+  right values, with a missing one for a split step or for time that's lacking.
+- The right grids are kept and read, whichever hours are printed, and the right pieces are taken to
+  be the same at every hour.
+- Each answer is printed in the right place in a map, a table, a list of periods or an explanation.
+  An explanation has the right notes, and follows the right cell and hour.
+- Turning the map turns the answers. Filling in missing cells never changes a known spread, patch
+  test or area in a formula of several steps, or warns a district that such a formula had cleared.
+- Each command copes with a million cells, and neither nested windows nor fixed pieces are worked
+  out more often than they should be.
+
+A few things are checked on every call, where a bug would stop the run. An operation's grids have to
+be of the right kind, and those of a neighborhood, patch or district operation need a value for each
+land cell. No index or sum inside the program may be out of range.
+
+# Reference
+
+## The commands
+
+`draft` prints a map and each district's verdict for every hour, and ends with a summary, which is
+all that `--summary` prints. `map` draws any grid or formula, with numbers rounded to `--places`,
+which is 1 by default. `explain` shows each step's value at a cell, and follows a spread or an
+extreme to the cell that it came from. Rows and columns count from 1 at the top left.
+
+`--hour` can be repeated, and every hour is shown without it. It only chooses what's printed, and
+formulas still read the other hours.
+
+`draft --periods` prints just a list for each warning, and can't be used with `--summary` or
+`--hour`. A period is a run of hours in a row at which the district qualifies, written by its first
+and last hour. It goes on through a change of step, and needs no `step` line. An hour is unknown if
+the summary has `?`, or if it's due and left out between two of the file's hours, though the summary
+has no column for that. Runs of unknown hours follow a district's periods, as in
+`hour 0; unknown at hours 3 to 6`. Districts with no period share a line if their unknown hours are
+the same, and those lines go in the order of their first districts. A district with no period and no
+unknown hour is all clear.
 
 The exit code is 1 for a mistake in a file, 2 for a wrong command line or a file that can't be read
 as text, 3 if the output was lost, and 141 if its reader went away, as after `| head`.
@@ -110,7 +185,9 @@ several lines, and `#` starts a comment anywhere. Its value at each land cell is
 condition (yes, no or unknown), or a patch. Below, `x` and `y` are numbers, `c` is a condition and
 `p` is patches.
 
-| Cell | |
+### Cells
+
+| Written as | Meaning |
 |-|-|
 | `+ - * /`, `abs(x)`, `min(x, y)`, `max(x, y)` | Missing if an operand is, or after dividing by zero |
 | `< <= > >= == !=` | Unknown if an operand is missing |
@@ -118,18 +195,20 @@ condition (yes, no or unknown), or a patch. Below, `x` and `y` are numbers, `c` 
 | `if c then x else y` | Missing if `c` is unknown, unless `x` and `y` are equal |
 | `missing(x)` | Whether a number is missing, or a condition or a patch is unknown |
 
-| Neighborhood | |
+### Neighborhoods
+
+| Written as | Meaning |
 |-|-|
-| `smooth(x, 10 km)` | The mean of the valid neighbors. A missing cell stays missing |
+| `smooth(x, 10 km)` | The mean of the valid neighbors. It's missing only if the cell itself is |
 | `lowest(x, 10 km)`, `highest(x, 10 km)` | Their extremes, in the same way |
 | `spread(c, 10 km)` | Yes if any neighbor is yes, no if all are no, and otherwise unknown |
 
 A cell's neighbors are itself and the land cells whose centers are within the distance, if the
 straight line to them doesn't touch the sea, even at a corner. A distance can also be in `cells`.
-`highest(x, d) > 5` goes by the valid neighbors alone, so write `spread(x > 5, d)` if a gap nearby
-should make the answer unknown.
 
-| Patch | |
+### Patches
+
+| Written as | Meaning |
 |-|-|
 | `patches(c)` | Labels the yes cells that join at an edge, or at a corner with land on at least one side |
 | `large(p, 300 km2)` | Whether the cell's patch has at least that area, which can also be in `cells` |
@@ -140,7 +219,9 @@ Unknown cells beside a patch may belong to it, or join it to another. `large` an
 unknown only if that could change the answer, while `area` is then always missing. So prefer
 `large(p, 300 km2)` to `area(p) >= 300`.
 
-| District | |
+### Districts and warnings
+
+| Written as | Meaning |
 |-|-|
 | `district_mean(x)`, `district_lowest(x)`, `district_highest(x)` | Over the valid cells of the cell's district. Missing if it has too few, and outside any district |
 | `district_percent(c)` | The percentage of its valid cells that are yes, in the same way |
@@ -151,19 +232,15 @@ unknown only if that could change the answer, while `area` is then always missin
 A valid cell is one whose condition is yes or no. A district that doesn't qualify is only clear if
 it still wouldn't with yes in all of its missing cells, and otherwise it's unknown. The draft says
 "which could tip it" of such a district, and of one that qualifies but mightn't if its missing cells
-were known. The summary leaves that remark out, and still says WARN of the second.
+were known. The summary and `--periods` leave that remark out, and still show the second as warned.
 
 However few of its cells are valid, a district qualifies if its yes cells reach the count, or the
 share of all its cells. With fewer than `need` asks, its reason is then such as
 `2 of all 4 cells, needs 2; 2 missing`. The district functions have no such exception.
 
-**`covers` is the safe way to warn.** `district_percent` and the other district functions go by the
-valid cells alone, so a threshold on one can be "no" when the deciding cells are missing. With no
-rain grid, `district_percent(valley and rain > 0) >= 15` can be no, by the hills alone, and a
-warning that's built on it is then clear. Instead, write `wet = valley and rain > 0`, and warn
-`where wet covers 15%`, which is unknown there.
+### Time
 
-| Time | |
+| Written as | Meaning |
 |-|-|
 | `total(x, W)`, `peak(x, W)`, `trough(x, W)` | The cell's sum, highest and lowest. Missing if any value is |
 | `reaches(x, y, W)` | Whether `x` adds up to at least this hour's `y`, with an `x` below 0 counted as 0. Yes if the valid values are enough, no if they aren't and none is missing, and otherwise unknown, as it is if `y` is missing |
@@ -191,9 +268,12 @@ operand at the earliest of those whose value equals the answer, or else at the l
       at hour 9: rain  ->  missing
       limit  ->  30
 
+### Numbers
+
 Numbers are decimals with nine places, up to about nine billion either way. Sums and comparisons are
-exact, and inputs, products, quotients and means are rounded to nine places. A share, a count, a
-distance or an area in the formulas is never rounded, so it's refused if it needs more places.
+exact. Inputs, constants, products, quotients and means are rounded to nine places without a word,
+so 0.0000000004 is 0. A share, a count, a distance or an area in the formulas is never rounded, so
+it's refused if it needs more places.
 
 A number that's written out of range is a mistake. But a result that's too large is missing at that
 cell, as a division by zero is, and the run goes on and exits with 0. That goes for every operation,
@@ -204,13 +284,13 @@ or not, and that hour's first such cell in reading order:
 
     warnmap: hour 0, row 1, column 2: snow / liquid is too large
 
-## Time and memory
+## Speed and memory
 
 The example's formulas take about half a second an hour on a million cells, on four cores. The time
 grows with a distance and with the number of lakes and inlets in reach. On that many cells, one
-spread of 200 cells takes 4 seconds with no lakes, and 80 among 2,000 small ones. `explain` keeps
-every step in memory, at about 16 MB for a million numbers, while `draft` and `map` keep only those
-that they still need.
+spread of 200 cells takes 4 seconds with no lakes, and 80 among 2,000 small ones. `explain` shows
+every step, so it keeps them all in memory, at about 16 MB for a million numbers. `draft` and `map`
+keep only those that they still need.
 
 A piece of a formula that uses only fixed grids, named or not, is worked out once, and its answer is
 kept for the whole run. So finding valleys over 50 km among those lakes takes about 4 seconds, for
@@ -225,113 +305,22 @@ takes under 2 seconds and about 100 MB. On a million cells for 240 hours, a `tot
 over `last 120 hours` takes about a minute and a half.
 
 `explain` works the operand out again, over the whole map, for each function of time that it follows
-at each printed hour. With 11 `earlier` terms of smoothed rain, on a million cells for 48 hours, that
-takes over two minutes, which is up to nine times as long as `map`. Choosing an `--hour` avoids most
-of it.
+at each printed hour. With 11 `earlier` terms of smoothed rain, on a million cells for 48 hours,
+that takes over two minutes, which is up to nine times as long as `map`. Choosing an `--hour` avoids
+most of it.
 
 ## Limits
 
-- `smooth`, `lowest` and `highest` leave gaps out, so they can clear a district that a gap's real
-  value would have warned. `smooth` has no safe form.
+- `smooth`, `lowest`, `highest` and the district functions leave gaps out, so a warning that's built
+  on them can be clear when the missing values would have made it qualify. `smooth` has no safe
+  form, but `spread(x > 5, d)` is unknown beside a gap where `highest(x, d) > 5` is no. Likewise,
+  with no rain grid, `district_percent(valley and rain > 0) >= 15` can be no, by the hills alone. So
+  write `wet = valley and rain > 0`, and warn `where wet covers 15%`, which is unknown there.
 - The map's edge counts as dry, so a rain band that's just arriving may not be `large`.
 - A count of cells that a district can't reach leaves it clear, and a distance below one cell
   reaches only the cell itself. Neither gets a remark.
-- A constant in a formula is rounded to nine places without a word, so 0.0000000004 is 0.
 - A forecast that's cut off between hours, or inside its last value, is read as whole. So -9999 can
   become -99.
-- `--periods` doesn't say which hours `All clear` covers, and leaves out "which could tip it".
+- `--periods` doesn't say which hours `All clear` covers.
 - A window that runs off the file's ends usually leaves a dry district unknown at the first or last
   hours, so `--periods` lists it with those hours, and not as all clear.
-
-## What's proved and what's tested
-
-Proved, for every input. Each proof is about one operation's answer, given the grids that it's
-handed. None says that a run finishes without a crash. Some exceptions apply to several rules, and
-are given once, under "Only tested" below.
-
-- **The map.** Once its symbols have been read, each square of land is one cell, in the district
-  that the map gives it and no other.
-- **Cells.** Arithmetic on a missing number is missing, and a comparison with one is unknown. `not`,
-  `and`, `or` and `if` never give an answer that the missing data could contradict, and only
-  withhold one if their operands leave it open. Arithmetic on valid numbers is exact, or gives the
-  nearest number with nine places. Comparing valid numbers is only tested.
-- **Too large.** Arithmetic and `area` never call a result too large if its exact value is within
-  range, and never give a wrong number in its place. Making that cell missing, and printing its
-  line, are only tested.
-- **Neighbors.** A cell's neighbors are exactly the land cells within the distance whose line from
-  it touches no sea, each counted once. So nothing crosses a row or a column of sea.
-- **Neighborhoods.** At every cell of a map of any size, `spread` is yes exactly when a neighbor is,
-  and no exactly when all are. `smooth`, `lowest` and `highest` are the mean and the extremes of the
-  valid neighbors in the input, and are missing exactly when the cell is.
-- **Patches.** Two yes cells have the same number exactly when a chain of joined yes cells connects
-  them. `large` and `containing` are yes exactly when they would be if every unknown cell were no,
-  and no exactly when they would be if every one were yes. So no values in the unknown cells could
-  contradict them. `area` is missing exactly when the patch's size differs between those two cases,
-  or the area is too large.
-- **District functions.** Each cell of a district gets the mean or the extreme of that district's
-  valid values, or the percentage of its valid cells that are yes. That's missing exactly when too
-  few are valid by the file's `need N% valid`, and it's missing outside any district.
-- **Gaps aren't zeros.** A mean or an extreme is never outside the range of the valid values. A mean
-  is the nearest number with nine places.
-- **Verdicts.** The draft judges each warning by its own condition. A district qualifies exactly
-  when enough of all its cells are yes, or it has enough valid cells and enough of those are yes,
-  with no rounding. So a warning that's certain is never withheld. Otherwise, with too few valid
-  cells, it's unknown. It's clear exactly when it has enough, and wouldn't qualify with yes in every
-  cell where the condition is unknown. Those cells "could tip it" exactly when they decide whether
-  the condition covers enough of the whole district.
-
-  This is about gaps in the condition, and not in the forecast's grids. `smooth`, `lowest`,
-  `highest` and the district functions leave gaps out. So a warning that's built on them can be
-  clear when the missing values would have made it qualify.
-- **Periods.** Every hour at which a district qualifies is in exactly one period, and no other hour
-  is in any. The periods are in rising order and as long as they can be, and none crosses a due hour
-  that's left out. The same goes for its runs of unknown hours, except that these take in every due
-  hour that's left out between the file's. The district is all clear exactly when it's clear at each
-  of the file's hours, and no due hour is left out between them. Gathering its verdicts, and writing
-  the list, are only tested.
-- **Windows.** A window takes exactly those of the file's steps that overlap it, each once and in
-  order. It knows which are partly outside, and whether the file lacks any of its time. `earlier`
-  takes exactly its hour, if the file has it.
-- **Functions of time.** Given a cell's values in a window, `total` is their exact sum, and is too
-  large exactly when that's out of range. `peak` and `trough` are their extremes. All three are
-  otherwise missing exactly when a value is. `reaches`, `ever` and `always` follow the table above,
-  and never give an answer that the missing values could contradict. Gathering those values, with a
-  missing one for a split step or for time that's lacking, is only tested.
-- **Hours.** Once the forecast has been read, the values at other hours can only affect an hour's
-  answers through the grids that are kept. If the formulas have no function of time, no hour's are
-  kept. The pieces that are kept for the whole run are worked out without any hour's grids. That the
-  right ones are kept and read, whichever hours are printed, is only tested, and so is choosing the
-  pieces that are the same at every hour.
-
-Only tested:
-- Dividing by a negative number, and which way a number that lies halfway is rounded.
-- Working out from the `step` lines which hours are due, and when each step starts. The proofs about
-  periods and windows take that as given, so noticing which hours are left out depends on it.
-- The way from the files to what's printed: reading both files, giving each operation the right
-  grids, distance and area, and putting each answer in the right place in a map, a table or an
-  explanation. The commands are compared with a slow, plain model of the language, on generated
-  forecasts of up to 6 by 6 cells, six hours, three districts and four warnings, whose formulas
-  use every operation. That covers each map, the whole draft, its periods, and each value in an
-  explanation. It also covers results that are too large: that they're missing, their note, and
-  standard error. The forecasts have uneven steps and absent hours, and it covers any choice of
-  `--hour`, a window's notes and the hour that's followed.
-- On generated forecasts, that turning the map turns the answers, and that filling in missing cells
-  never changes a known spread, patch test or area in a formula of several steps, or warns a
-  district that such a formula had cleared.
-- That the list of periods names just the hours at which a district is warned or unknown, by reading
-  it back, for generated steps, absent hours and verdicts.
-- That a word with `#` in it is read whole, and that a marker is missing in every column, even if
-  it's one of the file's own words.
-- What a marker covers, against the rule in whole numbers, for generated markers from about 1e-500
-  to 1e500 and values on both sides of their limits.
-- By examples: how operators bind, mistakes in the files, the other notes in an explanation and the
-  cell that it follows, and the spacing of the output. One test shares a map among several cores,
-  one script runs each command on a million cells, and another runs nested windows over 48 hours.
-  A third checks the periods of 192 districts against their summary, and a fourth the time and the
-  memory that pieces of fixed grids take.
-
-Checked on every call, where a bug would stop the run: that an operation's grids are of the right
-kind, that those of a neighborhood, patch or district operation have a value for each land cell, and
-that no index or sum inside the program is out of range.
-
-The claims are beside the code in src/, and the longer proofs are in src/proofs/.
